@@ -1,0 +1,122 @@
+// Decides, from the text before the caret, whether a query is being typed.
+
+import unicode
+
+// Where a trigger may open a query. Each rule also allows what the ones before it do.
+pub type Boundary =
+  | message_start
+  | line_start
+  | after_space
+  | word_start  // Also after punctuation or an emoji, as in "(@ada", but not in "ada_@example.com".
+  | word_start_or_unspaced  // Also after a letter of a script that has no spaces, such as Chinese.
+
+pub type WordCount = Int where it >= 1
+
+pub data Trigger {
+  character: Char,
+  boundary: Boundary = :word_start,
+  max_words: WordCount = 1,  // The space after this many words closes the query.
+  closers: Text = "",        // Any of these characters closes the query.
+}
+
+// What's being typed after a trigger. `start..end` covers the trigger and `text`.
+pub data Query { trigger: Char, text: Text, start: Size, end: Size }
+
+// What comes just before a position in the text.
+type Context = message_start | line_start | space | punctuation | unspaced_word | word
+
+table allows(boundary: Boundary, context: Context) -> Bool {
+  _                       | :word          => false
+  :word_start_or_unspaced | _              => true
+  _                       | :unspaced_word => false
+  :word_start             | _              => true
+  _                       | :punctuation   => false
+  :after_space            | _              => true
+  _                       | :space         => false
+  :line_start             | _              => true
+  :message_start          | :line_start    => false
+  :message_start          | :message_start => true
+}
+
+// Returns the query that ends where `text` does, if there is one. Only the last trigger that's at
+// its boundary counts, so when that one's query closes, an earlier one doesn't come back.
+pub fn query_at_end(triggers: [Trigger], text: Str) -> Query? {
+  (start, trigger) = try last_opener(triggers, text)
+  typed = text[start + trigger.character.utf8_size()..]
+  if not trigger.admits(typed) { return none }
+  Query { trigger: trigger.character, text: typed, start, end: text.size }
+}
+
+// Reads forward, since looking back from each trigger would take quadratic time on "a#####…".
+fn last_opener(triggers: [Trigger], text: Str) -> (Size, Trigger)? {
+  // No query crosses a line break, so earlier lines needn't be read.
+  line_break = text.bytes.find_last('\n') else 0
+  var context = Context.message_start, opener: (Size, Trigger)? = none
+  for (offset, character) in unicode.char_indices(text[line_break..]) {
+    if triggers.first_where(each => each.character == character) is some(trigger)
+        and allows(trigger.boundary, context) {
+      opener = (line_break + offset, trigger)
+    }
+
+    context = context.after(character)
+  }
+
+  opener
+}
+
+// Whether `typed`, which follows the trigger, can still be the start of a name.
+fn Trigger.admits(self, typed: Str) -> Bool {
+  // A mark makes the trigger part of another character, such as the keycap emoji for #.
+  if typed.chars.first() is some(first) and is_mark(first) { return false }
+
+  var words = 1, is_word_empty = true
+  for character in typed.chars {
+    if is_line_break(character) or @closers.chars.has(character) { return false }
+    if character.is_space() {
+      if is_word_empty or words == @max_words { return false }
+      words += 1
+    }
+
+    is_word_empty = character.is_space()
+  }
+
+  true
+}
+
+fn Context.after(self, character: Char) -> Context {
+  if is_letter_or_number(character) {
+    return if is_unspaced(character) { :unspaced_word } else { :word }
+  }
+
+  if is_line_break(character) { return :line_start }
+  if character.is_space() or character == zero_width_space { return :space }
+  if is_mark(character) or unicode.category(character) is :format { return self }
+  if self is :word | :unspaced_word and continues_word(character) { return self }
+  :punctuation
+}
+
+const zero_width_space: Char = '\u{200b}'
+
+fn is_line_break(character: Char) -> Bool {
+  character is '\n'..='\r' | '\u{85}' | '\u{2028}' | '\u{2029}'
+}
+
+fn is_letter_or_number(character: Char) -> Bool {
+  unicode.is_letter(character)
+    or unicode.is_digit(character)
+    or unicode.category(character) is :letter_number | :other_number
+}
+
+fn is_mark(character: Char) -> Bool {
+  unicode.category(character) is :nonspacing_mark | :spacing_mark | :enclosing_mark
+}
+
+// The punctuation that an email address may have before its at sign, and the curly apostrophe that
+// keyboards put for the straight one. It also covers links, such as "example.com/@ada".
+fn continues_word(character: Char) -> Bool { "!\"#$%&'*+-./=?^_`\{|}~’".chars.has(character) }
+
+fn is_unspaced(character: Char) -> Bool {
+  // Japanese words often end in a long vowel mark, which Unicode assigns to no one script.
+  character is 'ー' | 'ｰ'
+    or unicode.script(character) is :han | :hiragana | :katakana | :thai | :lao | :khmer | :myanmar
+}

@@ -1,0 +1,69 @@
+const person = Trigger { character: '@', max_words: 3 }
+const topic = Trigger { character: '#', closers: ",。" }
+
+fn typed(text: Str) -> Text? { query_at_end([person, topic], text)?.text }
+
+fn opens(boundary: Boundary, before: Str) -> Bool {
+  query_at_end([Trigger { character: '@', boundary }], "{before}@a") is not none
+}
+
+test "a query runs from its trigger to the end, and is measured in bytes" {
+  expect query_at_end([person], "é @Zoë") == Query { trigger: '@', text: "Zoë", start: 3, end: 8 }
+  expect query_at_end([Trigger { character: '＠' }], "a\n＠b")
+    == Query { trigger: '＠', text: "b", start: 2, end: 6 }
+
+  expect typed("@") == ""
+  expect typed(each("", "no trigger", ":undeclared")) is none
+}
+
+test "a trigger in the middle of a word opens nothing" {
+  before = each("ada", "ada7", "zoë", "zoe\u{308}", "иван", "राम\u{940}", "민수", "x²", "a\u{ad}")
+  expect not opens(each(Boundary.all), before)
+}
+
+test "an email address or a link opens nothing" {
+  before = each("ada_", "c++", "ada.l-", "o’", "\"ada l\"", "https://example.com/")
+  expect not opens(each(Boundary.all), "see {before}")
+  expect typed("example.com/#top") is none
+}
+
+test "a word may start after punctuation, an emoji or any space" {
+  before = each("(", "\"", "**", "hi,", "cc:", "hi—", "你好，", "hi😀", "❤\u{fe0f}", "a\u{200b}")
+  expect opens(:word_start, before)
+  expect opens(:after_space, each("a\t", "a\u{a0}", "a\u{3000}", "a \u{200f}"))
+}
+
+test "each boundary rule allows one more place than the one before it" {
+  places = ["", "a\n", "a ", "a(", "你好"]
+  rule = each(0..5)
+  place = each(0..5)
+  expect opens(Boundary.all[rule], places[place]) == (place <= rule)
+}
+
+test "a script without spaces needs its own rule, which still ignores an email address" {
+  before = each("你好", "ユーザー", "สวัสดี", "你好!")
+  expect opens(:word_start_or_unspaced, before) and not opens(:word_start, before)
+  expect not opens(:word_start_or_unspaced, "请写信给ada")
+}
+
+test "a name may have as many words as its trigger allows" {
+  expect typed("@Ada ") == "Ada "
+  expect typed("@Ada K. O'Neil-Byron") == "Ada K. O'Neil-Byron"
+  expect typed("@Ada King Byron ") is none
+  expect typed("#bug ") is none
+}
+
+test "a leading space, a double space, a line break or a closer ends the query" {
+  expect typed(each("meet @ noon", "@Ada  ", "@Ada\n", "@Ada\rL", "@Ada\u{2028}L")) is none
+  expect typed(each("#bug,", "#bug。a")) is none
+  expect typed("@Byron, A") == "Byron, A"
+}
+
+test "only the last trigger at a boundary counts" {
+  expect typed("@Ada @Bo") == "Bo"
+  expect typed("@Ada #bug") == "bug"
+  expect typed("@Ada #bug x") is none
+  expect typed("@ada@example.com") == "ada@example.com"
+}
+
+expect typed("#\u{fe0f}\u{20e3}") is none
