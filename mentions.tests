@@ -1,0 +1,69 @@
+const triggers: List<Trigger> = [
+  Trigger { character: '@', max_words: 2 },
+  Trigger { character: '#' },
+]
+
+fn draft_of(text: Str) -> Draft {
+  var draft = Draft.new(triggers)
+  draft.insert(text)
+  draft
+}
+
+test "a trigger can't be whitespace, or be declared twice" {
+  expect Draft.new([Trigger { character: '\n' }]) fails :whitespace('\n')
+  expect Draft.new(triggers + [Trigger { character: '#' }]) fails :repeated('#')
+}
+
+test "the query follows typing and deleting" {
+  var draft = draft_of("Hi ")
+  expect draft.query() is none
+  draft.insert("@")
+  expect draft.query()?.text == ""
+  draft.insert("Ada L")
+  expect draft.query() == Query { trigger: '@', text: "Ada L", start: 3, end: 9 }
+  draft.insert(" ")
+  expect draft.query() is none
+  draft.replace(7, 10, "")
+  expect draft.query()?.text == "Ada"
+}
+
+test "the query follows the caret" {
+  var draft = draft_of("@Ada and #bug")
+  draft.move_caret(3)
+  expect draft.query()?.text == "Ad"
+  draft.move_caret(each(0, 9))
+  expect draft.query() is none
+  draft.move_caret(13)
+  expect draft.query()?.trigger == '#'
+}
+
+test "an edit before a trigger can put it in a word, or take it out of one" {
+  var draft = draft_of("@example")
+  draft.replace(0, 0, "ada")
+  draft.move_caret(11)
+  expect draft.query() is none
+  draft.replace(3, 3, " ")
+  draft.move_caret(12)
+  expect draft.query()?.text == "example"
+}
+
+test "a selection closes the query, and typing replaces it" {
+  var draft = draft_of("@Ada")
+  (anchor, caret) = each((2, 4), (4, 2))
+  draft.select(anchor, caret)
+  expect draft.query() is none
+  draft.insert("l")
+  expect draft.text == "@Al" and draft.query()?.text == "Al"
+}
+
+test "a bad position is refused, and changes nothing" {
+  before = draft_of("@é")
+  var draft = copy before
+  bad = each(-1, 2, 4, Int.min_value(), Int.max_value())
+  expect draft.move_caret(bad) fails BadRange { .. }
+  expect draft.select(bad, 1) fails BadRange { .. }
+  expect draft.replace(0, bad, "x") fails BadRange { .. }
+  expect draft.replace(bad, 3, "x") fails BadRange { .. }
+  expect draft.replace(1, 0, "x") fails BadRange { start: 1, end: 0 }
+  expect draft == before
+}
