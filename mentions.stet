@@ -39,6 +39,7 @@ pub type Draft {
   pub readonly text: Text = "",
   pub readonly anchor: Size = 0,  // The selection's other end. It's at the caret if there's none.
   pub readonly caret: Size = 0,
+  dismissed: List<Size> = [],  // The position of each trigger whose query was dismissed.
 }
 
 // Starts an empty message.
@@ -56,7 +57,14 @@ pub fn Draft.new(take triggers: List<Trigger>) -> Draft fails TriggerError {
 // Returns the query that's being typed at the caret. There's none while text is selected.
 pub fn Draft.query(self) -> Query? {
   if @anchor != @caret { return none }
-  rules.query_at_end(@triggers, @text[..@caret])
+  query = try rules.query_at_end(@triggers, @text[..@caret])
+  if @dismissed.has(query.start) { none } else { query }
+}
+
+// Closes the open query, if there is one. It stays closed until its trigger is deleted or typed
+// over, wherever the caret goes in the meantime.
+pub fn Draft.dismiss(edit self) {
+  if @query() is some(query) { @dismissed.push(query.start) }
 }
 
 pub fn Draft.move_caret(edit self, caret: Int) fails BadRange { @select(caret, caret) }
@@ -81,6 +89,16 @@ pub fn Draft.replace(edit self, start: Int, end: Int, inserted: Str) fails BadRa
 
 // Every change to the text goes through here.
 fn Draft.splice(edit self, start: Size, end: Size, inserted: Str) {
+  // Autocorrect and phone keyboards replace a whole word to change its end. That writes the same
+  // trigger back, which isn't a new one unless the user selected it and typed it again.
+  is_typed_over = start == min(@anchor, @caret) and end == max(@anchor, @caret)
+  rewritten = if is_typed_over { 0 } else { @text[start..end].common_prefix(inserted).size }
+  growth = inserted.size - (end - start)
+  @dismissed.retain(at => at < start + rewritten or at >= end)
+  for edit at in @dismissed {
+    if at >= end { at += growth }
+  }
+
   @text.replace_range(start, end, inserted)
   @caret = start + inserted.size
   @anchor = @caret

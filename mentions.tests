@@ -67,3 +67,65 @@ test "a bad position is refused, and changes nothing" {
   expect draft.replace(1, 0, "x") fails BadRange { start: 1, end: 0 }
   expect draft == before
 }
+
+fn dismissed_draft(text: Str) -> Draft {
+  var draft = draft_of(text)
+  expect draft.query() is not none
+  draft.dismiss()
+  draft
+}
+
+test "a dismissed query stays dismissed through typing, deleting and caret moves" {
+  var draft = dismissed_draft("Hi @A")
+  expect draft.query() is none
+  for key in ["d", "a", " ", "L"] {
+    draft.insert(key)
+    expect draft.query() is none
+  }
+
+  draft.replace(4, 9, "")
+  expect draft.text == "Hi @" and draft.query() is none
+  draft.move_caret(0)
+  draft.move_caret(4)
+  expect draft.query() is none
+}
+
+test "a dismissal moves with its trigger" {
+  var draft = dismissed_draft("Hi @Ada")
+  (start, end, inserted) = each((0, 0, "Oh! "), (0, 3, ""), (3, 3, "("), (0, 2, "Héllo"))
+  draft.replace(start, end, inserted)
+  draft.move_caret(draft.text.size)
+  expect draft.query() is none
+}
+
+test "a dismissal survives a keyboard that rewrites the whole word" {
+  var draft = dismissed_draft("Hi @ad")
+  draft.replace(3, 6, each("@ada", "@Ad", "@"))
+  expect draft.query() is none
+}
+
+test "a trigger that's typed again opens a query" {
+  var draft = dismissed_draft("@Ada")
+  if each(true, false) { draft.replace(0, 4, "") } else { draft.select(0, 4) }
+  draft.insert("@")
+  expect draft.query()?.start == 0
+}
+
+test "a dismissal is of one trigger, and doesn't uncover the one before it" {
+  var draft = dismissed_draft("@Ada @B")
+  expect draft.query() is none
+  draft.insert(" @C")
+  expect draft.query()?.text == "C"
+  draft.dismiss()
+  draft.move_caret(7)
+  expect draft.query() is none
+  draft.move_caret(4)
+  expect draft.query()?.text == "Ada"
+}
+
+test "dismissing does nothing when no query is open" {
+  var draft = draft_of("#bug ")
+  draft.dismiss()
+  draft.replace(4, 5, "")
+  expect draft.query()?.text == "bug"
+}
