@@ -1,5 +1,6 @@
 // Mentions inside a message. Tell a Draft about each edit and caret move in a text box, and it says
-// which query is open.
+// which query is open. Accepting a suggestion turns that query into a reference, which holds a
+// value of your own type.
 //
 // Every position is a byte offset into the draft's UTF-8 text, and a range leaves out its end.
 
@@ -33,17 +34,40 @@ BadRange is Shown {
   }
 }
 
+pub type AcceptError = no_query | empty_label
+
+AcceptError is Shown {
+  fn text(self) -> Text {
+    match self {
+      :no_query => "no query is open"
+      :empty_label => "a reference needs a label"
+    }
+  }
+}
+
+// An accepted suggestion, which the text shows as `label` at `start`.
+pub data Reference<Value: Owned> { start: Size, label: Text, value: Value }
+
+pub fn Reference.end(self) -> Int { @start + @label.size }
+
+// Whether the range has some of the reference in it, or is a position strictly inside it.
+fn Reference.overlaps(self, start: Size, end: Size) -> Bool { @start < end and start < @end() }
+
+// A part of the message. A reference has its label and its value.
+pub type Piece<Value: Owned> = text(Text) | reference(Text, Value)
+
 // A message that's being written.
-pub type Draft {
+pub type Draft<Value: Owned> {
   triggers: List<Trigger>,
   pub readonly text: Text = "",
   pub readonly anchor: Size = 0,  // The selection's other end. It's at the caret if there's none.
   pub readonly caret: Size = 0,
+  pub readonly references: List<Reference<Value>> = [],  // In the order of the text.
   dismissed: List<Size> = [],  // The position of each trigger whose query was dismissed.
 }
 
 // Starts an empty message.
-pub fn Draft.new(take triggers: List<Trigger>) -> Draft fails TriggerError {
+pub fn Draft.new(take triggers: List<Trigger>) -> Draft<Value> fails TriggerError {
   var seen = Set<Char>()
   for trigger in triggers {
     if trigger.character.is_space() { fail :whitespace(trigger.character) }
@@ -54,11 +78,37 @@ pub fn Draft.new(take triggers: List<Trigger>) -> Draft fails TriggerError {
   Draft { triggers }
 }
 
+// Returns the message in order. No piece is empty, and no two text pieces are neighbors.
+pub fn Draft.pieces<Value: Owned + Copy>(self) -> List<Piece<Value>> {
+  var pieces = List<Piece<Value>>(), done = 0
+  for reference in @references {
+    if done < reference.start { pieces.push(:text(@text[done..reference.start])) }
+    pieces.push(:reference(reference.label, reference.value))
+    done = reference.end()
+  }
+
+  if done < @text.size { pieces.push(:text(@text[done..])) }
+  pieces
+}
+
 // Returns the query that's being typed at the caret. There's none while text is selected.
 pub fn Draft.query(self) -> Query? {
   if @anchor != @caret { return none }
   query = try rules.query_at_end(@triggers, @text[..@caret])
-  if @dismissed.has(query.start) { none } else { query }
+  if @dismissed.has(query.start) { return none }
+  if @references.any(reference => reference.overlaps(query.start, query.end)) { return none }
+  query
+}
+
+// Replaces the open query, from its trigger to the caret, with a reference, and leaves the caret
+// after it. The label is all that's shown, so start it with the trigger if you want that kept.
+pub fn Draft.accept(edit self, label: Str, take value: Value) fails AcceptError {
+  query = @query() else fail :no_query
+  if label.is_empty() { fail :empty_label }
+
+  @splice(query.start, query.end, label)
+  index = @references.find_where(reference => reference.start >= query.start) else @references.size
+  @references.insert(index, Reference { start: query.start, label, value })
 }
 
 // Closes the open query, if there is one. It stays closed until its trigger is deleted or typed
@@ -87,8 +137,15 @@ pub fn Draft.replace(edit self, start: Int, end: Int, inserted: Str) fails BadRa
   @splice(start, end, inserted)
 }
 
-// Every change to the text goes through here.
+// Every change to the text goes through here. What's left of a reference that it cuts is plain
+// text.
 fn Draft.splice(edit self, start: Size, end: Size, inserted: Str) {
+  if start == end and inserted.is_empty() {
+    @caret = start
+    @anchor = start
+    return
+  }
+
   // Autocorrect and phone keyboards replace a whole word to change its end. That writes the same
   // trigger back, which isn't a new one unless the user selected it and typed it again.
   is_typed_over = start == min(@anchor, @caret) and end == max(@anchor, @caret)
@@ -97,6 +154,11 @@ fn Draft.splice(edit self, start: Size, end: Size, inserted: Str) {
   @dismissed.retain(at => at < start + rewritten or at >= end)
   for edit at in @dismissed {
     if at >= end { at += growth }
+  }
+
+  @references.retain(reference => not reference.overlaps(start, end))
+  for edit reference in @references {
+    if reference.start >= end { reference.start += growth }
   }
 
   @text.replace_range(start, end, inserted)

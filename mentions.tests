@@ -3,15 +3,15 @@ const triggers: List<Trigger> = [
   Trigger { character: '#' },
 ]
 
-fn draft_of(text: Str) -> Draft {
-  var draft = Draft.new(triggers)
+fn draft_of(text: Str) -> Draft<Int> {
+  var draft = Draft<Int>.new(triggers)
   draft.insert(text)
   draft
 }
 
 test "a trigger can't be whitespace, or be declared twice" {
-  expect Draft.new([Trigger { character: '\n' }]) fails :whitespace('\n')
-  expect Draft.new(triggers + [Trigger { character: '#' }]) fails :repeated('#')
+  expect Draft<Int>.new([Trigger { character: '\n' }]) fails :whitespace('\n')
+  expect Draft<Int>.new(triggers + [Trigger { character: '#' }]) fails :repeated('#')
 }
 
 test "the query follows typing and deleting" {
@@ -68,7 +68,7 @@ test "a bad position is refused, and changes nothing" {
   expect draft == before
 }
 
-fn dismissed_draft(text: Str) -> Draft {
+fn dismissed_draft(text: Str) -> Draft<Int> {
   var draft = draft_of(text)
   expect draft.query() is not none
   draft.dismiss()
@@ -128,4 +128,88 @@ test "dismissing does nothing when no query is open" {
   draft.dismiss()
   draft.replace(4, 5, "")
   expect draft.query()?.text == "bug"
+}
+
+// "Hi @Ada Lovelace, @Bo!", with references at 3..16 and 18..21.
+fn greeting() -> Draft<Int> {
+  var draft = draft_of("Hi @ada l")
+  draft.accept("@Ada Lovelace", 1)
+  draft.insert(", @")
+  draft.accept("@Bo", 2)
+  draft.insert("!")
+  draft
+}
+
+const ada: Piece<Int> = :reference("@Ada Lovelace", 1)
+const bo: Piece<Int> = :reference("@Bo", 2)
+
+test "the message is returned as text and references" {
+  expect greeting().text == "Hi @Ada Lovelace, @Bo!"
+  expect greeting().pieces() == [:text("Hi "), ada, :text(", "), bo, :text("!")]
+  expect draft_of("").pieces() == []
+}
+
+test "accepting replaces only the trigger and what's between it and the caret" {
+  var draft = draft_of("(@Anna) @An")
+  draft.move_caret(4)
+  draft.accept("Zoë", 7)
+  expect draft.pieces() == [:text("("), :reference("Zoë", 7), :text("na) @An")]
+  expect draft.caret == 5 and draft.query() is none
+}
+
+test "a reference can be accepted right before another" {
+  var draft = greeting()
+  draft.replace(18, 18, "#")
+  draft.accept("#bug", 3)
+  expect draft.pieces() == [:text("Hi "), ada, :text(", "), :reference("#bug", 3), bo, :text("!")]
+}
+
+test "accepting needs an open query and a label" {
+  (before, label, error) = each(
+    (draft_of("ada@example"), "@Ada", AcceptError.no_query),
+    (dismissed_draft("@ad"), "@Ada", AcceptError.no_query),
+    (draft_of("@ad"), "", AcceptError.empty_label),
+  )
+
+  var draft = copy before
+  expect draft.accept(label, 1) fails e and e == error
+  expect draft == before
+}
+
+test "no query opens in a reference, or reaches across one" {
+  var draft = greeting()
+  draft.move_caret(each(0..=22))
+  expect draft.query() is none
+
+  var crossed = draft_of("@a #")
+  crossed.accept("bug", 1)
+  crossed.insert("s")
+  expect crossed.query() is none
+}
+
+test "an edit beside a reference leaves it whole" {
+  var draft = greeting()
+  draft.replace(16, 18, "'s ")
+  draft.replace(3, 3, "dear ")
+  draft.replace(0, 3, "")
+  expect draft.pieces() == [:text("dear "), ada, :text("'s "), bo, :text("!")]
+}
+
+test "an edit that changes nothing cuts nothing" {
+  var draft = greeting()
+  draft.replace(5, 5, "")
+  expect draft.pieces() == greeting().pieces() and draft.caret == 5
+}
+
+test "a cut reference turns into plain text, and its query opens again" {
+  var draft = greeting()
+  draft.replace(15, 16, "")
+  expect draft.pieces() == [:text("Hi @Ada Lovelac, "), bo, :text("!")]
+  expect draft.query()?.text == "Ada Lovelac"
+}
+
+test "text that replaces a reference is plain, even if it's the same" {
+  var draft = greeting()
+  draft.replace(18, 21, "@Bo")
+  expect draft.pieces() == [:text("Hi "), ada, :text(", @Bo!")]
 }
