@@ -14,6 +14,9 @@ pub type Boundary = rules.Boundary
 pub type Trigger = rules.Trigger
 pub type Query = rules.Query
 
+// What becomes of a reference when an edit changes part of it.
+pub type OnCut = remove | to_text
+
 pub type TriggerError = repeated(Char) | whitespace(Char)
 
 TriggerError is Shown {
@@ -59,6 +62,7 @@ pub type Piece<Value: Owned> = text(Text) | reference(Text, Value)
 // A message that's being written.
 pub type Draft<Value: Owned> {
   triggers: List<Trigger>,
+  on_cut: OnCut,
   pub readonly text: Text = "",
   pub readonly anchor: Size = 0,  // The selection's other end. It's at the caret if there's none.
   pub readonly caret: Size = 0,
@@ -67,7 +71,8 @@ pub type Draft<Value: Owned> {
 }
 
 // Starts an empty message.
-pub fn Draft.new(take triggers: List<Trigger>) -> Draft<Value> fails TriggerError {
+pub fn Draft.new(take triggers: List<Trigger>, on_cut: OnCut = :remove) -> Draft<Value>
+    fails TriggerError {
   var seen = Set<Char>()
   for trigger in triggers {
     if trigger.character.is_space() { fail :whitespace(trigger.character) }
@@ -75,7 +80,7 @@ pub fn Draft.new(take triggers: List<Trigger>) -> Draft<Value> fails TriggerErro
     seen.add(trigger.character)
   }
 
-  Draft { triggers }
+  Draft { triggers, on_cut }
 }
 
 // Returns the message in order. No piece is empty, and no two text pieces are neighbors.
@@ -128,24 +133,42 @@ pub fn Draft.select(edit self, anchor: Int, caret: Int) fails BadRange {
 
 // Types or pastes at the caret, in place of any selection.
 pub fn Draft.insert(edit self, inserted: Str) {
-  @splice(min(@anchor, @caret), max(@anchor, @caret), inserted)
+  @apply_edit(min(@anchor, @caret), max(@anchor, @caret), inserted)
 }
 
-// Replaces `start..end`, and leaves the caret after what was inserted. To delete, insert "".
+// Replaces `start..end`, and leaves the caret after what was inserted. To delete, insert "". If
+// that removes a reference that it cut, more has changed than you asked for, so show `text` again.
 pub fn Draft.replace(edit self, start: Int, end: Int, inserted: Str) fails BadRange {
   check_range(@text, start, end)
-  @splice(start, end, inserted)
+  @apply_edit(start, end, inserted)
 }
 
-// Every change to the text goes through here. What's left of a reference that it cuts is plain
-// text.
-fn Draft.splice(edit self, start: Size, end: Size, inserted: Str) {
+fn Draft.apply_edit(edit self, start: Size, end: Size, inserted: Str) {
+  // An edit that changes nothing doesn't cut the reference that it's in.
   if start == end and inserted.is_empty() {
     @caret = start
     @anchor = start
     return
   }
 
+  match @on_cut {
+    :to_text => @splice(start, end, inserted)
+    :remove => @splice(@edge_before(start), @edge_after(end), inserted)
+  }
+}
+
+// These move a position that's inside a reference out to one of its edges.
+fn Draft.edge_before(self, at: Size) -> Size {
+  @references.first_where(reference => reference.overlaps(at, at))?.start else at
+}
+
+fn Draft.edge_after(self, at: Size) -> Size {
+  @references.first_where(reference => reference.overlaps(at, at))?.end() else at
+}
+
+// Every change to the text goes through here. What's left of a reference that it cuts is plain
+// text.
+fn Draft.splice(edit self, start: Size, end: Size, inserted: Str) {
   // Autocorrect and phone keyboards replace a whole word to change its end. That writes the same
   // trigger back, which isn't a new one unless the user selected it and typed it again.
   is_typed_over = start == min(@anchor, @caret) and end == max(@anchor, @caret)

@@ -3,8 +3,8 @@ const triggers: List<Trigger> = [
   Trigger { character: '#' },
 ]
 
-fn draft_of(text: Str) -> Draft<Int> {
-  var draft = Draft<Int>.new(triggers)
+fn draft_of(text: Str, on_cut: OnCut = :remove) -> Draft<Int> {
+  var draft = Draft<Int>.new(triggers, on_cut)
   draft.insert(text)
   draft
 }
@@ -131,8 +131,8 @@ test "dismissing does nothing when no query is open" {
 }
 
 // "Hi @Ada Lovelace, @Bo!", with references at 3..16 and 18..21.
-fn greeting() -> Draft<Int> {
-  var draft = draft_of("Hi @ada l")
+fn greeting(on_cut: OnCut = :remove) -> Draft<Int> {
+  var draft = draft_of("Hi @ada l", on_cut)
   draft.accept("@Ada Lovelace", 1)
   draft.insert(", @")
   draft.accept("@Bo", 2)
@@ -188,7 +188,7 @@ test "no query opens in a reference, or reaches across one" {
 }
 
 test "an edit beside a reference leaves it whole" {
-  var draft = greeting()
+  var draft = greeting(each(OnCut.all))
   draft.replace(16, 18, "'s ")
   draft.replace(3, 3, "dear ")
   draft.replace(0, 3, "")
@@ -196,20 +196,45 @@ test "an edit beside a reference leaves it whole" {
 }
 
 test "an edit that changes nothing cuts nothing" {
-  var draft = greeting()
+  var draft = greeting(each(OnCut.all))
   draft.replace(5, 5, "")
   expect draft.pieces() == greeting().pieces() and draft.caret == 5
 }
 
-test "a cut reference turns into plain text, and its query opens again" {
-  var draft = greeting()
+test "a cut reference can turn into plain text, and its query opens again" {
+  var draft = greeting(:to_text)
   draft.replace(15, 16, "")
   expect draft.pieces() == [:text("Hi @Ada Lovelac, "), bo, :text("!")]
   expect draft.query()?.text == "Ada Lovelac"
 }
 
 test "text that replaces a reference is plain, even if it's the same" {
-  var draft = greeting()
+  var draft = greeting(each(OnCut.all))
   draft.replace(18, 21, "@Bo")
   expect draft.pieces() == [:text("Hi "), ada, :text(", @Bo!")]
+}
+
+test "deleting any part of a reference removes it whole" {
+  var draft = greeting()
+  at = each(3..16)
+  draft.replace(at, at + 1, "")
+  expect draft.pieces() == [:text("Hi , "), bo, :text("!")] and draft.caret == 3
+}
+
+test "typing inside a reference cuts it" {
+  (on_cut, text, caret) =
+    each((OnCut.remove, "Hi @Ada Lovelace, x!", 19), (OnCut.to_text, "Hi @Ada Lovelace, @Bxo!", 21))
+
+  var draft = greeting(on_cut)
+  draft.move_caret(20)
+  draft.insert("x")
+  expect draft.text == text and draft.caret == caret
+  expect draft.references.map(reference => reference.value) == [1]
+}
+
+test "one edit can cut two references" {
+  (on_cut, text) = each((OnCut.remove, "Hi -!"), (OnCut.to_text, "Hi @Ada-o!"))
+  var draft = greeting(on_cut)
+  draft.replace(7, 20, "-")
+  expect draft.pieces() == [:text(text)]
 }
