@@ -6,6 +6,7 @@
 
 pub module
 
+import ./changes
 import ./triggers as rules
 
 pub type WordCount = rules.WordCount
@@ -133,7 +134,8 @@ pub fn Draft.select(edit self, anchor: Int, caret: Int) fails BadRange {
 
 // Types or pastes at the caret, in place of any selection.
 pub fn Draft.insert(edit self, inserted: Str) {
-  @apply_edit(min(@anchor, @caret), max(@anchor, @caret), inserted)
+  (start, end) = @selection()
+  @apply_edit(start, end, inserted)
 }
 
 // Replaces `start..end`, and leaves the caret after what was inserted. To delete, insert "". If
@@ -142,6 +144,26 @@ pub fn Draft.replace(edit self, start: Int, end: Int, inserted: Str) fails BadRa
   check_range(@text, start, end)
   @apply_edit(start, end, inserted)
 }
+
+// Reports an edit by the text and caret that it led to. If it looks like a key or a paste, this is
+// the same as `replace`. For anything else, such as a spelling fix away from the caret, the edit is
+// only a guess, so the text is kept as given, and references in the changed range become plain.
+pub fn Draft.set_text(edit self, text: Str, caret: Int) fails BadRange {
+  check_range(text, caret, caret)
+  if text != @text {
+    if changes.at_caret(@text, @selection(), text, caret) is some(change) {
+      @apply_edit(change.start, change.end, change.inserted)
+      return
+    }
+
+    guess = changes.smallest(@text, text)
+    @splice(guess.start, guess.end, guess.inserted)
+  }
+
+  @move_caret(caret)
+}
+
+fn Draft.selection(self) -> (Size, Size) { (min(@anchor, @caret), max(@anchor, @caret)) }
 
 fn Draft.apply_edit(edit self, start: Size, end: Size, inserted: Str) {
   // An edit that changes nothing doesn't cut the reference that it's in.
@@ -171,7 +193,7 @@ fn Draft.edge_after(self, at: Size) -> Size {
 fn Draft.splice(edit self, start: Size, end: Size, inserted: Str) {
   // Autocorrect and phone keyboards replace a whole word to change its end. That writes the same
   // trigger back, which isn't a new one unless the user selected it and typed it again.
-  is_typed_over = start == min(@anchor, @caret) and end == max(@anchor, @caret)
+  is_typed_over = (start, end) == @selection()
   rewritten = if is_typed_over { 0 } else { @text[start..end].common_prefix(inserted).size }
   growth = inserted.size - (end - start)
   @dismissed.retain(at => at < start + rewritten or at >= end)

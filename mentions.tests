@@ -238,3 +238,60 @@ test "one edit can cut two references" {
   draft.replace(7, 20, "-")
   expect draft.pieces() == [:text(text)]
 }
+
+test "a new text is read as the key that made it" {
+  var draft = greeting()
+  draft.set_text("Hi @Ada Lovelace, @Bo! #é", 26)
+  expect draft.query()?.text == "é"
+  draft.move_caret(16)
+  draft.set_text("Hi @Ada Lovelac, @Bo! #é", 15)
+  expect draft.pieces() == [:text("Hi , "), bo, :text("! #é")] and draft.caret == 3
+}
+
+test "the caret says which of two namesakes was deleted" {
+  var draft = draft_of("")
+  for id in [1, 2] {
+    draft.insert("@")
+    draft.accept("@Al", id)
+    draft.insert(" ")
+  }
+
+  (caret, survivor) = each((0, 2), (4, 1))
+  draft.set_text("@Al ", caret)
+  expect draft.pieces() == [:reference("@Al", survivor), :text(" ")]
+}
+
+test "a new text that was typed over the selection replaces all of it" {
+  var draft = greeting()
+  draft.select(18, 21)
+  draft.set_text("Hi @Ada Lovelace, @!", 19)
+  expect draft.pieces() == [:text("Hi "), ada, :text(", @!")] and draft.query()?.text == ""
+}
+
+test "a change away from the caret keeps the references and the dismissal that are after it" {
+  var draft = greeting()
+  draft.insert(" #a")
+  draft.dismiss()
+  draft.set_text("Hello @Ada Lovelace, @Bo! #a", 28)
+  expect draft.pieces() == [:text("Hello "), ada, :text(", "), bo, :text("! #a")]
+  expect draft.caret == 28 and draft.query() is none
+}
+
+test "a guessed edit never deletes text that the box shows" {
+  var draft = greeting()
+  draft.set_text("Hi @Ada Lovelace, @Cy!", 21)
+  expect draft.pieces() == [:text("Hi "), ada, :text(", @Cy!")]
+}
+
+test "the same text only moves the caret" {
+  var draft = greeting()
+  draft.select(3, 16)
+  draft.set_text(greeting().text, 16)
+  expect draft.pieces() == greeting().pieces() and draft.anchor == 16 and draft.caret == 16
+}
+
+test "a new text with a bad caret is refused" {
+  var draft = greeting()
+  expect draft.set_text("é", each(-1, 1, 3)) fails BadRange { .. }
+  expect draft == greeting()
+}
