@@ -38,15 +38,17 @@ BadRange is Shown {
   }
 }
 
-pub type AcceptError = no_query | empty_label
+pub data NoQuery {}
 
-AcceptError is Shown {
-  fn text(self) -> Text {
-    match self {
-      :no_query => "no query is open"
-      :empty_label => "a reference needs a label"
-    }
-  }
+NoQuery is Shown {
+  fn text(self) -> Text { "no query is open" }
+}
+
+// A reference with no label would notify someone who can't be seen in the message.
+pub data EmptyLabel {}
+
+EmptyLabel is Shown {
+  fn text(self) -> Text { "a reference needs a label" }
 }
 
 // An accepted suggestion, which the text shows as `label` at `start`.
@@ -97,6 +99,25 @@ pub fn Draft.pieces<Value: Owned + Copy>(self) -> List<Piece<Value>> {
   pieces
 }
 
+// Starts over with a saved message, or with none, and puts the caret at its end.
+pub fn Draft.load(edit self, take pieces: List<Piece<Value>>) fails EmptyLabel {
+  var text = "", references = List<Reference<Value>>()
+  for piece in take pieces {
+    match take piece {
+      :text(plain) => text.add(plain)
+      :reference(label, value) => {
+        if label.is_empty() { fail EmptyLabel {} }
+        start = text.size
+        text.add(label)
+        references.push(Reference { start, label, value })
+      }
+    }
+  }
+
+  caret = text.size
+  self = Draft { triggers: @triggers, on_cut: @on_cut, text, anchor: caret, caret, references }
+}
+
 // Returns the query that's being typed at the caret. There's none while text is selected.
 pub fn Draft.query(self) -> Query? {
   if @anchor != @caret { return none }
@@ -108,9 +129,9 @@ pub fn Draft.query(self) -> Query? {
 
 // Replaces the open query, from its trigger to the caret, with a reference, and leaves the caret
 // after it. The label is all that's shown, so start it with the trigger if you want that kept.
-pub fn Draft.accept(edit self, label: Str, take value: Value) fails AcceptError {
-  query = @query() else fail :no_query
-  if label.is_empty() { fail :empty_label }
+pub fn Draft.accept(edit self, label: Str, take value: Value) fails NoQuery | EmptyLabel {
+  query = @query() else fail NoQuery {}
+  if label.is_empty() { fail EmptyLabel {} }
 
   @splice(query.start, query.end, label)
   index = @references.find_where(reference => reference.start >= query.start) else @references.size

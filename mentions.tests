@@ -164,16 +164,18 @@ test "a reference can be accepted right before another" {
   expect draft.pieces() == [:text("Hi "), ada, :text(", "), :reference("#bug", 3), bo, :text("!")]
 }
 
-test "accepting needs an open query and a label" {
-  (before, label, error) = each(
-    (draft_of("ada@example"), "@Ada", AcceptError.no_query),
-    (dismissed_draft("@ad"), "@Ada", AcceptError.no_query),
-    (draft_of("@ad"), "", AcceptError.empty_label),
-  )
-
+test "accepting needs an open query" {
+  before = each(draft_of("ada@example"), dismissed_draft("@ad"))
   var draft = copy before
-  expect draft.accept(label, 1) fails e and e == error
+  expect draft.accept("@Ada", 1) fails NoQuery {}
   expect draft == before
+}
+
+test "a reference needs a label" {
+  var draft = draft_of("@ad")
+  expect draft.accept("", 1) fails EmptyLabel {}
+  expect draft.load([ada, :reference("", 1)]) fails EmptyLabel {}
+  expect draft == draft_of("@ad")
 }
 
 test "no query opens in a reference, or reaches across one" {
@@ -294,4 +296,18 @@ test "a new text with a bad caret is refused" {
   var draft = greeting()
   expect draft.set_text("é", each(-1, 1, 3)) fails BadRange { .. }
   expect draft == greeting()
+}
+
+test "a saved message can be edited again" {
+  var draft = dismissed_draft("@x")
+  draft.load(greeting().pieces())
+  expect draft == greeting()
+}
+
+test "loading joins text pieces, and loading nothing clears the draft" {
+  var draft = greeting()
+  draft.load([:text(""), ada, bo, :text("a"), :text("b")])
+  expect draft.pieces() == [ada, bo, :text("ab")]
+  draft.load([])
+  expect draft == draft_of("")
 }
