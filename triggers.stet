@@ -51,14 +51,17 @@ pub fn query_at_end(triggers: [Trigger], text: Str) -> Query? {
 fn last_opener(triggers: [Trigger], text: Str) -> (Size, Trigger)? {
   // No query crosses a line break, so earlier lines needn't be read.
   line_break = text.bytes.find_last('\n') else 0
-  var context = Context.message_start, opener: (Size, Trigger)? = none
+  var context = Context.message_start, previous: Char? = none, opener: (Size, Trigger)? = none
   for (offset, character) in unicode.char_indices(text[line_break..]) {
-    if triggers.first_where(each => each.character == character) is some(trigger)
+    // Only the first of a run can open, so the second colon of "std::vec" is still in its word.
+    if previous != character
+        and triggers.first_where(each => each.character == character) is some(trigger)
         and allows(trigger.boundary, context) {
       opener = (line_break + offset, trigger)
     }
 
     context = context.after(character)
+    previous = character
   }
 
   opener
@@ -111,9 +114,9 @@ fn is_mark(character: Char) -> Bool {
   unicode.category(character) is :nonspacing_mark | :spacing_mark | :enclosing_mark
 }
 
-// The punctuation that an email address may have before its at sign, and the curly apostrophe that
+// The punctuation that an email address may have up to its at sign, and the curly apostrophe that
 // keyboards put for the straight one. It also covers links, such as "example.com/@ada".
-fn continues_word(character: Char) -> Bool { "!\"#$%&'*+-./=?^_`\{|}~’".chars.has(character) }
+fn continues_word(character: Char) -> Bool { "!\"#$%&'*+-./=?@^_`\{|}~’".chars.has(character) }
 
 fn is_unspaced(character: Char) -> Bool {
   // Japanese words often end in a long vowel mark, which Unicode assigns to no one script.

@@ -27,6 +27,12 @@ test "an email address or a link opens nothing" {
   expect typed("example.com/#top") is none
 }
 
+test "a trigger in a word doesn't let the next one open" {
+  expect typed(each("ada@@", "ada@#a")) is none
+  expect query_at_end([Trigger { character: ':' }], "std::vec") is none
+  expect typed("@@a") == "@a"
+}
+
 test "a word may start after punctuation, an emoji or any space" {
   before = each("(", "\"", "**", "hi,", "cc:", "hi—", "你好，", "hi😀", "❤\u{fe0f}", "a\u{200b}")
   expect opens(:word_start, before)
