@@ -1,0 +1,234 @@
+// Compares a Draft with a slow model, in which each character carries what's known about it, so
+// that there are no offsets to keep up to date.
+import mentions { Draft, OnCut, Piece, Query, Trigger }
+
+// With so few keys, random steps often make a query, a word or an address.
+table Key | character: Char {
+  at      | '@'
+  hash    | '#'
+  letter  | 'a'
+  accent  | 'é'
+  space   | ' '
+  newline | '\n'
+  dot     | '.'
+  comma   | ','
+  emoji   | '😀'
+}
+
+// A number picks one of the positions between characters.
+type Step =
+  | type_keys(List<Key>)
+  | start_query(Key)
+  | backspace
+  | replace(u8, u8, List<Key>)
+  | move_caret(u8)
+  | select(u8, u8)
+  | dismiss
+  | accept(Key, List<Key>)
+
+// Each reference has its own id, which is also its value.
+data Cell { character: Char, reference: Int? = none, is_dismissed: Bool = false }
+
+data Model { on_cut: OnCut, cells: List<Cell> = [], anchor: Int = 0, caret: Int = 0 }
+
+fn cells_of(keys: [Key], reference: Int? = none) -> List<Cell> {
+  keys.map(key => Cell { character: key.character, reference })
+}
+
+fn text_of(cells: [Cell]) -> Text { Text.from_chars(cells.map(cell => cell.character)) }
+
+fn Model.position(self, pick: u8) -> Int { Int(pick) % (@cells.size + 1) }
+
+fn Model.offset(self, position: Int) -> Int { text_of(@cells[..position]).size }
+
+fn Model.is_inside_reference(self, position: Int) -> Bool {
+  0 < position < @cells.size
+    and @cells[position].reference is not none
+    and @cells[position - 1].reference == @cells[position].reference
+}
+
+fn Model.replace(edit self, from: Int, to: Int, take inserted: List<Cell>) {
+  var start = from, end = to
+  if start < end or not inserted.is_empty() {
+    cut = [start, end].filter(at => @is_inside_reference(at)).map(at => @cells[at].reference)
+    while @on_cut is :remove and @is_inside_reference(start) { start -= 1 }
+    while @on_cut is :remove and @is_inside_reference(end) { end += 1 }
+    for edit cell in @cells {
+      if cut.has(cell.reference) { cell.reference = none }
+    }
+  }
+
+  if (start, end) != (min(@anchor, @caret), max(@anchor, @caret)) {
+    for at in 0..min(end - start, inserted.size) {
+      if inserted[at].character != @cells[start + at].character { break }
+      inserted[at].is_dismissed = @cells[start + at].is_dismissed
+    }
+  }
+
+  @cells = @cells[..start] + inserted + @cells[end..]
+  @caret = start + inserted.size
+  @anchor = @caret
+}
+
+// The at sign starts a word, and its query may have two. The hash follows a space, and has one.
+fn Model.is_opener(self, position: Int) -> Bool {
+  before = text_of(@cells[..position])
+  word = before.trim_end_chars(ascii_set("@#."))
+  match @cells[position].character {
+    '@' => not word.ends_with("a") and not word.ends_with("é") and not before.ends_with("@")
+    '#' => before.is_empty() or before.ends_with(" ") or before.ends_with("\n")
+    else => false
+  }
+}
+
+fn Model.query_start(self) -> Int? {
+  if @anchor != @caret { return none }
+  for start in reverse 0..@caret {
+    if not @is_opener(start) { continue }
+    typed = text_of(@cells[start + 1..@caret])
+    is_name = if @cells[start].character == '@' {
+      typed.count(" ") <= 1 and not typed.starts_with(" ")
+    } else {
+      not typed.contains(" ") and not typed.contains(",")
+    }
+
+    is_plain = @cells[start..@caret].all(cell => cell.reference is none)
+    is_open = is_name and is_plain and not typed.contains("\n") and not @cells[start].is_dismissed
+    return if is_open { start } else { none }
+  }
+
+  none
+}
+
+fn Model.query(self) -> Query? {
+  start = try @query_start()
+  Query {
+    trigger: @cells[start].character,
+    text: text_of(@cells[start + 1..@caret]),
+    start: @offset(start),
+    end: @offset(@caret),
+  }
+}
+
+fn Model.pieces(self) -> List<Piece<Int>> {
+  var pieces = List<Piece<Int>>()
+  for run in @cells.chunks_by(cell => cell.reference) {
+    text = text_of(run)
+    pieces.push(if run[0].reference is some(id) { :reference(text, id) } else { :text(text) })
+  }
+
+  pieces
+}
+
+fn replace_in_both(edit draft: Draft<Int>, edit model: Model, start: Int, end: Int, keys: [Key]) {
+  draft.replace(model.offset(start), model.offset(end), text_of(cells_of(keys)))
+  model.replace(start, end, cells_of(keys))
+}
+
+fn type_in_both(edit draft: Draft<Int>, edit model: Model, keys: [Key]) {
+  draft.insert(text_of(cells_of(keys)))
+  model.replace(min(model.anchor, model.caret), max(model.anchor, model.caret), cells_of(keys))
+}
+
+fn take_step(edit draft: Draft<Int>, edit model: Model, step: Step, id: Int) {
+  match step {
+    :type_keys(keys) => type_in_both(edit draft, edit model, keys.first_items(4))
+    :start_query(key) => type_in_both(edit draft, edit model, [:space, :at, key])
+    :backspace => replace_in_both(edit draft, edit model, max(model.caret - 1, 0), model.caret, [])
+    :replace(first, second, keys) => {
+      (a, b) = (model.position(first), model.position(second))
+      replace_in_both(edit draft, edit model, min(a, b), max(a, b), keys.first_items(4))
+    }
+    :move_caret(pick) => {
+      model.caret = model.position(pick)
+      model.anchor = model.caret
+      draft.move_caret(model.offset(model.caret))
+    }
+    :select(anchor, caret) => {
+      model.anchor = model.position(anchor)
+      model.caret = model.position(caret)
+      draft.select(model.offset(model.anchor), model.offset(model.caret))
+    }
+    :dismiss => {
+      draft.dismiss()
+      if model.query_start() is some(start) { model.cells[start].is_dismissed = true }
+    }
+    :accept(first, rest) => {
+      label = cells_of([first] + rest.first_items(4), id)
+      if model.query_start() is some(start) {
+        draft.accept(text_of(label), id)
+        model.replace(start, model.caret, label)
+      } else {
+        expect draft.accept(text_of(label), id) fails mentions.NoQuery {}
+      }
+    }
+  }
+}
+
+// Takes the steps in a new draft and a new model, which have to agree after each one.
+fn after_steps(on_cut: OnCut, steps: [Step]) -> (Draft<Int>, Model) {
+  person = Trigger { character: '@', max_words: 2 }
+  topic = Trigger { character: '#', boundary: :after_space, closers: "," }
+  var draft = Draft<Int>.new([person, topic], on_cut), model = Model { on_cut }
+  for id, step in steps {
+    take_step(edit draft, edit model, step, id)
+    expect draft.text == text_of(model.cells) and draft.pieces() == model.pieces()
+    expect draft.anchor == model.offset(model.anchor) and draft.caret == model.offset(model.caret)
+    expect draft.query() == model.query()
+  }
+
+  (draft, model)
+}
+
+// Gives random steps two references and a dismissed query to work on.
+const opening: List<Step> = [
+  :start_query(:letter),
+  :accept(:at, [:accent, :space, :letter]),
+  :start_query(:accent),
+  :dismiss,
+  :start_query(:letter),
+  :accept(:at, [:accent, :space, :letter]),
+]
+
+test "a draft agrees with the model" (on_cut: OnCut, is_empty_at_first: Bool, steps: List<Step>) {
+  var (draft, model) = after_steps(on_cut, if is_empty_at_first { steps } else { opening + steps })
+
+  // A dismissal that's out of place only shows when the caret is after it.
+  for position in 0..=model.cells.size {
+    model.caret = position
+    model.anchor = position
+    draft.move_caret(model.offset(position))
+    expect draft.query() == model.query()
+  }
+}
+
+test "typing gives the same draft by its new text" (
+  on_cut: OnCut,
+  steps: List<Step>,
+  keys: List<Key>,
+) {
+  var (draft, model) = after_steps(on_cut, opening + steps)
+  (start, end) = (min(model.anchor, model.caret), max(model.anchor, model.caret))
+  head = text_of(model.cells[..start] + cells_of(keys))
+  text = head + text_of(model.cells[end..])
+  if text == draft.text { return }  // That's read as a caret move.
+
+  var reported = copy draft
+  reported.set_text(text, head.size)
+  type_in_both(edit draft, edit model, keys)
+  expect reported == draft
+}
+
+test "any new text is kept as given, if cuts leave plain text" (
+  steps: List<Step>,
+  head: List<Key>,
+  tail: List<Key>,
+  pick: u8,
+) {
+  var (draft, model) = after_steps(:to_text, opening + steps)
+  cells = cells_of(head) + model.cells[model.position(pick)..] + cells_of(tail)
+  caret = text_of(cells[..Int(pick) % (cells.size + 1)]).size
+  draft.set_text(text_of(cells), caret)
+  expect draft.text == text_of(cells) and draft.caret == caret
+  expect draft.references.all(each => draft.text.slice(each.start, each.end()) == each.label)
+}
