@@ -10,7 +10,6 @@ import ./changes
 import ./triggers as rules
 
 pub type WordCount = rules.WordCount
-
 pub type Boundary = rules.Boundary
 pub type Trigger = rules.Trigger
 pub type Query = rules.Query
@@ -72,6 +71,9 @@ pub type Draft<Value: Owned> {
   pub readonly references: List<Reference<Value>> = [],  // In the order of the text.
   dismissed: List<Size> = [],  // The position of each trigger whose query was dismissed.
 }
+  // A reference is never left in part: the text shows its whole label, which no other shares.
+  claim every reference in @references { reference.is_shown_in(@text.bytes) }
+  claim are_in_order(@references)
 
 // Starts an empty message.
 pub fn Draft.new(take triggers: List<Trigger>, on_cut: OnCut = :remove) -> Draft<Value>
@@ -103,6 +105,9 @@ pub fn Draft.pieces<Value: Owned + Copy>(self) -> List<Piece<Value>> {
 pub fn Draft.load(edit self, take pieces: List<Piece<Value>>) fails EmptyLabel {
   var text = "", references = List<Reference<Value>>()
   for piece in take pieces {
+    invariant every reference in references { reference.is_shown_in(text.bytes) }
+    invariant are_in_order(references)
+
     match take piece {
       :text(plain) => text.add(plain)
       :reference(label, value) => {
@@ -114,8 +119,11 @@ pub fn Draft.load(edit self, take pieces: List<Piece<Value>>) fails EmptyLabel {
     }
   }
 
-  caret = text.size
-  self = Draft { triggers: @triggers, on_cut: @on_cut, text, anchor: caret, caret, references }
+  @text = text
+  @references = references
+  @dismissed.clear()
+  @caret = @text.size
+  @anchor = @caret
 }
 
 // Returns the query that's being typed at the caret. There's none while text is selected.
@@ -234,4 +242,20 @@ fn Draft.splice(edit self, start: Size, end: Size, inserted: Str) {
 
 fn check_range(text: Str, start: Int, end: Int) fails BadRange {
   if text.slice(start, end) is none { fail BadRange { start, end } }
+}
+
+// The claims above are written in terms of these definitions, which are never compiled.
+
+spec fn Reference.is_shown_in(self, text: [u8]) -> Bool {
+  @label.size > 0
+    and @start + @label.size <= text.size
+    and text[@start..@start + @label.size] == @label.bytes
+}
+
+spec fn are_in_order<Value: Owned>(references: [Reference<Value>]) -> Bool {
+  every later in 0..references.size {
+    every earlier in 0..later {
+      references[earlier].start + references[earlier].label.size <= references[later].start
+    }
+  }
 }
