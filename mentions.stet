@@ -128,6 +128,8 @@ pub fn Draft.load(edit self, take pieces: List<Piece<Value>>) fails EmptyLabel {
 
 // Returns the query that's being typed at the caret. There's none while text is selected.
 pub fn Draft.query(self) -> Query? {
+  claim if result is some(open) { open.start < open.end and open.end == @caret }
+
   if @anchor != @caret { return none }
   query = try rules.query_at_end(@triggers, @text[..@caret])
   if @dismissed.has(query.start) { return none }
@@ -138,6 +140,15 @@ pub fn Draft.query(self) -> Query? {
 // Replaces the open query, from its trigger to the caret, with a reference, and leaves the caret
 // after it. The label is all that's shown, so start it with the trigger if you want that kept.
 pub fn Draft.accept(edit self, label: Str, take value: Value) fails NoQuery | EmptyLabel {
+  claim fails == ((old self).query() is none or label.is_empty())
+  claim if fails { identical(self, old self) }
+  claim if succeeds and (old self).query() is some(open) {
+    @has_replaced(old self, open.start, open.end, label)
+      and @has_reference(open.start, label, old value)
+      and @has_kept_others(old self, open.start, open.end)
+      and @references.size == old @references.size + 1
+  }
+
   query = @query() else fail NoQuery {}
   if label.is_empty() { fail EmptyLabel {} }
 
@@ -170,6 +181,26 @@ pub fn Draft.insert(edit self, inserted: Str) {
 // Replaces `start..end`, and leaves the caret after what was inserted. To delete, insert "". If
 // that removes a reference that it cut, more has changed than you asked for, so show `text` again.
 pub fn Draft.replace(edit self, start: Int, end: Int, inserted: Str) fails BadRange {
+  claim fails
+    == not (start <= end and (old @text).is_boundary(start) and (old @text).is_boundary(end))
+  claim if fails { identical(self, old self) }
+  claim if succeeds { @has_kept_others(old self, start, end) }
+  claim @references.size <= old @references.size
+
+  // The edit is made as given, unless it cuts a reference that has to go whole.
+  claim if succeeds {
+    if @on_cut is :to_text or (start == end and inserted.is_empty()) {
+      @has_replaced(old self, start, end, inserted)
+    } else {
+      @has_replaced(
+        old self,
+        (old self).widened_start(start),
+        (old self).widened_end(end),
+        inserted,
+      )
+    }
+  }
+
   check_range(@text, start, end)
   @apply_edit(start, end, inserted)
 }
@@ -258,4 +289,44 @@ spec fn are_in_order<Value: Owned>(references: [Reference<Value>]) -> Bool {
       references[earlier].start + references[earlier].label.size <= references[later].start
     }
   }
+}
+
+// The text is `before`'s with only `start..end` replaced, and the caret is after what was inserted.
+spec fn Draft.has_replaced(
+  self,
+  before: Draft<Value>,
+  start: Int,
+  end: Int,
+  inserted: Str,
+) -> Bool {
+  0 <= start <= end <= before.text.size
+    and @text.bytes == before.text.bytes[..start] + inserted.bytes + before.text.bytes[end..]
+    and @caret == start + inserted.size
+}
+
+spec fn Draft.has_reference(self, start: Int, label: Str, value: Value) -> Bool {
+  any each in @references {
+    each.start == start and each.label == label and identical(each.value, value)
+  }
+}
+
+// Each of `before`'s references outside `start..end` is still here, and has moved with its text.
+spec fn Draft.has_kept_others(self, before: Draft<Value>, start: Int, end: Int) -> Bool {
+  every each in before.references {
+    if each.start + each.label.size <= start {
+      @has_reference(each.start, each.label, each.value)
+    } else if each.start >= end {
+      @has_reference(each.start + @text.size - before.text.size, each.label, each.value)
+    }
+  }
+}
+
+spec fn Draft.widened_start(self, at: Int) -> Int {
+  @references.first_where(each => each.start < at < each.start + each.label.size)?.start else at
+}
+
+spec fn Draft.widened_end(self, at: Int) -> Int {
+  around =
+    @references.first_where(each => each.start < at < each.start + each.label.size) else return at
+  around.start + around.label.size
 }
