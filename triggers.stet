@@ -49,15 +49,26 @@ pub fn query_at_end(triggers: [Trigger], text: Str) -> Query? {
 
 // Reads forward, since looking back from each trigger would take quadratic time on "a#####…".
 fn last_opener(triggers: [Trigger], text: Str) -> (Size, Trigger)? {
+  claim if result is some((start, _)) { not follows_letter_or_digit(text, start) }
+
   // No query crosses a line break, so earlier lines needn't be read.
-  line_break = text.bytes.find_last('\n') else 0
-  var context = Context.message_start, previous: Char? = none, opener: (Size, Trigger)? = none
-  for (offset, character) in unicode.char_indices(text[line_break..]) {
+  line_start = text.bytes.find_last('\n').map(at => at + 1) else 0
+  var context: Context = if line_start == 0 { :message_start } else { :line_start }
+  var previous: Char? = none, opener: (Size, Trigger)? = none
+  var rest = text[line_start..]
+  loop {
+    invariant rest.size <= text.size and rest.bytes == text.bytes[text.size - rest.size..]
+    invariant if opener is some((start, _)) { not follows_letter_or_digit(text, start) }
+    invariant if follows_letter_or_digit(text, text.size - rest.size) { context is :word }
+
+    at = text.size - rest.size
+    character = rest.next_char() else break
+
     // Only the first of a run can open, so the second colon of "std::vec" is still in its word.
     if previous != character
         and triggers.first_where(each => each.character == character) is some(trigger)
         and allows(trigger.boundary, context) {
-      opener = (line_break + offset, trigger)
+      opener = (at, trigger)
     }
 
     context = context.after(character)
@@ -87,6 +98,7 @@ fn Trigger.admits(self, typed: Str) -> Bool {
 }
 
 fn Context.after(self, character: Char) -> Context {
+  if character is 'a'..='z' | 'A'..='Z' | '0'..='9' { return :word }  // This needs no table.
   if is_letter_or_number(character) {
     return if is_unspaced(character) { :unspaced_word } else { :word }
   }
@@ -122,4 +134,9 @@ fn is_unspaced(character: Char) -> Bool {
   // Japanese words often end in a long vowel mark, which Unicode assigns to no one script.
   character is 'ー' | 'ｰ'
     or unicode.script(character) is :han | :hiragana | :katakana | :thai | :lao | :khmer | :myanmar
+}
+
+// Whether the character before `at` is an ASCII letter or digit.
+pub spec fn follows_letter_or_digit(text: Str, at: Int) -> Bool {
+  0 < at <= text.size and text[at - 1] is 'a'..='z' | 'A'..='Z' | '0'..='9'
 }
