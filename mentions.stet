@@ -161,6 +161,8 @@ pub fn Draft.accept(edit self, label: Str, take value: Value) fails NoQuery | Em
 // Closes the open query, if there is one. It stays closed until its trigger is deleted or typed
 // over, wherever the caret goes in the meantime.
 pub fn Draft.dismiss(edit self) {
+  claim @query() is none
+
   if @query() is some(query) { @dismissed.push(query.start) }
 }
 
@@ -330,4 +332,12 @@ spec fn Draft.widened_end(self, at: Int) -> Int {
   around =
     @references.first_where(each => each.start < at < each.start + each.label.size) else return at
   around.start + around.label.size
+}
+
+// The trigger at `start` is dismissed, and the caret is after it, with nothing selected or cut.
+internal spec fn Draft.is_typing_after_dismissed(self, start: Int) -> Bool {
+  (any at in @dismissed { at == start })
+    and start < @caret
+    and @anchor == @caret
+    and every each in @references { not (each.start < @caret < each.start + each.label.size) }
 }
