@@ -90,8 +90,13 @@ pub fn Draft.new(take triggers: List<Trigger>, on_cut: OnCut = :remove) -> Draft
 
 // Returns the message in order. No piece is empty, and no two text pieces are neighbors.
 pub fn Draft.pieces<Value: Owned + Copy>(self) -> List<Piece<Value>> {
+  claim spelled(result) == @text.bytes
+
   var pieces = List<Piece<Value>>(), done = 0
-  for reference in @references {
+  for index, reference in @references {
+    invariant 0 <= done <= @text.size and spelled(pieces) == @text.bytes[..done]
+    invariant done == if index == 0 { 0 } else { @references[index - 1].end() }
+
     if done < reference.start { pieces.push(:text(@text[done..reference.start])) }
     pieces.push(:reference(reference.label, reference.value))
     done = reference.end()
@@ -103,6 +108,8 @@ pub fn Draft.pieces<Value: Owned + Copy>(self) -> List<Piece<Value>> {
 
 // Starts over with a saved message, or with none, and puts the caret at its end.
 pub fn Draft.load(edit self, take pieces: List<Piece<Value>>) fails EmptyLabel {
+  claim if fails { identical(self, old self) }
+
   var text = "", references = List<Reference<Value>>()
   for piece in take pieces {
     invariant every reference in references { reference.is_shown_in(text.bytes) }
@@ -166,10 +173,18 @@ pub fn Draft.dismiss(edit self) {
   if @query() is some(query) { @dismissed.push(query.start) }
 }
 
-pub fn Draft.move_caret(edit self, caret: Int) fails BadRange { @select(caret, caret) }
+pub fn Draft.move_caret(edit self, caret: Int) fails BadRange {
+  claim fails == not @text.is_boundary(caret)
+  claim if fails { identical(self, old self) }
+
+  @select(caret, caret)
+}
 
 // Selects the text between two positions, which may be in either order.
 pub fn Draft.select(edit self, anchor: Int, caret: Int) fails BadRange {
+  claim fails == not (@text.is_boundary(anchor) and @text.is_boundary(caret))
+  claim if fails { identical(self, old self) }
+
   check_range(@text, min(anchor, caret), max(anchor, caret))
   @anchor = anchor
   @caret = caret
@@ -212,6 +227,9 @@ pub fn Draft.replace(edit self, start: Int, end: Int, inserted: Str) fails BadRa
 // the same as `replace`. For anything else, such as a spelling fix away from the caret, the edit is
 // only a guess, so the text is kept as given, and references in the changed range become plain.
 pub fn Draft.set_text(edit self, text: Str, caret: Int) fails BadRange {
+  claim fails == not text.is_boundary(caret)
+  claim if fails { identical(self, old self) }
+
   check_range(text, caret, caret)
   if text != @text {
     if changes.at_caret(@text, @selection(), text, caret) is some(change) {
@@ -340,4 +358,11 @@ internal spec fn Draft.is_typing_after_dismissed(self, start: Int) -> Bool {
     and start < @caret
     and @anchor == @caret
     and every each in @references { not (each.start < @caret < each.start + each.label.size) }
+}
+
+spec fn spelled<Value: Owned>(pieces: [Piece<Value>]) -> [u8] {
+  last = pieces.last() else return []
+  spelled(pieces[..pieces.size - 1]) + match last {
+    :text(text) | :reference(text, _) => text.bytes
+  }
 }
