@@ -13,3 +13,16 @@
 5. An edit changes no other text, and no reference that it doesn't touch.
 6. The pieces spell exactly the message that I see.
 7. A call that's refused changes nothing.
+
+## Other rules
+- Only the last trigger before the caret that's at its boundary counts. When its query is closed or dismissed, an earlier one doesn't take over.
+- Of a run of one trigger, only the first can open, so `@@a` is a query for `@a`.
+- Punctuation that an email address may contain continues a word, so `thanks!@ada` opens nothing.
+- A trigger that's followed by a combining mark, as in the keycap emoji for #, opens nothing.
+- No query is open while text is selected, or if it would cover any of a reference.
+- Moving the caret back into a query that wasn't dismissed opens it again. So does turning a reference into plain text.
+- The caret may be inside a reference, since it's the caller's. Typing there cuts the reference.
+- An edit that covers a whole reference replaces it with plain text, even if that's the same text.
+- An edit that writes a dismissed trigger back in place, as autocorrect does, keeps it dismissed, unless it replaces the selection.
+- If `set_text` is given a change that no key or paste at the caret explains, it keeps the text as given. Between the first and last difference, references become plain text and dismissals are forgotten.
+- A trigger can't be declared twice, and a reference's label can't be empty.
