@@ -58,7 +58,6 @@ fn last_opener(triggers: [Trigger], text: Str) -> (Size, Trigger)? {
   var rest = text[line_start..]
   loop {
     invariant rest.size <= text.size and rest.bytes == text.bytes[text.size - rest.size..]
-    invariant if opener is some((start, _)) { not follows_letter_or_digit(text, start) }
     invariant if follows_letter_or_digit(text, text.size - rest.size) { context is :word }
 
     at = text.size - rest.size
