@@ -160,7 +160,7 @@ pub fn Draft.accept(edit self, label: Str, take value: Value) fails NoQuery | Em
   query = @query() else fail NoQuery {}
   if label.is_empty() { fail EmptyLabel {} }
 
-  @splice(query.start, query.end, label)
+  @splice(query.start, query.end, label, [])
   index = @references.find_where(reference => reference.start >= query.start) else @references.size
   @references.insert(index, Reference { start: query.start, label, value })
 }
@@ -238,7 +238,8 @@ pub fn Draft.set_text(edit self, text: Str, caret: Int) fails BadRange {
     }
 
     guess = changes.smallest(@text, text)
-    @splice(guess.start, guess.end, guess.inserted)
+    rewritten = @rewritten_dismissals(guess.start, guess.end, guess.inserted)
+    @splice(guess.start, guess.end, guess.inserted, rewritten)
   }
 
   @move_caret(caret)
@@ -254,10 +255,29 @@ fn Draft.apply_edit(edit self, start: Size, end: Size, inserted: Str) {
     return
   }
 
+  // This goes by the range that the user edited, and not by one that's widened to a reference.
+  rewritten = @rewritten_dismissals(start, end, inserted)
   match @on_cut {
-    :to_text => @splice(start, end, inserted)
-    :remove => @splice(@edge_before(start), @edge_after(end), inserted)
+    :to_text => @splice(start, end, inserted, rewritten)
+    :remove => @splice(@edge_before(start), @edge_after(end), inserted, rewritten)
   }
+}
+
+// Autocorrect and phone keyboards replace a whole word to change part of it. That writes the same
+// trigger back, which isn't a new one unless the user selected it and typed it again. Returns where
+// in `inserted` the dismissed ones are.
+fn Draft.rewritten_dismissals(self, start: Size, end: Size, inserted: Str) -> List<Size> {
+  var offsets = List<Size>()
+  if (start, end) == @selection() { return offsets }
+  for at in @dismissed {
+    if start <= at < end
+        and inserted.bytes.decode_char(at - start) is some(written)
+        and @text.bytes.decode_char(at) == written {
+      offsets.push(at - start)
+    }
+  }
+
+  offsets
 }
 
 // These move a position that's inside a reference out to one of its edges.
@@ -270,17 +290,15 @@ fn Draft.edge_after(self, at: Size) -> Size {
 }
 
 // Every change to the text goes through here. What's left of a reference that it cuts is plain
-// text.
-fn Draft.splice(edit self, start: Size, end: Size, inserted: Str) {
-  // Autocorrect and phone keyboards replace a whole word to change its end. That writes the same
-  // trigger back, which isn't a new one unless the user selected it and typed it again.
-  is_typed_over = (start, end) == @selection()
-  rewritten = if is_typed_over { 0 } else { @text[start..end].common_prefix(inserted).size }
+// text. `rewritten` has the offsets in `inserted` of the triggers that stay dismissed.
+fn Draft.splice(edit self, start: Size, end: Size, inserted: Str, rewritten: [Size]) {
   growth = inserted.size - (end - start)
-  @dismissed.retain(at => at < start + rewritten or at >= end)
+  @dismissed.retain(at => at < start or at >= end)
   for edit at in @dismissed {
     if at >= end { at += growth }
   }
+
+  for offset in rewritten { @dismissed.push(start + offset) }
 
   @references.retain(reference => not reference.overlaps(start, end))
   for edit reference in @references {

@@ -111,6 +111,50 @@ test "a trigger that's typed again opens a query" {
   expect draft.query()?.start == 0
 }
 
+test "typing a trigger over a selection opens a query, even if that cuts a reference" {
+  var draft = draft_of("@a @b", each(OnCut.all))
+  draft.accept("@Bo", 2)
+  draft.move_caret(2)
+  draft.dismiss()
+  draft.select(0, 5)
+  draft.insert("@")
+  draft.move_caret(1)
+  expect draft.query()?.start == 0
+}
+
+test "a dismissal survives a keyboard that also corrects what's before the trigger" {
+  var draft = dismissed_draft("cc:@ad")
+  if each(true, false) { draft.replace(0, 6, "Cc:@ada") } else { draft.set_text("Cc:@ada", 7) }
+  expect draft.text == "Cc:@ada" and draft.query() is none
+}
+
+test "a dismissal survives a rewrite that starts inside a reference" {
+  var draft = draft_of("@b", each(OnCut.all))
+  draft.accept("@Bo", 2)
+  draft.insert(",@a")
+  draft.dismiss()
+  draft.replace(1, 6, "Bo,@ad")
+  expect draft.text.ends_with("Bo,@ad") and draft.query() is none
+}
+
+test "another trigger in a dismissed one's place opens a query" {
+  var draft = Draft<Int>.new([Trigger { character: '＠' }, Trigger { character: '＃' }])
+  draft.insert("＠a")
+  draft.dismiss()
+  draft.replace(0, 4, "＃a")  // The two differ only in their last byte.
+  expect draft.query()?.trigger == '＃'
+}
+
+test "a label doesn't inherit a dismissal from the query that it replaces" {
+  var draft = dismissed_draft("@a @b")
+  draft.replace(2, 3, "")
+  draft.move_caret(4)
+  draft.accept("@a@b", 1)
+  var loaded = draft_of("")
+  loaded.load(draft.pieces())
+  expect draft == loaded
+}
+
 test "a dismissal is of one trigger, and doesn't uncover the one before it" {
   var draft = dismissed_draft("@Ada @B")
   expect draft.query() is none

@@ -21,6 +21,7 @@ type Step =
   | start_query(Key)
   | backspace
   | replace(u8, u8, List<Key>)
+  | correct(u8, Key)  // Writes the text up to the caret again, with its first character changed.
   | move_caret(u8)
   | select(u8, u8)
   | dismiss
@@ -58,10 +59,16 @@ fn Model.replace(edit self, from: Int, to: Int, take inserted: List<Cell>) {
     }
   }
 
-  if (start, end) != (min(@anchor, @caret), max(@anchor, @caret)) {
-    for at in 0..min(end - start, inserted.size) {
-      if inserted[at].character != @cells[start + at].character { break }
-      inserted[at].is_dismissed = @cells[start + at].is_dismissed
+  // Plain text that has a dismissed trigger as far from its start as before has written it back.
+  if (from, to) != (min(@anchor, @caret), max(@anchor, @caret)) {
+    for at in 0..inserted.size {
+      for replaced in from..to {
+        if inserted[at].reference is none
+            and inserted[at].character == @cells[replaced].character
+            and text_of(inserted[..at]).size == text_of(@cells[from..replaced]).size {
+          inserted[at].is_dismissed = @cells[replaced].is_dismissed
+        }
+      }
     }
   }
 
@@ -138,6 +145,14 @@ fn take_step(edit draft: Draft<Int>, edit model: Model, step: Step, id: Int) {
     :replace(first, second, keys) => {
       (a, b) = (model.position(first), model.position(second))
       replace_in_both(edit draft, edit model, min(a, b), max(a, b), keys.first_items(4))
+    }
+    :correct(pick, key) => {
+      start = min(model.position(pick), model.caret)
+      var corrected =
+        model.cells[start..model.caret].map(cell => Cell { character: cell.character })
+      if not corrected.is_empty() { corrected[0].character = key.character }
+      draft.replace(model.offset(start), model.offset(model.caret), text_of(corrected))
+      model.replace(start, model.caret, corrected)
     }
     :move_caret(pick) => {
       model.caret = model.position(pick)
