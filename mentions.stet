@@ -135,7 +135,11 @@ pub fn Draft.load(edit self, take pieces: List<Piece<Value>>) fails EmptyLabel {
 
 // Returns the query that's being typed at the caret. There's none while text is selected.
 pub fn Draft.query(self) -> Query? {
-  claim if result is some(open) { open.start < open.end and open.end == @caret }
+  claim if result is some(open) { open.is_spelled_in(@text) and open.end == @caret }
+  claim if result is some(open) {
+    any each in @triggers { each.character == open.trigger }
+  }
+
   claim if result is some(open) { not rules.follows_letter_or_digit(@text, open.start) }
 
   if @anchor != @caret { return none }

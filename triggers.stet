@@ -41,6 +41,11 @@ table allows(boundary: Boundary, context: Context) -> Bool {
 // Returns the query that ends where `text` does, if there is one. Only the last trigger that's at
 // its boundary counts, so when that one's query closes, an earlier one doesn't come back.
 pub fn query_at_end(triggers: [Trigger], text: Str) -> Query? {
+  claim if result is some(query) { query.is_spelled_in(text) and query.end == text.size }
+  claim if result is some(query) {
+    any each in triggers { each.character == query.trigger }
+  }
+
   (start, trigger) = try last_opener(triggers, text)
   typed = text[start + trigger.character.utf8_size()..]
   if not trigger.admits(typed) { return none }
@@ -50,6 +55,9 @@ pub fn query_at_end(triggers: [Trigger], text: Str) -> Query? {
 // Reads forward, since looking back from each trigger would take quadratic time on "a#####…".
 fn last_opener(triggers: [Trigger], text: Str) -> (Size, Trigger)? {
   claim if result is some((start, _)) { not follows_letter_or_digit(text, start) }
+  claim if result is some((start, trigger)) {
+    triggers.has(trigger) and char_at(text, start) == trigger.character
+  }
 
   // No query crosses a line break, so earlier lines needn't be read.
   line_start = text.bytes.find_last('\n').map(at => at + 1) else 0
@@ -59,6 +67,9 @@ fn last_opener(triggers: [Trigger], text: Str) -> (Size, Trigger)? {
   loop {
     invariant rest.size <= text.size and rest.bytes == text.bytes[text.size - rest.size..]
     invariant if follows_letter_or_digit(text, text.size - rest.size) { context is :word }
+    invariant if opener is some((start, trigger)) {
+      triggers.has(trigger) and char_at(text, start) == trigger.character
+    }
 
     at = text.size - rest.size
     character = rest.next_char() else break
@@ -133,6 +144,25 @@ fn is_unspaced(character: Char) -> Bool {
   // Japanese words often end in a long vowel mark, which Unicode assigns to no one script.
   character is 'ー' | 'ｰ'
     or unicode.script(character) is :han | :hiragana | :katakana | :thai | :lao | :khmer | :myanmar
+}
+
+// The claims above are written in terms of these definitions, which are never compiled.
+
+// The character that starts at `at`. There's none outside the text, or inside a character.
+pub spec fn char_at(text: [u8], at: Int) -> Char? {
+  if 0 <= at < text.size and utf8_whole(text, at) {
+    Char.of(u32(utf8_point(text, at)))
+  } else {
+    none
+  }
+}
+
+// The query's range of `text` holds its trigger, then its text, and nothing else.
+pub spec fn Query.is_spelled_in(self, text: [u8]) -> Bool {
+  @start < @end <= text.size
+    and char_at(text, @start) == @trigger
+    and @start + @trigger.utf8_size() + @text.size == @end
+    and text[@end - @text.size..@end] == @text.bytes
 }
 
 // Whether the character before `at` is an ASCII letter or digit.
