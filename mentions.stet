@@ -74,12 +74,29 @@ pub type Draft<Value: Owned> {
   // A reference is never left in part: the text shows its whole label, which no other shares.
   claim every reference in @references { reference.is_shown_in(@text.bytes) }
   claim are_in_order(@references)
+  claim @text.is_boundary(@anchor) and @text.is_boundary(@caret)
+  claim every trigger in @triggers { not trigger.character.is_space() }
+  claim every method {
+    identical(@triggers, old @triggers) and @on_cut == old @on_cut
+  }
 
 // Starts an empty message.
 pub fn Draft.new(take triggers: List<Trigger>, on_cut: OnCut = :remove) -> Draft<Value>
     fails TriggerError {
+  claim succeeds == are_valid(old triggers)
+  claim if succeeds {
+    identical(result.triggers, old triggers) and result.on_cut == on_cut
+  }
+
+  claim if succeeds { result.text.is_empty() and result.dismissed.is_empty() }
+
   var seen = Set<Char>()
-  for trigger in triggers {
+  for index, trigger in triggers {
+    invariant are_valid(triggers[..index])
+    invariant every character: Char {
+      seen.has(character) == any each in triggers[..index] { each.character == character }
+    }
+
     if trigger.character.is_space() { fail :whitespace(trigger.character) }
     if seen.has(trigger.character) { fail :repeated(trigger.character) }
     seen.add(trigger.character)
@@ -135,6 +152,7 @@ pub fn Draft.load(edit self, take pieces: List<Piece<Value>>) fails EmptyLabel {
 
 // Returns the query that's being typed at the caret. There's none while text is selected.
 pub fn Draft.query(self) -> Query? {
+  claim every start in 0..@caret { (result?.start == start) == @is_open_at(start) }
   claim if result is some(open) { open.is_spelled_in(@text) and open.end == @caret }
   claim if result is some(open) {
     any each in @triggers { each.character == open.trigger }
@@ -252,6 +270,8 @@ pub fn Draft.set_text(edit self, text: Str, caret: Int) fails BadRange {
 fn Draft.selection(self) -> (Size, Size) { (min(@anchor, @caret), max(@anchor, @caret)) }
 
 fn Draft.apply_edit(edit self, start: Size, end: Size, inserted: Str) {
+  proved require start <= end and @text.is_boundary(start) and @text.is_boundary(end)
+
   // An edit that changes nothing doesn't cut the reference that it's in.
   if start == end and inserted.is_empty() {
     @caret = start
@@ -334,6 +354,27 @@ spec fn are_in_order<Value: Owned>(references: [Reference<Value>]) -> Bool {
   }
 }
 
+spec fn are_valid(triggers: [Trigger]) -> Bool {
+  every later, trigger in triggers {
+    not trigger.character.is_space()
+      and every earlier in 0..later { triggers[earlier].character != trigger.character }
+  }
+}
+
+// A query runs from `start` to the caret, and no selection, dismissal or reference is in its way.
+spec fn Draft.is_open_at(self, start: Int) -> Bool {
+  rules.starts_query(@triggers, @text.bytes[..@caret], start)
+    and @anchor == @caret
+    and not @is_dismissed(start)
+    and every each in @references {
+      each.start + each.label.size <= start or each.start >= @caret
+    }
+}
+
+internal spec fn Draft.is_dismissed(self, start: Int) -> Bool {
+  any at in @dismissed { at == start }
+}
+
 // The text is `before`'s with only `start..end` replaced, and the caret is after what was inserted.
 spec fn Draft.has_replaced(
   self,
@@ -376,7 +417,7 @@ spec fn Draft.widened_end(self, at: Int) -> Int {
 
 // The trigger at `start` is dismissed, and the caret is after it, with nothing selected or cut.
 internal spec fn Draft.is_typing_after_dismissed(self, start: Int) -> Bool {
-  (any at in @dismissed { at == start })
+  @is_dismissed(start)
     and start < @caret
     and @anchor == @caret
     and every each in @references { not (each.start < @caret < each.start + each.label.size) }

@@ -41,6 +41,11 @@ table allows(boundary: Boundary, context: Context) -> Bool {
 // Returns the query that ends where `text` does, if there is one. Only the last trigger that's at
 // its boundary counts, so when that one's query closes, an earlier one doesn't come back.
 pub fn query_at_end(triggers: [Trigger], text: Str) -> Query? {
+  proved require every each in triggers { not each.character.is_space() }
+  claim every start in 0..text.size {
+    (result?.start == start) == starts_query(triggers, text, start)
+  }
+
   claim if result is some(query) { query.is_spelled_in(text) and query.end == text.size }
   claim if result is some(query) {
     any each in triggers { each.character == query.trigger }
@@ -54,9 +59,17 @@ pub fn query_at_end(triggers: [Trigger], text: Str) -> Query? {
 
 // Reads forward, since looking back from each trigger would take quadratic time on "a#####…".
 fn last_opener(triggers: [Trigger], text: Str) -> (Size, Trigger)? {
+  proved require every each in triggers { not each.character.is_space() }
   claim if result is some((start, _)) { not follows_letter_or_digit(text, start) }
   claim if result is some((start, trigger)) {
     triggers.has(trigger) and char_at(text, start) == trigger.character
+  }
+
+  claim if result is some((start, trigger)) { opener_at(triggers, text, start) == trigger }
+  claim every later in (text.bytes.find_last('\n') else -1) + 1..text.size {
+    if opener_at(triggers, text, later) is not none {
+      result is some((start, _)) and later <= start
+    }
   }
 
   // No query crosses a line break, so earlier lines needn't be read.
@@ -69,6 +82,22 @@ fn last_opener(triggers: [Trigger], text: Str) -> (Size, Trigger)? {
     invariant if follows_letter_or_digit(text, text.size - rest.size) { context is :word }
     invariant if opener is some((start, trigger)) {
       triggers.has(trigger) and char_at(text, start) == trigger.character
+    }
+
+    invariant line_start <= text.size - rest.size
+    invariant context.describes(text, text.size - rest.size)
+    invariant previous
+      == if text.size - rest.size == line_start {
+        none
+      } else {
+        char_before(text, text.size - rest.size)
+      }
+
+    invariant if opener is some((start, trigger)) { opener_at(triggers, text, start) == trigger }
+    invariant every later in line_start..text.size - rest.size {
+      if opener_at(triggers, text, later) is not none {
+        opener is some((start, _)) and later <= start
+      }
     }
 
     at = text.size - rest.size
@@ -90,11 +119,18 @@ fn last_opener(triggers: [Trigger], text: Str) -> (Size, Trigger)? {
 
 // Whether `typed`, which follows the trigger, can still be the start of a name.
 fn Trigger.admits(self, typed: Str) -> Bool {
+  claim result == @could_name(typed)
+
   // A mark makes the trigger part of another character, such as the keycap emoji for #.
   if typed.chars.first() is some(first) and is_mark(first) { return false }
 
   var words = 1, is_word_empty = true
   for character in typed.chars {
+    invariant _rest.size <= typed.size and _rest.bytes == typed.bytes[typed.size - _rest.size..]
+    invariant words == 1 + spaces_before(typed, typed.size - _rest.size) and words <= @max_words
+    invariant is_word_empty == is_word_empty_at(typed, typed.size - _rest.size)
+    invariant every at in 0..typed.size - _rest.size { not @is_closed_at(typed, at) }
+
     if is_line_break(character) or @closers.chars.has(character) { return false }
     if character.is_space() {
       if is_word_empty or words == @max_words { return false }
@@ -108,7 +144,22 @@ fn Trigger.admits(self, typed: Str) -> Bool {
 }
 
 fn Context.after(self, character: Char) -> Context {
-  if character is 'a'..='z' | 'A'..='Z' | '0'..='9' { return :word }  // This needs no table.
+  claim result == match kind_of(character) {
+    :letter => Context.word
+    :unspaced_letter => :unspaced_word
+    :line_break => :line_start
+    :space => :space
+    :attached => self
+    :joiner => if self is :word | :unspaced_word { self } else { :punctuation }
+    :other => :punctuation
+  }
+
+  // These two need no table.
+  if character is 'a'..='z' | 'A'..='Z' | '0'..='9' { return :word }
+  if continues_word(character) {
+    return if self is :word | :unspaced_word { self } else { :punctuation }
+  }
+
   if is_letter_or_number(character) {
     return if is_unspaced(character) { :unspaced_word } else { :word }
   }
@@ -116,7 +167,6 @@ fn Context.after(self, character: Char) -> Context {
   if is_line_break(character) { return :line_start }
   if character.is_space() or character == zero_width_space { return :space }
   if is_mark(character) or unicode.category(character) is :format { return self }
-  if self is :word | :unspaced_word and continues_word(character) { return self }
   :punctuation
 }
 
@@ -138,7 +188,11 @@ fn is_mark(character: Char) -> Bool {
 
 // The punctuation that an email address may have up to its at sign, and the curly apostrophe that
 // keyboards put for the straight one. It also covers links, such as "example.com/@ada".
-fn continues_word(character: Char) -> Bool { "!\"#$%&'*+-./=?@^_`\{|}~’".chars.has(character) }
+fn continues_word(character: Char) -> Bool {
+  character == '’' or (Int(character) < 128 and address_punctuation.has(u8(Int(character))))
+}
+
+const address_punctuation = ascii_set("!\"#$%&'*+-./=?@^_`\{|}~")
 
 fn is_unspaced(character: Char) -> Bool {
   // Japanese words often end in a long vowel mark, which Unicode assigns to no one script.
@@ -163,6 +217,128 @@ pub spec fn Query.is_spelled_in(self, text: [u8]) -> Bool {
     and char_at(text, @start) == @trigger
     and @start + @trigger.utf8_size() + @text.size == @end
     and text[@end - @text.size..@end] == @text.bytes
+}
+
+// What a character means for a trigger that comes after it.
+spec type Kind = letter | unspaced_letter | line_break | space | attached | joiner | other
+
+spec fn kind_of(character: Char) -> Kind {
+  if character is 'a'..='z' | 'A'..='Z' | '0'..='9' { return :letter }
+  if character is '!'..='\'' | '*' | '+' | '-' | '.' | '/' | '=' | '?' | '@' | '^'..='`' | '{'..='~'
+      | '’' {
+    return :joiner
+  }
+
+  if unicode.is_letter(character)
+      or unicode.is_digit(character)
+      or unicode.category(character) is :letter_number | :other_number {
+    if character is 'ー' | 'ｰ'
+        or unicode.script(character) is :han | :hiragana | :katakana | :thai | :lao | :khmer
+          | :myanmar {
+      return :unspaced_letter
+    }
+
+    return :letter
+  }
+
+  if character is '\n'..='\r' | '\u{85}' | '\u{2028}' | '\u{2029}' { return :line_break }
+  if character.is_space() or character == '\u{200b}' { return :space }
+  if unicode.category(character) is :nonspacing_mark | :spacing_mark | :enclosing_mark | :format {
+    return :attached
+  }
+
+  :other
+}
+
+spec fn kind_at(text: [u8], at: Int) -> Kind? { kind_of(try char_at(text, at)) }
+
+spec fn char_before(text: [u8], at: Int) -> Char? {
+  char_at(text, at - 1)
+    else char_at(text, at - 2)
+    else char_at(text, at - 3)
+    else char_at(text, at - 4)
+}
+
+// The kind of the last character before `at` that isn't attached to another.
+spec fn kind_before(text: [u8], at: Int) -> Kind? {
+  if at <= 0 { return none }
+  match kind_at(text, at - 1) {
+    none | some(:attached) => kind_before(text, at - 1)
+    some(kind) => kind
+  }
+}
+
+// The same, but it also looks past the punctuation that continues a word.
+spec fn kind_before_joiners(text: [u8], at: Int) -> Kind? {
+  if at <= 0 { return none }
+  match kind_at(text, at - 1) {
+    none | some(:attached) | some(:joiner) => kind_before_joiners(text, at - 1)
+    some(kind) => kind
+  }
+}
+
+spec fn is_at_boundary(boundary: Boundary, text: [u8], at: Int) -> Bool {
+  match boundary {
+    :message_start => kind_before(text, at) is none
+    :line_start => kind_before(text, at) is none | some(:line_break)
+    :after_space => kind_before(text, at) is none | some(:line_break) | some(:space)
+    :word_start => kind_before_joiners(text, at) is not some(:letter) | some(:unspaced_letter)
+    :word_start_or_unspaced => kind_before_joiners(text, at) is not some(:letter)
+  }
+}
+
+// The declared trigger at `at`, if it's at its boundary and is the first of its run.
+spec fn opener_at(triggers: [Trigger], text: [u8], at: Int) -> Trigger? {
+  character = try char_at(text, at)
+  trigger = try triggers.first_where(each => each.character == character)
+  if is_at_boundary(trigger.boundary, text, at) and char_before(text, at) != character {
+    trigger
+  } else {
+    none
+  }
+}
+
+spec fn spaces_before(typed: [u8], at: Int) -> Int {
+  claim result >= 0
+
+  if at <= 0 { return 0 }
+  spaces_before(typed, at - 1)
+    + if char_at(typed, at - 1) is some(each) and each.is_space() { 1 } else { 0 }
+}
+
+spec fn is_word_empty_at(typed: [u8], at: Int) -> Bool {
+  at == 0 or (char_before(typed, at) is some(last) and last.is_space())
+}
+
+// Whether the character at `at`, in what's typed after the trigger, closes its query.
+spec fn Trigger.is_closed_at(self, typed: [u8], at: Int) -> Bool {
+  character = char_at(typed, at) else return false
+  character is '\n'..='\r' | '\u{85}' | '\u{2028}' | '\u{2029}'
+    or @closers.chars.has(character)
+    or (character.is_space()
+      and (is_word_empty_at(typed, at) or spaces_before(typed, at) + 1 == @max_words))
+    or (at == 0
+      and unicode.category(character) is :nonspacing_mark | :spacing_mark | :enclosing_mark)
+}
+
+spec fn Trigger.could_name(self, typed: [u8]) -> Bool {
+  every at in 0..typed.size { not @is_closed_at(typed, at) }
+}
+
+// The text ends with a query whose trigger is at `start`.
+pub spec fn starts_query(triggers: [Trigger], text: [u8], start: Int) -> Bool {
+  trigger = opener_at(triggers, text, start) else return false
+  start + trigger.character.utf8_size() <= text.size
+    and trigger.could_name(text[start + trigger.character.utf8_size()..])
+    and every later in start + 1..text.size { opener_at(triggers, text, later) is none }
+}
+
+spec fn Context.describes(self, text: [u8], at: Int) -> Bool {
+  (self is :message_start) == (kind_before(text, at) is none)
+    and (self is :line_start) == (kind_before(text, at) is some(:line_break))
+    and (self is :space) == (kind_before(text, at) is some(:space))
+    and (self is :word) == (kind_before_joiners(text, at) is some(:letter))
+    and (self is :unspaced_word) == (kind_before_joiners(text, at) is some(:unspaced_letter))
 }
 
 // Whether the character before `at` is an ASCII letter or digit.
