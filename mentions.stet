@@ -158,7 +158,9 @@ pub fn Draft.query(self) -> Query? {
     any each in @triggers { each.character == open.trigger }
   }
 
-  claim if result is some(open) { not rules.follows_letter_or_digit(@text, open.start) }
+  claim if result is some(open) {
+    not rules.is_inside_word(@triggers, @text.bytes[..@caret], open.start)
+  }
 
   if @anchor != @caret { return none }
   query = try rules.query_at_end(@triggers, @text[..@caret])

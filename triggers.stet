@@ -1,5 +1,7 @@
 // Decides, from the text before the caret, whether a query is being typed.
 
+part proofs/words
+
 import unicode
 
 // Where a trigger may open a query. Each rule also allows what the ones before it do.
@@ -46,6 +48,10 @@ pub fn query_at_end(triggers: [Trigger], text: Str) -> Query? {
     (result?.start == start) == starts_query(triggers, text, start)
   }
 
+  claim if result is some(query) { not is_inside_word(triggers, text, query.start) } by {
+    if result is some(query) { words_open_nothing(triggers, text, query.start) }
+  }
+
   claim if result is some(query) { query.is_spelled_in(text) and query.end == text.size }
   claim if result is some(query) {
     any each in triggers { each.character == query.trigger }
@@ -60,7 +66,6 @@ pub fn query_at_end(triggers: [Trigger], text: Str) -> Query? {
 // Reads forward, since looking back from each trigger would take quadratic time on "a#####…".
 fn last_opener(triggers: [Trigger], text: Str) -> (Size, Trigger)? {
   proved require every each in triggers { not each.character.is_space() }
-  claim if result is some((start, _)) { not follows_letter_or_digit(text, start) }
   claim if result is some((start, trigger)) {
     triggers.has(trigger) and char_at(text, start) == trigger.character
   }
@@ -79,7 +84,6 @@ fn last_opener(triggers: [Trigger], text: Str) -> (Size, Trigger)? {
   var rest = text[line_start..]
   loop {
     invariant rest.size <= text.size and rest.bytes == text.bytes[text.size - rest.size..]
-    invariant if follows_letter_or_digit(text, text.size - rest.size) { context is :word }
     invariant if opener is some((start, trigger)) {
       triggers.has(trigger) and char_at(text, start) == trigger.character
     }
@@ -341,7 +345,39 @@ spec fn Context.describes(self, text: [u8], at: Int) -> Bool {
     and (self is :unspaced_word) == (kind_before_joiners(text, at) is some(:unspaced_letter))
 }
 
-// Whether the character before `at` is an ASCII letter or digit.
-pub spec fn follows_letter_or_digit(text: Str, at: Int) -> Bool {
-  0 < at <= text.size and text[at - 1] is 'a'..='z' | 'A'..='Z' | '0'..='9'
+// The harm that the boundary rules must prevent, in words that share no list with them. The trigger
+// at `at` comes after a letter or a digit, with only accents and an address's punctuation between.
+pub spec fn is_inside_word(triggers: [Trigger], text: [u8], at: Int) -> Bool {
+  any letter in 0..at {
+    char_at(text, letter) is some(character)
+      and (unicode.is_letter(character) or unicode.is_digit(character))
+      and not (has_no_spaces(character) and allows_unspaced(triggers, text, at))
+      and every between in letter + 1..at { is_part_of_word(text, between) }
+  }
+}
+
+spec fn has_no_spaces(character: Char) -> Bool {
+  character is 'ー' | 'ｰ'
+    or unicode.script(character) is :han | :hiragana | :katakana | :thai | :lao | :khmer | :myanmar
+}
+
+spec fn allows_unspaced(triggers: [Trigger], text: [u8], at: Int) -> Bool {
+  any each in triggers {
+    char_at(text, at) == each.character and each.boundary is :word_start_or_unspaced
+  }
+}
+
+// No mark is also a letter, a digit or a space. The prover can't compare tables of this size, so
+// triggers.tests tries every character.
+spec fn is_accent(character: Char) -> Bool {
+  unicode.category(character) is :nonspacing_mark | :spacing_mark | :enclosing_mark
+    and not (unicode.is_letter(character) or unicode.is_digit(character) or character.is_space())
+}
+
+// The punctuation is RFC 5322's atext, and the dot.
+spec fn is_part_of_word(text: [u8], at: Int) -> Bool {
+  character = char_at(text, at) else return true
+  is_accent(character)
+    or character is '!' | '#' | '$' | '%' | '&' | '\'' | '*' | '+' | '-' | '/' | '=' | '?' | '^'
+      | '_' | '`' | '{' | '|' | '}' | '~' | '.'
 }

@@ -21,6 +21,24 @@ test "a trigger in the middle of a word opens nothing" {
   expect not opens(each(Boundary.all), before)
 }
 
+test "every letter and digit is part of a word, and every mark goes with what it follows" {
+  for code in 0..0x11_0000 {
+    character = Char.of(u32(code)) else continue
+    is_letter_or_digit = unicode.is_letter(character) or unicode.is_digit(character)
+    if is_letter_or_digit { expect not opens(:word_start, "{character}") }
+    if unicode.category(character) is :nonspacing_mark | :spacing_mark | :enclosing_mark {
+      expect not is_letter_or_digit and not character.is_space()
+      expect not opens(:word_start, "a{character}") and opens(:after_space, " {character}")
+    }
+  }
+}
+
+test "of printable ASCII, only what an address can't end in lets a new word start" {
+  starters =
+    List.filled_by(95, code => Char(u8(code + 32))).filter(each => opens(:word_start, "a{each}"))
+  expect Text.from_chars(starters) == " (),:;<>[\\]"
+}
+
 test "an email address or a link opens nothing" {
   before = each("ada_", "c++", "ada.l-", "o’", "\"ada l\"", "https://example.com/")
   expect not opens(each(Boundary.all), "see {before}")
