@@ -193,6 +193,7 @@ pub fn Draft.accept(edit self, label: Str, take value: Value) fails NoQuery | Em
 // over, wherever the caret goes in the meantime.
 pub fn Draft.dismiss(edit self) {
   claim @query() is none
+  claim identical(self, Draft { ..old self, dismissed: @dismissed })
 
   if @query() is some(query) { @dismissed.push(query.start) }
 }
@@ -200,6 +201,7 @@ pub fn Draft.dismiss(edit self) {
 pub fn Draft.move_caret(edit self, caret: Int) fails BadRange {
   claim fails == not @text.is_boundary(caret)
   claim if fails { identical(self, old self) }
+  claim if succeeds { @has_selected(old self, caret, caret) }
 
   @select(caret, caret)
 }
@@ -208,6 +210,7 @@ pub fn Draft.move_caret(edit self, caret: Int) fails BadRange {
 pub fn Draft.select(edit self, anchor: Int, caret: Int) fails BadRange {
   claim fails == not (@text.is_boundary(anchor) and @text.is_boundary(caret))
   claim if fails { identical(self, old self) }
+  claim if succeeds { @has_selected(old self, anchor, caret) }
 
   check_range(@text, min(anchor, caret), max(anchor, caret))
   @anchor = anchor
@@ -216,6 +219,8 @@ pub fn Draft.select(edit self, anchor: Int, caret: Int) fails BadRange {
 
 // Types or pastes at the caret, in place of any selection.
 pub fn Draft.insert(edit self, inserted: Str) {
+  claim @has_applied(old self, min(old @anchor, old @caret), max(old @anchor, old @caret), inserted)
+
   (start, end) = @selection()
   @apply_edit(start, end, inserted)
 }
@@ -226,22 +231,7 @@ pub fn Draft.replace(edit self, start: Int, end: Int, inserted: Str) fails BadRa
   claim fails
     == not (start <= end and (old @text).is_boundary(start) and (old @text).is_boundary(end))
   claim if fails { identical(self, old self) }
-  claim if succeeds { @has_kept_others(old self, start, end) }
-  claim @references.size <= old @references.size
-
-  // The edit is made as given, unless it cuts a reference that has to go whole.
-  claim if succeeds {
-    if @on_cut is :to_text or (start == end and inserted.is_empty()) {
-      @has_replaced(old self, start, end, inserted)
-    } else {
-      @has_replaced(
-        old self,
-        (old self).widened_start(start),
-        (old self).widened_end(end),
-        inserted,
-      )
-    }
-  }
+  claim if succeeds { @has_applied(old self, start, end, inserted) }
 
   check_range(@text, start, end)
   @apply_edit(start, end, inserted)
@@ -273,6 +263,7 @@ fn Draft.selection(self) -> (Size, Size) { (min(@anchor, @caret), max(@anchor, @
 
 fn Draft.apply_edit(edit self, start: Size, end: Size, inserted: Str) {
   proved require start <= end and @text.is_boundary(start) and @text.is_boundary(end)
+  claim @has_applied(old self, start, end, inserted)
 
   // An edit that changes nothing doesn't cut the reference that it's in.
   if start == end and inserted.is_empty() {
@@ -388,6 +379,31 @@ spec fn Draft.has_replaced(
   0 <= start <= end <= before.text.size
     and @text.bytes == before.text.bytes[..start] + inserted.bytes + before.text.bytes[end..]
     and @caret == start + inserted.size
+    and @anchor == @caret
+}
+
+// Only the selection has changed.
+spec fn Draft.has_selected(self, before: Draft<Value>, anchor: Int, caret: Int) -> Bool {
+  @anchor == anchor
+    and @caret == caret
+    and @text == before.text
+    and identical(@references, before.references)
+    and @dismissed == before.dismissed
+}
+
+// The edit was made as given, unless it cut a reference that had to go whole. The references that
+// it touched are gone, and all the others remain.
+spec fn Draft.has_applied(self, before: Draft<Value>, start: Int, end: Int, inserted: Str) -> Bool {
+  if start == end and inserted.is_empty() { return @has_selected(before, start, start) }
+
+  (first, last) = match before.on_cut {
+    :to_text => (start, end)
+    :remove => (before.widened_start(start), before.widened_end(end))
+  }
+
+  @has_replaced(before, first, last, inserted)
+    and @has_kept_others(before, start, end)
+    and @has_only_others(before, start, end)
 }
 
 spec fn Draft.has_reference(self, start: Int, label: Str, value: Value) -> Bool {
@@ -404,6 +420,17 @@ spec fn Draft.has_kept_others(self, before: Draft<Value>, start: Int, end: Int) 
     } else if each.start >= end {
       @has_reference(each.start + @text.size - before.text.size, each.label, each.value)
     }
+  }
+}
+
+// Each reference is one that `before` had outside `start..end`.
+spec fn Draft.has_only_others(self, before: Draft<Value>, start: Int, end: Int) -> Bool {
+  growth = @text.size - before.text.size
+  @references.size <= before.references.size and every each in @references {
+    (each.start + each.label.size <= start
+        and before.has_reference(each.start, each.label, each.value))
+      or (each.start - growth >= end
+        and before.has_reference(each.start - growth, each.label, each.value))
   }
 }
 
