@@ -74,6 +74,9 @@ pub type Draft<Value: Owned> {
   // A reference is never left in part: the text shows its whole label, which no other shares.
   claim every reference in @references { reference.is_shown_in(@text.bytes) }
   claim are_in_order(@references)
+  claim every at in @dismissed {
+    at < @text.size and every each in @references { not each.covers(at) }
+  }
   claim @text.is_boundary(@anchor) and @text.is_boundary(@caret)
   claim every trigger in @triggers { not trigger.character.is_space() }
   claim every method {
@@ -179,6 +182,7 @@ pub fn Draft.accept(edit self, label: Str, take value: Value) fails NoQuery | Em
       and @has_reference(open.start, label, old value)
       and @has_kept_others(old self, open.start, open.end)
       and @references.size == old @references.size + 1
+      and @has_moved_dismissals(old self, open.start, open.end, "")
   }
 
   query = @query() else fail NoQuery {}
@@ -194,6 +198,8 @@ pub fn Draft.accept(edit self, label: Str, take value: Value) fails NoQuery | Em
 pub fn Draft.dismiss(edit self) {
   claim @query() is none
   claim identical(self, Draft { ..old self, dismissed: @dismissed })
+  claim @dismissed
+    == if (old self).query() is some(open) { old @dismissed + [open.start] } else { old @dismissed }
 
   if @query() is some(query) { @dismissed.push(query.start) }
 }
@@ -284,6 +290,16 @@ fn Draft.apply_edit(edit self, start: Size, end: Size, inserted: Str) {
 // trigger back, which isn't a new one unless the user selected it and typed it again. Returns where
 // in `inserted` the dismissed ones are.
 fn Draft.rewritten_dismissals(self, start: Size, end: Size, inserted: Str) -> List<Size> {
+  claim every offset in result {
+    @is_dismissed(start + offset) and @writes_back(start + offset, start, end, inserted)
+  }
+
+  claim every at in @dismissed {
+    if @writes_back(at, start, end, inserted) {
+      any offset in result { offset == at - start }
+    }
+  }
+
   var offsets = List<Size>()
   if (start, end) == @selection() { return offsets }
   for at in @dismissed {
@@ -309,14 +325,11 @@ fn Draft.edge_after(self, at: Size) -> Size {
 // Every change to the text goes through here. What's left of a reference that it cuts is plain
 // text. `rewritten` has the offsets in `inserted` of the triggers that stay dismissed.
 fn Draft.splice(edit self, start: Size, end: Size, inserted: Str, rewritten: [Size]) {
+  proved require start <= end and @text.is_boundary(start) and @text.is_boundary(end)
+  proved require every offset in rewritten { offset < inserted.size }
+
   growth = inserted.size - (end - start)
-  @dismissed.retain(at => at < start or at >= end)
-  for edit at in @dismissed {
-    if at >= end { at += growth }
-  }
-
-  for offset in rewritten { @dismissed.push(start + offset) }
-
+  move_dismissals(edit @dismissed, start, end, growth, rewritten)
   @references.retain(reference => not reference.overlaps(start, end))
   for edit reference in @references {
     if reference.start >= end { reference.start += growth }
@@ -325,6 +338,40 @@ fn Draft.splice(edit self, start: Size, end: Size, inserted: Str, rewritten: [Si
   @text.replace_range(start, end, inserted)
   @caret = start + inserted.size
   @anchor = @caret
+}
+
+fn move_dismissals(
+  edit dismissed: List<Size>,
+  start: Size,
+  end: Size,
+  growth: Int,
+  rewritten: [Size],
+) {
+  proved require start <= end
+  claim every was in old dismissed {
+    if was < start {
+      dismissed.has(was)
+    } else if was >= end {
+      any at in dismissed { at == was + growth }
+    }
+  }
+
+  claim every offset in rewritten {
+    any at in dismissed { at == start + offset }
+  }
+
+  claim every at in dismissed {
+    (any was in old dismissed {
+      (was < start and at == was) or (was >= end and at == was + growth)
+    }) or any offset in rewritten { at == start + offset }
+  }
+
+  dismissed.retain(at => at < start or at >= end)
+  for edit at in dismissed {
+    if at >= end { at += growth }
+  }
+
+  dismissed.append(rewritten.map(offset => Size(start + offset)))
 }
 
 fn check_range(text: Str, start: Int, end: Int) fails BadRange {
@@ -338,6 +385,8 @@ spec fn Reference.is_shown_in(self, text: [u8]) -> Bool {
     and @start + @label.size <= text.size
     and text[@start..@start + @label.size] == @label.bytes
 }
+
+spec fn Reference.covers(self, at: Int) -> Bool { @start <= at < @start + @label.size }
 
 spec fn are_in_order<Value: Owned>(references: [Reference<Value>]) -> Bool {
   every later in 0..references.size {
@@ -404,6 +453,48 @@ spec fn Draft.has_applied(self, before: Draft<Value>, start: Int, end: Int, inse
   @has_replaced(before, first, last, inserted)
     and @has_kept_others(before, start, end)
     and @has_only_others(before, start, end)
+    and @has_moved_dismissals(before, start, end, inserted)
+}
+
+// The dismissed triggers are just those of `before` that outlast an edit of `start..end`. The caret
+// is after `written`, which is the plain text that the edit put there.
+spec fn Draft.has_moved_dismissals(
+  self,
+  before: Draft<Value>,
+  start: Int,
+  end: Int,
+  written: Str,
+) -> Bool {
+  (every was in before.dismissed {
+    if @moved(before, was, start, end, written) is some(at) { @is_dismissed(at) }
+  })
+    and every at in @dismissed {
+      any was in before.dismissed { @moved(before, was, start, end, written) == at }
+    }
+}
+
+spec fn Draft.moved(
+  self,
+  before: Draft<Value>,
+  was: Int,
+  start: Int,
+  end: Int,
+  written: Str,
+) -> Int? {
+  if was < start { return was }
+  if was >= end { return was + @text.size - before.text.size }
+  if before.writes_back(was, start, end, written) {
+    @caret - written.size + (was - start)
+  } else {
+    none
+  }
+}
+
+spec fn Draft.writes_back(self, at: Int, start: Int, end: Int, written: Str) -> Bool {
+  start <= at < end
+    and not (start == min(@anchor, @caret) and end == max(@anchor, @caret))
+    and rules.char_at(written, at - start) is some(character)
+    and rules.char_at(@text, at) == character
 }
 
 spec fn Draft.has_reference(self, start: Int, label: Str, value: Value) -> Bool {
