@@ -8,6 +8,13 @@ pub data Change { start: Size, end: Size, inserted: Str }
 // "@Al @Al " was deleted. `selection` is a range of `before`, and `caret` is a position in `after`.
 pub fn at_caret(before: Str, selection: (Size, Size), after: Str, caret: Size) -> Change? {
   from after
+  proved require selection.0 <= selection.1
+    and before.is_boundary(selection.0)
+    and after.is_boundary(caret)
+  claim result?.start == key_start(before, selection, after, caret)
+  claim if result is some(change) {
+    change.turns(before, after) and change.start + change.inserted.size == caret
+  }
 
   head = try before.strip_suffix(after[caret..])
   end = head.size
@@ -21,8 +28,66 @@ pub fn at_caret(before: Str, selection: (Size, Size), after: Str, caret: Size) -
 // Returns the smallest single change that turns `before` into `after`.
 pub fn smallest(before: Str, after: Str) -> Change {
   from after
+  claim result.turns(before, after)
+  claim every at in 0..=min(before.size, after.size) {
+    if before.is_boundary(at) and before.bytes[..at] == after.bytes[..at] { at <= result.start }
+  }
+
+  claim every size in 0..=min(before.size, after.size) - result.start {
+    if before.is_boundary(before.size - size)
+        and before.bytes[before.size - size..] == after.bytes[after.size - size..] {
+      result.end <= before.size - size
+    }
+  }
 
   start = before.common_prefix(after).size
-  kept = before[start..].common_suffix(after[start..]).size
+
+  // Str's common_suffix gives the same answer, but doesn't claim that it's the longest.
+  shared = before.bytes[start..].common_suffix(after.bytes[start..]).size
+  prove every size in shared + 1..=min(before.size, after.size) - start {
+    before.bytes[before.size - size..] != after.bytes[after.size - size..]
+  } by {
+    prove before.bytes[before.size - size..][size - shared - 1]
+      != after.bytes[after.size - size..][size - shared - 1]
+  }
+
+  var kept = shared
+  while not before.is_boundary(before.size - kept) {
+    invariant 0 <= kept <= shared
+      and every size in kept + 1..=shared { not before.is_boundary(before.size - size) }
+
+    kept -= 1
+  }
+
   Change { start, end: before.size - kept, inserted: after[start..after.size - kept] }
+}
+
+// The claims above are written in terms of these definitions, which are never compiled.
+
+pub spec fn Change.turns(self, before: [u8], after: [u8]) -> Bool {
+  @start <= @end
+    and before.is_boundary(@start)
+    and before.is_boundary(@end)
+    and after == before[..@start] + @inserted.bytes + before[@end..]
+}
+
+// Where the edit began, if it was typed over the selection, or else only inserted or only deleted,
+// and left the caret after it.
+pub spec fn key_start(before: [u8], selection: (Size, Size), after: [u8], caret: Int) -> Int? {
+  end = before.size - (after.size - caret)
+  if selection.1 == end and differ_only_in(before, selection.0, end, after, caret) {
+    return selection.0
+  }
+
+  if differ_only_in(before, end, end, after, caret) { return end }
+  if differ_only_in(before, caret, end, after, caret) { return caret }
+  none
+}
+
+// The texts are the same, apart from `before[start..end]` and `after[start..stop]`.
+spec fn differ_only_in(before: [u8], start: Int, end: Int, after: [u8], stop: Int) -> Bool {
+  0 <= start <= end <= before.size
+    and start <= stop <= after.size
+    and before[..start] == after[..start]
+    and before[end..] == after[stop..]
 }

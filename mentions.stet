@@ -182,7 +182,7 @@ pub fn Draft.accept(edit self, label: Str, take value: Value) fails NoQuery | Em
       and @has_reference(open.start, label, old value)
       and @has_kept_others(old self, open.start, open.end)
       and @references.size == old @references.size + 1
-      and @has_moved_dismissals(old self, open.start, open.end, "")
+      and @has_moved_dismissals(old self, open.start, open.end, "", open.start)
   }
 
   query = @query() else fail NoQuery {}
@@ -249,6 +249,18 @@ pub fn Draft.replace(edit self, start: Int, end: Int, inserted: Str) fails BadRa
 pub fn Draft.set_text(edit self, text: Str, caret: Int) fails BadRange {
   claim fails == not text.is_boundary(caret)
   claim if fails { identical(self, old self) }
+  claim if succeeds {
+    if text == old @text {
+      @has_selected(old self, caret, caret)
+    } else if changes.key_start(old @text, (old self).selection(), text, caret) is some(start) {
+      @has_applied(old self, start, old @text.size - (text.size - caret), text.bytes[start..caret])
+    } else {
+      @text == text
+        and @caret == caret
+        and @anchor == caret
+        and @has_guessed(old self, changes.smallest(old @text, text))
+    }
+  }
 
   check_range(text, caret, caret)
   if text != @text {
@@ -423,10 +435,10 @@ spec fn Draft.has_replaced(
   before: Draft<Value>,
   start: Int,
   end: Int,
-  inserted: Str,
+  inserted: [u8],
 ) -> Bool {
   0 <= start <= end <= before.text.size
-    and @text.bytes == before.text.bytes[..start] + inserted.bytes + before.text.bytes[end..]
+    and @text.bytes == before.text.bytes[..start] + inserted + before.text.bytes[end..]
     and @caret == start + inserted.size
     and @anchor == @caret
 }
@@ -442,7 +454,13 @@ spec fn Draft.has_selected(self, before: Draft<Value>, anchor: Int, caret: Int) 
 
 // The edit was made as given, unless it cut a reference that had to go whole. The references that
 // it touched are gone, and all the others remain.
-spec fn Draft.has_applied(self, before: Draft<Value>, start: Int, end: Int, inserted: Str) -> Bool {
+spec fn Draft.has_applied(
+  self,
+  before: Draft<Value>,
+  start: Int,
+  end: Int,
+  inserted: [u8],
+) -> Bool {
   if start == end and inserted.is_empty() { return @has_selected(before, start, start) }
 
   (first, last) = match before.on_cut {
@@ -453,23 +471,31 @@ spec fn Draft.has_applied(self, before: Draft<Value>, start: Int, end: Int, inse
   @has_replaced(before, first, last, inserted)
     and @has_kept_others(before, start, end)
     and @has_only_others(before, start, end)
-    and @has_moved_dismissals(before, start, end, inserted)
+    and @has_moved_dismissals(before, start, end, inserted, first)
 }
 
-// The dismissed triggers are just those of `before` that outlast an edit of `start..end`. The caret
-// is after `written`, which is the plain text that the edit put there.
+// A change that's only a guess is never widened.
+spec fn Draft.has_guessed(self, before: Draft<Value>, guess: changes.Change) -> Bool {
+  @has_kept_others(before, guess.start, guess.end)
+    and @has_only_others(before, guess.start, guess.end)
+    and @has_moved_dismissals(before, guess.start, guess.end, guess.inserted, guess.start)
+}
+
+// The dismissed triggers are just those of `before` that outlast an edit of `start..end`. It put
+// the plain text `written` at `placed`, which is before `start` if it removed a reference there.
 spec fn Draft.has_moved_dismissals(
   self,
   before: Draft<Value>,
   start: Int,
   end: Int,
-  written: Str,
+  written: [u8],
+  placed: Int,
 ) -> Bool {
   (every was in before.dismissed {
-    if @moved(before, was, start, end, written) is some(at) { @is_dismissed(at) }
+    if @moved(before, was, start, end, written, placed) is some(at) { @is_dismissed(at) }
   })
     and every at in @dismissed {
-      any was in before.dismissed { @moved(before, was, start, end, written) == at }
+      any was in before.dismissed { @moved(before, was, start, end, written, placed) == at }
     }
 }
 
@@ -479,18 +505,15 @@ spec fn Draft.moved(
   was: Int,
   start: Int,
   end: Int,
-  written: Str,
+  written: [u8],
+  placed: Int,
 ) -> Int? {
   if was < start { return was }
   if was >= end { return was + @text.size - before.text.size }
-  if before.writes_back(was, start, end, written) {
-    @caret - written.size + (was - start)
-  } else {
-    none
-  }
+  if before.writes_back(was, start, end, written) { placed + (was - start) } else { none }
 }
 
-spec fn Draft.writes_back(self, at: Int, start: Int, end: Int, written: Str) -> Bool {
+spec fn Draft.writes_back(self, at: Int, start: Int, end: Int, written: [u8]) -> Bool {
   start <= at < end
     and not (start == min(@anchor, @caret) and end == max(@anchor, @caret))
     and rules.char_at(written, at - start) is some(character)

@@ -329,6 +329,14 @@ test "a guessed edit never deletes text that the box shows" {
   expect draft.pieces() == [:text("Hi "), ada, :text(", @Cy!")]
 }
 
+test "a guessed edit takes whole characters, even if they share a first or a last byte" {
+  var draft = greeting()
+  draft.replace(0, 2, "é")
+  other = each("è", "©")
+  draft.set_text("{other} @Ada Lovelace, @Bo!", 22)
+  expect draft.pieces() == [:text("{other} "), ada, :text(", "), bo, :text("!")]
+}
+
 test "the same text only moves the caret" {
   var draft = greeting()
   draft.select(3, 16)
