@@ -323,6 +323,14 @@ test "a change away from the caret keeps the references and the dismissal that a
   expect draft.caret == 28 and draft.query() is none
 }
 
+test "a paste before a dismissed trigger moves it, even if it starts with the same trigger" {
+  var draft = dismissed_draft("@a")
+  draft.set_text("@b @a", 3)
+  expect draft.query()?.text == "b "
+  draft.move_caret(5)
+  expect draft.query() is none
+}
+
 test "a guessed edit never deletes text that the box shows" {
   var draft = greeting()
   draft.set_text("Hi @Ada Lovelace, @Cy!", 21)

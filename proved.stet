@@ -1,5 +1,7 @@
 // Laws about several calls. This file is only here for its proofs, and can't be imported.
+import ./changes
 import ./mentions { Draft }
+import ./triggers
 
 // However much is typed after a query is dismissed, that query doesn't open again.
 pub fn dismiss_then_type(edit draft: Draft<Int>, keys: [Text]) {
@@ -14,4 +16,91 @@ pub fn dismiss_then_type(edit draft: Draft<Int>, keys: [Text]) {
 
     draft.insert(key)
   }
+}
+
+// Every call that a text box makes while a message is written.
+pub type Call =
+  | insert(Text)
+  | replace(Int, Int, Text)
+  | set_text(Text, Int)
+  | move_caret(Int)
+  | select(Int, Int)
+  | dismiss
+  | accept(Text, Int)
+
+// Whatever calls follow a dismissal, and even if some are refused, that query doesn't open again
+// until one of them replaces its trigger. Returns where the trigger is, unless one did.
+pub fn dismiss_then_edit(edit draft: Draft<Int>, calls: [Call]) -> Int? {
+  claim if result is some(at) {
+    draft.query()?.start != at and triggers.char_at(draft.text, at) == (old draft).query()?.trigger
+  }
+
+  dismissed = try draft.query()
+  draft.dismiss()
+  var at: Int = dismissed.start
+  for call in calls {
+    invariant draft.is_dismissed(at) and triggers.char_at(draft.text, at) == dismissed.trigger
+
+    at = try make_call(edit draft, call, at)
+  }
+
+  at
+}
+
+// Makes the call, and follows the dismissed trigger at `at`, unless the call's range has it.
+fn make_call(edit draft: Draft<Int>, call: Call, at: Int) -> Int? {
+  proved require draft.is_dismissed(at)
+  claim if result is some(moved) { draft.is_dismissed(moved) }
+  claim if result is some(moved) and triggers.char_at(old draft.text, at) is some(trigger) {
+    triggers.char_at(draft.text, moved) == trigger
+  }
+
+  size = draft.text.size
+  (start, end) = edited_range(draft, call)
+  {
+    match call {
+      :insert(text) => draft.insert(text)
+      :replace(from, to, text) => draft.replace(from, to, text)
+      :set_text(text, caret) => draft.set_text(text, caret)
+      :move_caret(caret) => draft.move_caret(caret)
+      :select(anchor, caret) => draft.select(anchor, caret)
+      :dismiss => draft.dismiss()
+      :accept(label, value) => draft.accept(label, value)
+    }
+  } catch _ {
+    return at
+  }
+
+  if at < start { at } else if at >= end { at + draft.text.size - size } else { none }
+}
+
+// The range that the call replaces, which is empty if it isn't an edit.
+fn edited_range(draft: Draft<Int>, call: Call) -> (Int, Int) {
+  selection = (min(draft.anchor, draft.caret), max(draft.anchor, draft.caret))
+  match call {
+    :insert(_) => selection
+    :replace(start, end, _) => (start, end)
+    :set_text(text, caret) if text.is_boundary(caret) and text != draft.text => {
+      change =
+        changes.at_caret(draft.text, selection, text, caret) else changes.smallest(draft.text, text)
+      (change.start, change.end)
+    }
+    :accept(_, _) => if draft.query() is some(open) { (open.start, open.end) } else { (0, 0) }
+    :set_text(_, _) | :move_caret(_) | :select(_, _) | :dismiss => (0, 0)
+  }
+}
+
+// However set_text reads a change that comes after a dismissed trigger, that stays dismissed.
+// `head` is the size of some text at the start that has the trigger in it.
+pub fn set_text_after_trigger(edit draft: Draft<Int>, at: Size, head: Size, text: Str, caret: Int) {
+  proved require draft.is_dismissed(at) and at < head <= min(draft.anchor, draft.caret)
+  proved require draft.text.is_boundary(head) and text.is_boundary(caret) and head <= caret
+  proved require text.bytes[..head] == draft.text.bytes[..head]
+
+  // If more than this followed the caret, it could be a paste that pushed the trigger along.
+  proved require text.size - caret <= draft.text.size - head
+  claim succeeds and draft.is_dismissed(at) and draft.query()?.start != at
+
+  prove changes.smallest(draft.text, text).start >= head
+  draft.set_text(text, caret)
 }
