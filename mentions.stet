@@ -111,10 +111,14 @@ pub fn Draft.new(take triggers: List<Trigger>, on_cut: OnCut = :remove) -> Draft
 // Returns the message in order. No piece is empty, and no two text pieces are neighbors.
 pub fn Draft.pieces<Value: Owned + Copy>(self) -> List<Piece<Value>> {
   claim spelled(result) == @text.bytes
+  claim lists(result, @references)
+  claim are_tidy(result)
 
   var pieces = List<Piece<Value>>(), done = 0
   for index, reference in @references {
     invariant 0 <= done <= @text.size and spelled(pieces) == @text.bytes[..done]
+    invariant lists(pieces, @references[..index])
+    invariant are_tidy(pieces) and pieces.last() is not some(:text(_))
     invariant done == if index == 0 { 0 } else { @references[index - 1].end() }
 
     if done < reference.start { pieces.push(:text(@text[done..reference.start])) }
@@ -128,10 +132,20 @@ pub fn Draft.pieces<Value: Owned + Copy>(self) -> List<Piece<Value>> {
 
 // Starts over with a saved message, or with none, and puts the caret at its end.
 pub fn Draft.load(edit self, take pieces: List<Piece<Value>>) fails EmptyLabel {
+  claim fails == any piece in old pieces { piece is :reference(label, _) and label.is_empty() }
   claim if fails { identical(self, old self) }
+  claim if succeeds {
+    @text.bytes == spelled(old pieces) and lists(old pieces, @references)
+  }
+
+  claim if succeeds {
+    @dismissed.is_empty() and @caret == @text.size and @anchor == @caret
+  }
 
   var text = "", references = List<Reference<Value>>()
-  for piece in take pieces {
+  for index, piece in take pieces {
+    invariant text.bytes == spelled((old pieces)[..index])
+      and lists((old pieces)[..index], references)
     invariant every reference in references { reference.is_shown_in(text.bytes) }
     invariant are_in_order(references)
 
@@ -570,5 +584,31 @@ spec fn spelled<Value: Owned>(pieces: [Piece<Value>]) -> [u8] {
   last = pieces.last() else return []
   spelled(pieces[..pieces.size - 1]) + match last {
     :text(text) | :reference(text, _) => text.bytes
+  }
+}
+
+// The reference pieces are exactly these references, in order, and each is where its piece starts.
+internal spec fn lists<Value: Owned>(
+  pieces: [Piece<Value>],
+  references: [Reference<Value>],
+) -> Bool {
+  last = pieces.last() else return references.size == 0
+  earlier = pieces[..pieces.size - 1]
+  match last {
+    :text(_) => lists(earlier, references)
+    :reference(label, value) => references.last() is some(reference)
+      and reference.start == spelled(earlier).size
+      and reference.label == label
+      and identical(reference.value, value)
+      and lists(earlier, references[..references.size - 1])
+  }
+}
+
+spec fn are_tidy<Value: Owned>(pieces: [Piece<Value>]) -> Bool {
+  every index, piece in pieces {
+    match piece {
+      :text(text) => text.size > 0 and (index == 0 or pieces[index - 1] is not :text(_))
+      :reference(label, _) => label.size > 0
+    }
   }
 }

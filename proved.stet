@@ -1,6 +1,6 @@
 // Laws about several calls. This file is only here for its proofs, and can't be imported.
 import ./changes
-import ./mentions { Draft }
+import ./mentions { Draft, Piece, Reference }
 import ./triggers
 
 // However much is typed after a query is dismissed, that query doesn't open again.
@@ -103,4 +103,32 @@ pub fn set_text_after_trigger(edit draft: Draft<Int>, at: Size, head: Size, text
 
   prove changes.smallest(draft.text, text).start >= head
   draft.set_text(text, caret)
+}
+
+// Loading a draft's pieces, into any draft, gives the same message back.
+pub fn save_then_load(saved: Draft<Int>, edit draft: Draft<Int>) {
+  claim succeeds and draft.text == saved.text and draft.references == saved.references
+
+  pieces = saved.pieces()
+  spec loaded = pieces
+  draft.load(pieces)
+  proof same_pieces_list_same_references(loaded, saved.references, draft.references)
+}
+
+proof fn same_pieces_list_same_references(
+  pieces: [Piece<Int>],
+  a: [Reference<Int>],
+  b: [Reference<Int>],
+) {
+  require mentions.lists(pieces, a), mentions.lists(pieces, b)
+  claim a == b
+
+  if pieces.last() is some(last) {
+    earlier = pieces[..pieces.size - 1]
+    match last {
+      :text(_) => same_pieces_list_same_references(earlier, a, b)
+      :reference(_, _) =>
+        same_pieces_list_same_references(earlier, a[..a.size - 1], b[..b.size - 1])
+    }
+  }
 }

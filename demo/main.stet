@@ -77,5 +77,7 @@ fn main() {
     Console.print("{action.pad_end(10)}{render(draft)}")
   }
 
+  // An app would save the pieces, and load them when the comment is edited again.
+  draft.load(draft.pieces())
   Console.print("The comment refers to {draft.references.map(each => each.value)}.")
 }
