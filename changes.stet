@@ -8,7 +8,7 @@ pub data Change { start: Size, end: Size, inserted: Str }
 // "@Al @Al " was deleted. `selection` is a range of `before`, and `caret` is a position in `after`.
 pub fn at_caret(before: Str, selection: (Size, Size), after: Str, caret: Size) -> Change? {
   from after
-  proved require selection.0 <= selection.1
+  require selection.0 <= selection.1
     and before.is_boundary(selection.0)
     and after.is_boundary(caret)
   claim result?.start == key_start(before, selection, after, caret)

@@ -6,6 +6,10 @@
 
 pub module
 
+// Keep `proved require` out of this package. With one, an importer's release doesn't use Draft's
+// claims to rule out its guards, and fails. test/importer.sh checks that it passes.
+must not panic
+
 import ./changes
 import ./triggers as rules
 
@@ -202,7 +206,7 @@ pub fn Draft.accept(edit self, label: Str, take value: Value) fails NoQuery | Em
   query = @query() else fail NoQuery {}
   if label.is_empty() { fail EmptyLabel {} }
 
-  @splice(query.start, query.end, label, [])
+  @splice(query.start, query.end, label, none)
   index = @references.find_where(reference => reference.start >= query.start) else @references.size
   @references.insert(index, Reference { start: query.start, label, value })
 }
@@ -284,8 +288,7 @@ pub fn Draft.set_text(edit self, text: Str, caret: Int) fails BadRange {
     }
 
     guess = changes.smallest(@text, text)
-    rewritten = @rewritten_dismissals(guess.start, guess.end, guess.inserted)
-    @splice(guess.start, guess.end, guess.inserted, rewritten)
+    @splice(guess.start, guess.end, guess.inserted, (guess.start, guess.end))
   }
 
   @move_caret(caret)
@@ -294,7 +297,7 @@ pub fn Draft.set_text(edit self, text: Str, caret: Int) fails BadRange {
 fn Draft.selection(self) -> (Size, Size) { (min(@anchor, @caret), max(@anchor, @caret)) }
 
 fn Draft.apply_edit(edit self, start: Size, end: Size, inserted: Str) {
-  proved require start <= end and @text.is_boundary(start) and @text.is_boundary(end)
+  require start <= end and @text.is_boundary(start) and @text.is_boundary(end)
   claim @has_applied(old self, start, end, inserted)
 
   // An edit that changes nothing doesn't cut the reference that it's in.
@@ -304,39 +307,10 @@ fn Draft.apply_edit(edit self, start: Size, end: Size, inserted: Str) {
     return
   }
 
-  // This goes by the range that the user edited, and not by one that's widened to a reference.
-  rewritten = @rewritten_dismissals(start, end, inserted)
   match @on_cut {
-    :to_text => @splice(start, end, inserted, rewritten)
-    :remove => @splice(@edge_before(start), @edge_after(end), inserted, rewritten)
+    :to_text => @splice(start, end, inserted, (start, end))
+    :remove => @splice(@edge_before(start), @edge_after(end), inserted, (start, end))
   }
-}
-
-// Autocorrect and phone keyboards replace a whole word to change part of it. That writes the same
-// trigger back, which isn't a new one unless the user selected it and typed it again. Returns where
-// in `inserted` the dismissed ones are.
-fn Draft.rewritten_dismissals(self, start: Size, end: Size, inserted: Str) -> List<Size> {
-  claim every offset in result {
-    @is_dismissed(start + offset) and @writes_back(start + offset, start, end, inserted)
-  }
-
-  claim every at in @dismissed {
-    if @writes_back(at, start, end, inserted) {
-      any offset in result { offset == at - start }
-    }
-  }
-
-  var offsets = List<Size>()
-  if (start, end) == @selection() { return offsets }
-  for at in @dismissed {
-    if start <= at < end
-        and inserted.bytes.decode_char(at - start) is some(written)
-        and @text.bytes.decode_char(at) == written {
-      offsets.push(at - start)
-    }
-  }
-
-  offsets
 }
 
 // These move a position that's inside a reference out to one of its edges.
@@ -349,13 +323,13 @@ fn Draft.edge_after(self, at: Size) -> Size {
 }
 
 // Every change to the text goes through here. What's left of a reference that it cuts is plain
-// text. `rewritten` has the offsets in `inserted` of the triggers that stay dismissed.
-fn Draft.splice(edit self, start: Size, end: Size, inserted: Str, rewritten: [Size]) {
-  proved require start <= end and @text.is_boundary(start) and @text.is_boundary(end)
-  proved require every offset in rewritten { offset < inserted.size }
+// text. `edited` is the range that the user edited, before it was widened to a reference, or none
+// if they accepted a suggestion.
+fn Draft.splice(edit self, start: Size, end: Size, inserted: Str, edited: (Size, Size)?) {
+  require start <= end and @text.is_boundary(start) and @text.is_boundary(end)
 
+  @dismissed = @moved_dismissals(start, end, inserted, edited)
   growth = inserted.size - (end - start)
-  move_dismissals(edit @dismissed, start, end, growth, rewritten)
   @references.retain(reference => not reference.overlaps(start, end))
   for edit reference in @references {
     if reference.start >= end { reference.start += growth }
@@ -366,38 +340,47 @@ fn Draft.splice(edit self, start: Size, end: Size, inserted: Str, rewritten: [Si
   @anchor = @caret
 }
 
-fn move_dismissals(
-  edit dismissed: List<Size>,
+// Where the dismissed triggers will be after that splice.
+fn Draft.moved_dismissals(
+  self,
   start: Size,
   end: Size,
-  growth: Int,
-  rewritten: [Size],
-) {
-  proved require start <= end
-  claim every was in old dismissed {
-    if was < start {
-      dismissed.has(was)
-    } else if was >= end {
-      any at in dismissed { at == was + growth }
+  inserted: Str,
+  edited: (Size, Size)?,
+) -> List<Size> {
+  claim every was in @dismissed {
+    if @spliced_position(was, start, end, inserted, edited) is some(at) {
+      any each in result { each == at }
     }
   }
 
-  claim every offset in rewritten {
-    any at in dismissed { at == start + offset }
+  claim every at in result {
+    any was in @dismissed { @spliced_position(was, start, end, inserted, edited) == at }
   }
 
-  claim every at in dismissed {
-    (any was in old dismissed {
-      (was < start and at == was) or (was >= end and at == was + growth)
-    }) or any offset in rewritten { at == start + offset }
+  var moved = List<Size>()
+  for at in @dismissed {
+    if at < start {
+      moved.push(at)
+    } else if at >= end {
+      moved.push(start + inserted.size + (at - end))
+    } else if edited is some((from, to)) and @is_written_back(at, from, to, inserted) {
+      moved.push(start + (at - from))
+    }
   }
 
-  dismissed.retain(at => at < start or at >= end)
-  for edit at in dismissed {
-    if at >= end { at += growth }
-  }
+  moved
+}
 
-  dismissed.append(rewritten.map(offset => Size(start + offset)))
+// Autocorrect and phone keyboards replace a whole word to change part of it. That writes the same
+// trigger back, which isn't a new one unless the user selected it and typed it again.
+fn Draft.is_written_back(self, at: Size, start: Size, end: Size, inserted: Str) -> Bool {
+  claim result == @writes_back(at, start, end, inserted)
+
+  start <= at < end
+    and (start, end) != @selection()
+    and inserted.bytes.decode_char(at - start) is some(written)
+    and @text.bytes.decode_char(at) == written
 }
 
 fn check_range(text: Str, start: Int, end: Int) fails BadRange {
@@ -525,6 +508,20 @@ spec fn Draft.moved(
   if was < start { return was }
   if was >= end { return was + @text.size - before.text.size }
   if before.writes_back(was, start, end, written) { placed + (was - start) } else { none }
+}
+
+spec fn Draft.spliced_position(
+  self,
+  was: Int,
+  start: Int,
+  end: Int,
+  inserted: [u8],
+  edited: (Size, Size)?,
+) -> Int? {
+  if was < start { return was }
+  if was >= end { return was + inserted.size - (end - start) }
+  (from, to) = try edited
+  if @writes_back(was, from, to, inserted) { start + (was - from) } else { none }
 }
 
 spec fn Draft.writes_back(self, at: Int, start: Int, end: Int, written: [u8]) -> Bool {

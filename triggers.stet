@@ -43,7 +43,6 @@ table allows(boundary: Boundary, context: Context) -> Bool {
 // Returns the query that ends where `text` does, if there is one. Only the last trigger that's at
 // its boundary counts, so when that one's query closes, an earlier one doesn't come back.
 pub fn query_at_end(triggers: [Trigger], text: Str) -> Query? {
-  proved require every each in triggers { not each.character.is_space() }
   claim every start in 0..text.size {
     (result?.start == start) == starts_query(triggers, text, start)
   }
@@ -65,7 +64,6 @@ pub fn query_at_end(triggers: [Trigger], text: Str) -> Query? {
 
 // Reads forward, since looking back from each trigger would take quadratic time on "a#####…".
 fn last_opener(triggers: [Trigger], text: Str) -> (Size, Trigger)? {
-  proved require every each in triggers { not each.character.is_space() }
   claim if result is some((start, trigger)) {
     triggers.has(trigger) and char_at(text, start) == trigger.character
   }
@@ -294,6 +292,7 @@ spec fn is_at_boundary(boundary: Boundary, text: [u8], at: Int) -> Bool {
 // The declared trigger at `at`, if it's at its boundary and is the first of its run.
 spec fn opener_at(triggers: [Trigger], text: [u8], at: Int) -> Trigger? {
   character = try char_at(text, at)
+  if character == '\n' { return none }  // Draft.new refuses it as a trigger.
   trigger = try triggers.first_where(each => each.character == character)
   if is_at_boundary(trigger.boundary, text, at) and char_before(text, at) != character {
     trigger

@@ -1,0 +1,28 @@
+// The program that importer.sh releases. It isn't a .stet file, since it can't be built from here.
+import local/mentions { Draft, Trigger }
+
+// The package mustn't need to compare a value, or to copy one outside `pieces`.
+data Person { name: Text, score: F64, tags: Map<Text, Int>, reports: List<Person> }
+unique type Ticket { id: Int }
+
+fn main() {
+  var draft = Draft<Person>.new([Trigger { character: '@', max_words: 3 }], :to_text)
+  draft.insert("hi @a")
+  draft.accept("@Ada", Person { name: "Ada", score: 1.0, tags: Map(), reports: [] })
+  draft.set_text("hi @Ada @", 9)
+  draft.dismiss()
+  draft.select(0, 1)
+  draft.move_caret(0)
+  draft.replace(0, 1, "H")
+  draft.load(draft.pieces())
+  Console.print("{draft.text} {draft.references.size}")
+
+  var tickets = Draft<Ticket>.new([Trigger { character: '@' }, Trigger { character: '#' }])
+  tickets.insert("@")
+  tickets.accept("@Bo", Ticket { id: 1 })
+  Console.print("{tickets.text} {tickets.references.size}")
+
+  // Looking back from each trigger in this line would take many minutes.
+  tickets.set_text("a{"#@".repeat(499_998)} @b", 1_000_000)
+  Console.print("{tickets.text.size} {tickets.query()?.start else -1}")
+}
