@@ -14,6 +14,14 @@ test "a trigger can't be whitespace, or be declared twice" {
   expect Draft<Int>.new(triggers + [Trigger { character: '#' }]) fails :repeated('#')
 }
 
+test "a refusal says what was wrong" {
+  expect "{TriggerError.repeated('#')}" == "the trigger # is declared twice"
+  expect "{TriggerError.whitespace('\u{a0}')}" == "U+00a0 is whitespace, so it can't be a trigger"
+  expect "{BadRange { start: 2, end: 1 }}" == "2..1 isn't a range of whole characters in the text"
+  expect "{NoQuery {}}" == "no query is open"
+  expect "{EmptyLabel {}}" == "a reference needs a label"
+}
+
 test "the query follows typing and deleting" {
   var draft = draft_of("Hi ")
   expect draft.query() is none

@@ -61,14 +61,16 @@ fn Model.replace(edit self, from: Int, to: Int, take inserted: List<Cell>) {
 
   // Plain text that has a dismissed trigger as far from its start as before has written it back.
   if (from, to) != (min(@anchor, @caret), max(@anchor, @caret)) {
-    for at in 0..inserted.size {
-      for replaced in from..to {
-        if inserted[at].reference is none
-            and inserted[at].character == @cells[replaced].character
-            and text_of(inserted[..at]).size == text_of(@cells[from..replaced]).size {
-          inserted[at].is_dismissed = @cells[replaced].is_dismissed
-        }
-      }
+    var dismissed = Map<Int, Char>(), offset = 0
+    for cell in @cells[from..to] {
+      if cell.is_dismissed { dismissed[offset] = cell.character }
+      offset += cell.character.utf8_size()
+    }
+
+    offset = 0
+    for edit cell in inserted {
+      cell.is_dismissed = cell.reference is none and dismissed.get(offset) == cell.character
+      offset += cell.character.utf8_size()
     }
   }
 
@@ -231,6 +233,21 @@ test "typing gives the same draft by its new text" (
   var reported = copy draft
   reported.set_text(text, head.size)
   type_in_both(edit draft, edit model, keys)
+  expect reported == draft
+}
+
+test "deleting gives the same draft by its new text" (
+  on_cut: OnCut,
+  steps: List<Step>,
+  a: u8,
+  b: u8,
+) {
+  var (draft, model) = after_steps(on_cut, opening + steps + [:move_caret(a)])
+  (start, end) = (min(model.caret, model.position(b)), max(model.caret, model.position(b)))
+
+  var reported = copy draft
+  reported.set_text(text_of(model.cells[..start] + model.cells[end..]), model.offset(start))
+  replace_in_both(edit draft, edit model, start, end, [])
   expect reported == draft
 }
 
