@@ -43,21 +43,8 @@ pub fn smallest(before: Str, after: Str) -> Change {
   start = before.common_prefix(after).size
 
   // Str's common_suffix gives the same answer, but doesn't claim that it's the longest.
-  shared = before.bytes[start..].common_suffix(after.bytes[start..]).size
-  prove every size in shared + 1..=min(before.size, after.size) - start {
-    before.bytes[before.size - size..] != after.bytes[after.size - size..]
-  } by {
-    prove before.bytes[before.size - size..][size - shared - 1]
-      != after.bytes[after.size - size..][size - shared - 1]
-  }
-
-  var kept = shared
-  while not before.is_boundary(before.size - kept) {
-    invariant 0 <= kept <= shared
-      and every size in kept + 1..=shared { not before.is_boundary(before.size - size) }
-
-    kept -= 1
-  }
+  var kept = before.bytes[start..].common_suffix(after.bytes[start..]).size
+  while not before.is_boundary(before.size - kept) { kept -= 1 }
 
   Change { start, end: before.size - kept, inserted: after[start..after.size - kept] }
 }

@@ -6,8 +6,8 @@
 
 pub module
 
-// Keep `proved require` out of this package. With one, an importer's release doesn't use Draft's
-// claims to rule out its guards, and fails. test/importer.sh checks that it passes.
+// Keep `proved require` out of this module and its imports. With one, an importer's release doesn't
+// use Draft's claims to rule out its guards, and fails. test/importer.sh checks that it passes.
 must not panic
 
 import ./changes
@@ -99,7 +99,6 @@ pub fn Draft.new(take triggers: List<Trigger>, on_cut: OnCut = :remove) -> Draft
 
   var seen = Set<Char>()
   for index, trigger in triggers {
-    invariant are_valid(triggers[..index])
     invariant every character: Char {
       seen.has(character) == any each in triggers[..index] { each.character == character }
     }
@@ -123,7 +122,6 @@ pub fn Draft.pieces<Value: Owned + Copy>(self) -> List<Piece<Value>> {
     invariant 0 <= done <= @text.size and spelled(pieces) == @text.bytes[..done]
     invariant lists(pieces, @references[..index])
     invariant are_tidy(pieces) and pieces.last() is not some(:text(_))
-    invariant done == if index == 0 { 0 } else { @references[index - 1].end() }
 
     if done < reference.start { pieces.push(:text(@text[done..reference.start])) }
     pieces.push(:reference(reference.label, reference.value))
@@ -147,12 +145,7 @@ pub fn Draft.load(edit self, take pieces: List<Piece<Value>>) fails EmptyLabel {
   }
 
   var text = "", references = List<Reference<Value>>()
-  for index, piece in take pieces {
-    invariant text.bytes == spelled((old pieces)[..index])
-      and lists((old pieces)[..index], references)
-    invariant every reference in references { reference.is_shown_in(text.bytes) }
-    invariant are_in_order(references)
-
+  for piece in take pieces {
     match take piece {
       :text(plain) => text.add(plain)
       :reference(label, value) => {

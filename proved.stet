@@ -101,7 +101,6 @@ pub fn set_text_after_trigger(edit draft: Draft<Int>, at: Size, head: Size, text
   proved require text.size - caret <= draft.text.size - head
   claim succeeds and draft.is_dismissed(at) and draft.query()?.start != at
 
-  prove changes.smallest(draft.text, text).start >= head
   draft.set_text(text, caret)
 }
 

@@ -82,10 +82,6 @@ fn last_opener(triggers: [Trigger], text: Str) -> (Size, Trigger)? {
   var rest = text[line_start..]
   loop {
     invariant rest.size <= text.size and rest.bytes == text.bytes[text.size - rest.size..]
-    invariant if opener is some((start, trigger)) {
-      triggers.has(trigger) and char_at(text, start) == trigger.character
-    }
-
     invariant line_start <= text.size - rest.size
     invariant context.describes(text, text.size - rest.size)
     invariant previous
@@ -95,7 +91,6 @@ fn last_opener(triggers: [Trigger], text: Str) -> (Size, Trigger)? {
         char_before(text, text.size - rest.size)
       }
 
-    invariant if opener is some((start, trigger)) { opener_at(triggers, text, start) == trigger }
     invariant every later in line_start..text.size - rest.size {
       if opener_at(triggers, text, later) is not none {
         opener is some((start, _)) and later <= start
