@@ -13,6 +13,8 @@
 5. An edit changes no other text, and no reference that it doesn't touch.
 6. The pieces spell exactly the message that I see.
 7. A call that's refused changes nothing.
+8. Loading a message's pieces gives me the same message back.
+9. No call panics.
 
 ## Other rules
 - Only the last trigger before the caret that's at its boundary counts. When its query is closed or dismissed, an earlier one doesn't take over.

@@ -68,18 +68,32 @@ None opens in `bo@example.com`, `bo_@example.com` or `example.com/@ada`. A line 
 Each call takes time in proportion to the message: about 0.01 ms for a key in a comment of 2 KB, and under 10 ms in a single line of 1 MB.
 
 ## What's proved
-The proofs are checked with Int values, and cover the calls that return. That no call panics is only tested.
+The proofs are checked here with Int values and the demo's type, and take the `unicode` package's tables as given. Those about several calls are in proved.stet.
+
+**Queries**
+- A query is open exactly when the rules under Triggers and in NOTES.md say so, and no selection, dismissal or reference is in its way. The end of triggers.stet states those rules for the proof.
+- Its range starts at a declared trigger, ends at the caret, and holds just that trigger and the query's text.
+- No query opens after a letter or digit of any alphabet, even with accents or an email address's punctuation in between, as in `zoë@` or `bo_@`. The one exception is a script without spaces, under `:word_start_or_unspaced`.
+- `dismiss` closes the query. It doesn't open again, whatever is typed, deleted, accepted or selected, until an edit's range takes in its trigger or `load` starts over. Even such an edit keeps the dismissal if it writes the trigger back in place, as NOTES.md describes. Nothing else dismisses a query.
+
+**Edits**
 - Whatever calls are made, every reference shows its whole label in the text, and no two overlap.
-- `accept` succeeds exactly when a query is open and the label isn't empty. It replaces just the range that `query()` gave, adds the reference, and keeps all the others.
-- `replace` changes just the range it's given, which under `:remove` is widened to the edges of any reference that it cuts. It keeps every reference outside the given range, with its value.
-- A dismissed query doesn't open again, however much is then typed with `insert`.
-- No query opens straight after an ASCII letter or digit.
-- The pieces spell exactly the text.
-- A call that's refused leaves the draft as it was.
+- `accept` succeeds exactly when a query is open and the label isn't empty. It replaces just the query's range, adds the reference, and keeps all the others.
+- `insert` and `replace` change just the selection or the given range, which under `:remove` is widened to the edges of any reference that it cuts. The references that they touch are gone, and all the others remain with their values.
+- `set_text` does the same as `replace` when the new text and caret fit typing over the selection, a plain insertion or a plain deletion. Otherwise it takes the text and the caret as given, and keeps the references and dismissals outside the first and last difference.
+- `dismiss`, `select` and `move_caret` leave the text and the references alone.
+
+**Pieces**
+- The pieces spell exactly the text, and the reference pieces are exactly the references, each in its place and with its value. None is empty, and no two text pieces are neighbors.
+- `load` builds just the message that its pieces give, so loading a draft's pieces gives back the same text and references.
+
+**Refusals**
+- A call is refused exactly when it has a bad position, an empty label, no query to accept, or a trigger that's whitespace or repeated. It then leaves the draft as it was.
+- No call panics, unless memory runs out. Your first `stet release` proves this again for your own value type, which takes up to about half a minute.
 
 ## What's only tested
-- When a query opens and closes, and what's in it. That includes words in other alphabets, and addresses that end in punctuation.
-- That a dismissal lasts through deletions, edits elsewhere and caret moves.
-- Which text `insert` and `set_text` change, what `load` builds, and which pieces are references.
+- That the rules suit real text, such as addresses, links, emoji and other scripts. One test tries every letter, digit and mark in Unicode, and checks that no mark is also a letter, a digit or a space.
+- Which failure a refused call gives, and its message.
+- That a program with value types of its own can add the package and be released, and that a line of 1 MB doesn't stall it (test/importer.sh). The times above were measured by hand.
 
-These have example tests, and random editing is compared with a slow model in tests/model.tests.
+Random editing is also compared with a slow model, in tests/model.tests. Nothing can show that `set_text` guessed the edit that a user really made, since two edits can give the same text, so use `replace` if your box reports ranges.
