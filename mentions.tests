@@ -136,6 +136,18 @@ test "a dismissal survives a keyboard that also corrects what's before the trigg
   expect draft.text == "Cc:@ada" and draft.query() is none
 }
 
+test "a dismissal survives a correction that shifts its trigger" {
+  (typed, corrected) = each(("\"@ad", "“@ada"), ("im @ad", "I'm @ada"), ("@a @b", "Oh @a @ba"))
+  var draft = dismissed_draft(typed)
+  if each(true, false) {
+    draft.replace(0, typed.size, corrected)
+  } else {
+    draft.set_text(corrected, corrected.size)
+  }
+
+  expect draft.text == corrected and draft.query() is none
+}
+
 test "a dismissal survives a rewrite that starts inside a reference" {
   var draft = draft_of("@b", each(OnCut.all))
   draft.accept("@Bo", 2)
