@@ -25,6 +25,6 @@
 - Moving the caret back into a query that wasn't dismissed opens it again. So does turning a reference into plain text.
 - The caret may be inside a reference, since it's the caller's. Typing there cuts the reference.
 - An edit that covers a whole reference replaces it with plain text, even if that's the same text.
-- An edit that writes a dismissed trigger back in place, as autocorrect does, keeps it dismissed, unless it replaces the selection or accepts a suggestion. In place means as many bytes from the edit's start as before.
-- If `set_text` is given a change that no key or paste at the caret explains, it keeps the text as given. Between the first and last difference, references become plain text, and a dismissal is forgotten unless its trigger is still in place.
+- An edit that writes a dismissed trigger back, as autocorrect does, keeps it dismissed, unless it replaces the selection or accepts a suggestion. It's written back if it's as many bytes from the edit's start as before, or if the edit is more than one key and has it after as many of that character as before. If those are two different triggers, both stay dismissed.
+- If `set_text` is given a change that no key or paste at the caret explains, it keeps the text as given. Between the first and last difference, references become plain text, and a dismissal is forgotten unless its trigger is written back.
 - A trigger can't be declared twice, and a reference's label can't be empty.

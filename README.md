@@ -65,7 +65,7 @@ Each boundary also allows what the ones above it do.
 
 None opens in `bo@example.com`, `bo_@example.com` or `example.com/@ada`. A line break, two spaces in a row or a space straight after the trigger closes a query.
 
-Each call takes time in proportion to the message: about 0.01 ms for a key in a comment of 2 KB, and under 10 ms in a single line of 1 MB.
+Each call takes time in proportion to the message: about 0.01 ms for a key in a comment of 2 KB, and under 10 ms in a single line of 1 MB. An edit reads its own text again for each dismissed trigger that it replaces.
 
 ## What's proved
 The proofs are checked here with Int values and the demo's type, and take the `unicode` package's tables as given. Those about several calls are in proved.stet.
@@ -74,7 +74,7 @@ The proofs are checked here with Int values and the demo's type, and take the `u
 - A query is open exactly when the rules under Triggers and in NOTES.md say so, and no selection, dismissal or reference is in its way. The end of triggers.stet states those rules for the proof.
 - Its range starts at a declared trigger, ends at the caret, and holds just that trigger and the query's text.
 - No query opens after a letter or digit of any alphabet, even with accents or an email address's punctuation in between, as in `zoë@` or `bo_@`. The one exception is a script without spaces, under `:word_start_or_unspaced`.
-- `dismiss` closes the query. It doesn't open again, whatever is typed, deleted, accepted or selected, until an edit's range takes in its trigger or `load` starts over. Even such an edit keeps the dismissal if it writes the trigger back in place, as NOTES.md describes. Nothing else dismisses a query.
+- `dismiss` closes the query. It doesn't open again, whatever is typed, deleted, accepted or selected, until an edit's range takes in its trigger or `load` starts over. Even such an edit keeps the dismissal if it writes the trigger back, in place or shifted by a correction, as NOTES.md describes. Nothing else dismisses a query.
 
 **Edits**
 - Whatever calls are made, every reference shows its whole label in the text, and no two overlap.

@@ -1,4 +1,6 @@
-// Works out an edit from the text before and after it, for a box that reports only its contents.
+// Works out what an edit did, from the text before and after it.
+
+import ./triggers { char_at }
 
 // Replaces `start..end` of the earlier text.
 pub data Change { start: Size, end: Size, inserted: Str }
@@ -49,6 +51,47 @@ pub fn smallest(before: Str, after: Str) -> Change {
   Change { start, end: before.size - kept, inserted: after[start..after.size - kept] }
 }
 
+// `written` replaces some of `before`, from `start` on. Returns where it may have the character
+// that was at `at`: in place, or shifted by a correction, and so after as many of that character as
+// before. Those can differ, and nothing says which is right, so both are returned.
+pub fn counterparts(before: Str, start: Size, at: Size, written: Str) -> List<Size> {
+  claim every place in result { is_counterpart(before, start, at, written, place) }
+  claim every place in 0..written.size {
+    if is_counterpart(before, start, at, written, place) { result.has(place) }
+  }
+
+  character = decoded(before, at) else return []
+  var earlier = 0
+  for place in start..at {
+    invariant earlier == count_in(before, start, place, character)
+
+    if decoded(before, place) == character { earlier += 1 }
+  }
+
+  // A character by itself was typed, and isn't a correction.
+  can_shift = written.size > character.utf8_size()
+  var places = List<Size>(), seen = 0
+  for place in 0..written.size {
+    invariant seen == count_in(written, 0, place, character)
+    invariant every each in places { is_counterpart(before, start, at, written, each) }
+    invariant every each in 0..place {
+      if is_counterpart(before, start, at, written, each) { places.has(each) }
+    }
+
+    if decoded(written, place) != character { continue }
+    if place == at - start or (can_shift and seen == earlier) { places.push(place) }
+    seen += 1
+  }
+
+  places
+}
+
+fn decoded(text: Str, at: Int) -> Char? {
+  claim result == char_at(text, at)
+
+  text.bytes.decode_char(at)?.0
+}
+
 // The claims above are written in terms of these definitions, which are never compiled.
 
 pub spec fn Change.turns(self, before: [u8], after: [u8]) -> Bool {
@@ -77,4 +120,20 @@ spec fn differ_only_in(before: [u8], start: Int, end: Int, after: [u8], stop: In
     and start <= stop <= after.size
     and before[..start] == after[..start]
     and before[end..] == after[stop..]
+}
+
+pub spec fn is_counterpart(before: [u8], start: Int, at: Int, written: [u8], place: Int) -> Bool {
+  character = char_at(before, at) else return false
+  char_at(written, place) == character
+    and (place == at - start
+      or (written.size > character.utf8_size()
+        and count_in(written, 0, place, character) == count_in(before, start, at, character)))
+}
+
+spec fn count_in(text: [u8], start: Int, end: Int, character: Char) -> Int {
+  decreases max(end - start, 0)
+
+  if end <= start { return 0 }
+  count_in(text, start, end - 1, character)
+    + if char_at(text, end - 1) == character { 1 } else { 0 }
 }

@@ -341,39 +341,55 @@ fn Draft.moved_dismissals(
   inserted: Str,
   edited: (Size, Size)?,
 ) -> List<Size> {
-  claim every was in @dismissed {
-    if @spliced_position(was, start, end, inserted, edited) is some(at) {
-      any each in result { each == at }
-    }
-  }
-
+  claim every was in @dismissed { @is_carried(was, result, start, end, inserted, edited) }
   claim every at in result {
-    any was in @dismissed { @spliced_position(was, start, end, inserted, edited) == at }
+    any was in @dismissed { @splices_to(was, at, start, end, inserted, edited) }
   }
 
   var moved = List<Size>()
-  for at in @dismissed {
+  for index, at in @dismissed {
+    invariant every was in @dismissed[..index] {
+      @is_carried(was, moved, start, end, inserted, edited)
+    }
+
+    invariant every each in moved {
+      any was in @dismissed { @splices_to(was, each, start, end, inserted, edited) }
+    }
+
     if at < start {
       moved.push(at)
     } else if at >= end {
       moved.push(start + inserted.size + (at - end))
-    } else if edited is some((from, to)) and @is_written_back(at, from, to, inserted) {
-      moved.push(start + (at - from))
+    } else if edited is some((from, to)) {
+      places = @written_back(at, from, to, inserted)
+      for done, place in places {
+        invariant every was in @dismissed[..index] {
+          @is_carried(was, moved, start, end, inserted, edited)
+        }
+
+        invariant every each in places[..done] {
+          any kept in moved { kept == start + each }
+        }
+
+        moved.push_unique(start + place)
+      }
     }
   }
 
   moved
 }
 
-// Autocorrect and phone keyboards replace a whole word to change part of it. That writes the same
-// trigger back, which isn't a new one unless the user selected it and typed it again.
-fn Draft.is_written_back(self, at: Size, start: Size, end: Size, inserted: Str) -> Bool {
-  claim result == @writes_back(at, start, end, inserted)
+// Autocorrect and phone keyboards replace whole words to change part of one. That writes the same
+// trigger back, which isn't a new one unless the user selected it and typed it again. Returns the
+// places in `inserted` that could be the trigger at `at`.
+fn Draft.written_back(self, at: Size, start: Size, end: Size, inserted: Str) -> List<Size> {
+  claim every place in result { @writes_back(at, start, end, inserted, place) }
+  claim every place in 0..inserted.size {
+    if @writes_back(at, start, end, inserted, place) { result.has(place) }
+  }
 
-  start <= at < end
-    and (start, end) != @selection()
-    and inserted.bytes.decode_char(at - start) is some(written)
-    and @text.bytes.decode_char(at) == written
+  if not (start <= at < end) or (start, end) == @selection() { return [] }
+  changes.counterparts(@text, start, at, inserted)
 }
 
 fn check_range(text: Str, start: Int, end: Int) fails BadRange {
@@ -481,47 +497,73 @@ spec fn Draft.has_moved_dismissals(
   written: [u8],
   placed: Int,
 ) -> Bool {
+  growth = @text.size - before.text.size
   (every was in before.dismissed {
-    if @moved(before, was, start, end, written, placed) is some(at) { @is_dismissed(at) }
+    if was < start {
+      @is_dismissed(was)
+    } else if was >= end {
+      @is_dismissed(was + growth)
+    } else {
+      every place in 0..written.size {
+        if before.writes_back(was, start, end, written, place) { @is_dismissed(placed + place) }
+      }
+    }
   })
     and every at in @dismissed {
-      any was in before.dismissed { @moved(before, was, start, end, written, placed) == at }
+      any was in before.dismissed {
+        (was < start and at == was)
+          or (was >= end and at == was + growth)
+          or before.writes_back(was, start, end, written, at - placed)
+      }
     }
 }
 
-spec fn Draft.moved(
-  self,
-  before: Draft<Value>,
-  was: Int,
-  start: Int,
-  end: Int,
-  written: [u8],
-  placed: Int,
-) -> Int? {
-  if was < start { return was }
-  if was >= end { return was + @text.size - before.text.size }
-  if before.writes_back(was, start, end, written) { placed + (was - start) } else { none }
-}
-
-spec fn Draft.spliced_position(
+// `moved` has each place that the splice takes the dismissal at `was` to.
+spec fn Draft.is_carried(
   self,
   was: Int,
+  moved: [Size],
   start: Int,
   end: Int,
   inserted: [u8],
   edited: (Size, Size)?,
-) -> Int? {
-  if was < start { return was }
-  if was >= end { return was + inserted.size - (end - start) }
-  (from, to) = try edited
-  if @writes_back(was, from, to, inserted) { start + (was - from) } else { none }
+) -> Bool {
+  if was < start {
+    return any at in moved { at == was }
+  }
+
+  if was >= end {
+    return any at in moved { at == was + inserted.size - (end - start) }
+  }
+
+  (from, to) = edited else return true
+  every place in 0..inserted.size {
+    if @writes_back(was, from, to, inserted, place) {
+      any at in moved { at == start + place }
+    }
+  }
 }
 
-spec fn Draft.writes_back(self, at: Int, start: Int, end: Int, written: [u8]) -> Bool {
+// Whether that splice takes a dismissal from `was` to `at`.
+spec fn Draft.splices_to(
+  self,
+  was: Int,
+  at: Int,
+  start: Int,
+  end: Int,
+  inserted: [u8],
+  edited: (Size, Size)?,
+) -> Bool {
+  if was < start { return at == was }
+  if was >= end { return at == was + inserted.size - (end - start) }
+  edited is some((from, to)) and @writes_back(was, from, to, inserted, at - start)
+}
+
+// An edit of `start..end` writes the trigger at `at` back, at `place` in its text.
+spec fn Draft.writes_back(self, at: Int, start: Int, end: Int, written: [u8], place: Int) -> Bool {
   start <= at < end
     and not (start == min(@anchor, @caret) and end == max(@anchor, @caret))
-    and rules.char_at(written, at - start) is some(character)
-    and rules.char_at(@text, at) == character
+    and changes.is_counterpart(@text, start, at, written, place)
 }
 
 spec fn Draft.has_reference(self, start: Int, label: Str, value: Value) -> Bool {

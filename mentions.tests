@@ -148,6 +148,20 @@ test "a dismissal survives a correction that shifts its trigger" {
   expect draft.text == corrected and draft.query() is none
 }
 
+test "a correction dismisses no other trigger, unless it could be the dismissed one" {
+  (corrected, is_open) = each(("O @a @ba", true), ("Oh @a @ba", false))
+  var draft = dismissed_draft("@a @b")
+  draft.replace(0, 5, corrected)
+  draft.move_caret(corrected.size - 4)
+  expect (draft.query()?.text == "a") == is_open
+}
+
+test "a trigger that's typed over a longer text opens a query, even if no selection was reported" {
+  var draft = dismissed_draft("Hi @Ada!")
+  if each(true, false) { draft.replace(0, 8, "@") } else { draft.set_text("@", 1) }
+  expect draft.query()?.start == 0
+}
+
 test "a dismissal survives a rewrite that starts inside a reference" {
   var draft = draft_of("@b", each(OnCut.all))
   draft.accept("@Bo", 2)

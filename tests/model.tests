@@ -59,18 +59,18 @@ fn Model.replace(edit self, from: Int, to: Int, take inserted: List<Cell>) {
     }
   }
 
-  // Plain text that has a dismissed trigger as far from its start as before has written it back.
+  // Plain text has written a dismissed trigger back if it has that character as far from its start
+  // as before, or isn't a single key and has it after as many others.
   if (from, to) != (min(@anchor, @caret), max(@anchor, @caret)) {
-    var dismissed = Map<Int, Char>(), offset = 0
-    for cell in @cells[from..to] {
-      if cell.is_dismissed { dismissed[offset] = cell.character }
-      offset += cell.character.utf8_size()
-    }
-
-    offset = 0
-    for edit cell in inserted {
-      cell.is_dismissed = cell.reference is none and dismissed.get(offset) == cell.character
-      offset += cell.character.utf8_size()
+    for was in from..to {
+      if not @cells[was].is_dismissed { continue }
+      (trigger, ahead) = (@cells[was].character, text_of(@cells[from..was]))
+      for at in 0..inserted.size {
+        if inserted[at].character != trigger or inserted[at].reference is not none { continue }
+        now = text_of(inserted[..at])
+        is_shifted = inserted.size > 1 and now.count("{trigger}") == ahead.count("{trigger}")
+        if now.size == ahead.size or is_shifted { inserted[at].is_dismissed = true }
+      }
     }
   }
 
