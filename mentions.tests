@@ -365,6 +365,21 @@ test "a paste before a dismissed trigger moves it, even if it starts with the sa
   expect draft.query() is none
 }
 
+test "a mention that's added or deleted away from the caret leaves the next one alone" {
+  var draft = greeting()
+  before = each("Hi @Cy @Ada Lovelace, ", "Hi @Ada Lovelace, @Bob ", "Hi ")
+  draft.set_text("{before}@Bo!", before.size + 4)
+  expect draft.pieces().last_items(2) == [bo, :text("!")]
+  expect draft.pieces().has(ada) == (before != "Hi ")
+}
+
+test "a mention that's added or deleted away from the caret leaves the next one dismissed" {
+  (before, after) = each(("@ad", "@bo @ad"), ("@bo @ad", "@ad"))
+  var draft = dismissed_draft(before)
+  draft.set_text(after, after.size)
+  expect draft.query() is none
+}
+
 test "a guessed edit never deletes text that the box shows" {
   var draft = greeting()
   draft.set_text("Hi @Ada Lovelace, @Cy!", 21)
