@@ -26,5 +26,6 @@
 - The caret may be inside a reference, since it's the caller's. Typing there cuts the reference.
 - An edit that covers a whole reference replaces it with plain text, even if that's the same text.
 - An edit that writes a dismissed trigger back, as autocorrect does, keeps it dismissed, unless it replaces the selection or accepts a suggestion. It's written back if it's as many bytes from the edit's start as before, or if the edit is more than one key and has it after as many of that character as before. If those are two different triggers, both stay dismissed.
-- If `set_text` is given a change that no key or paste at the caret explains, it keeps the text as given. Between the first and last difference, references become plain text, and a dismissal is forgotten unless its trigger is written back.
+- If `set_text` is given a change that no key or paste at the caret explains, it keeps the text as given, and takes the edit to be the smallest single range that explains it. There, references become plain text, and a dismissal is forgotten unless its trigger is written back.
+- If several such ranges would do, it takes the earliest, unless that starts inside a reference and a later one doesn't. So of two mentions in a row that read the same, it's the first that was added or deleted.
 - A trigger can't be declared twice, and a reference's label can't be empty.

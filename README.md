@@ -80,7 +80,7 @@ The proofs are checked here with Int values and the demo's type, and take the `u
 - Whatever calls are made, every reference shows its whole label in the text, and no two overlap.
 - `accept` succeeds exactly when a query is open and the label isn't empty. It replaces just the query's range, adds the reference, and keeps all the others.
 - `insert` and `replace` change just the selection or the given range, which under `:remove` is widened to the edges of any reference that it cuts. The references that they touch are gone, and all the others remain with their values.
-- `set_text` does the same as `replace` when the new text and caret fit typing over the selection, a plain insertion or a plain deletion. Otherwise it takes the text and the caret as given, and keeps the references and dismissals outside the first and last difference.
+- `set_text` does the same as `replace` when the new text and caret fit typing over the selection, a plain insertion or a plain deletion. Otherwise it takes the text and the caret as given, and keeps the references and dismissals outside one range, which is as small as any that explains the change. That range never starts inside a reference that's unchanged along with all the text before it.
 - `dismiss`, `select` and `move_caret` leave the text and the references alone.
 
 **Pieces**
@@ -93,6 +93,7 @@ The proofs are checked here with Int values and the demo's type, and take the `u
 
 ## What's only tested
 - That the rules suit real text, such as addresses, links, emoji and other scripts. One test tries every letter, digit and mark in Unicode, and checks that no mark is also a letter, a digit or a space.
+- That `set_text` picks the right range when a word is added or deleted away from the caret.
 - Which failure a refused call gives, and its message.
 - That a program with value types of its own can add the package and be released, and that a line of 1 MB doesn't stall it (test/importer.sh). The times above were measured by hand.
 

@@ -27,28 +27,31 @@ pub fn at_caret(before: Str, selection: (Size, Size), after: Str, caret: Size) -
   Change { start, end, inserted: after[start..caret] }
 }
 
-// Returns the smallest single change that turns `before` into `after`.
-pub fn smallest(before: Str, after: Str) -> Change {
+// Returns the smallest single change that turns `before` into `after`. Where several would, it's
+// the earliest that leaves the first `head` bytes alone, which the two texts have to share.
+pub fn smallest(before: Str, after: Str, head: Size) -> Change {
   from after
-  claim result.turns(before, after)
-  claim every at in 0..=min(before.size, after.size) {
-    if before.is_boundary(at) and before.bytes[..at] == after.bytes[..at] { at <= result.start }
-  }
-
-  claim every size in 0..=min(before.size, after.size) - result.start {
+  require before.is_boundary(head) and after.is_boundary(head)
+  require before.bytes[..head] == after.bytes[..head]
+  claim result.turns(before, after) and result.is_smallest(before, after) and head <= result.start
+  claim every size in 0..=min(before.size, after.size) - head {
     if before.is_boundary(before.size - size)
         and before.bytes[before.size - size..] == after.bytes[after.size - size..] {
       result.end <= before.size - size
     }
   }
 
-  start = before.common_prefix(after).size
+  claim every at in 0..=min(result.end, result.start + result.inserted.size) {
+    if before.is_boundary(at) and before.bytes[..at] == after.bytes[..at] { at <= result.start }
+  }
 
   // Str's common_suffix gives the same answer, but doesn't claim that it's the longest.
-  var kept = before.bytes[start..].common_suffix(after.bytes[start..]).size
+  var kept = before.bytes[head..].common_suffix(after.bytes[head..]).size
   while not before.is_boundary(before.size - kept) { kept -= 1 }
 
-  Change { start, end: before.size - kept, inserted: after[start..after.size - kept] }
+  (end, stop) = (before.size - kept, after.size - kept)
+  start = before[..end].common_prefix(after[..stop]).size
+  Change { start, end, inserted: after[start..stop] }
 }
 
 // `written` replaces some of `before`, from `start` on. Returns where it may have the character
@@ -99,6 +102,19 @@ pub spec fn Change.turns(self, before: [u8], after: [u8]) -> Bool {
     and before.is_boundary(@start)
     and before.is_boundary(@end)
     and after == before[..@start] + @inserted.bytes + before[@end..]
+}
+
+// It keeps at least as much as any other change that gives the same text.
+pub spec fn Change.is_smallest(self, before: [u8], after: [u8]) -> Bool {
+  every start in 0..=before.size {
+    every end in start..=before.size {
+      if before.is_boundary(start)
+          and before.is_boundary(end)
+          and differ_only_in(before, start, end, after, after.size - (before.size - end)) {
+        @end - @start <= end - start
+      }
+    }
+  }
 }
 
 // Where the edit began, if it was typed over the selection, or else only inserted or only deleted,

@@ -269,7 +269,7 @@ pub fn Draft.set_text(edit self, text: Str, caret: Int) fails BadRange {
       @text == text
         and @caret == caret
         and @anchor == caret
-        and @has_guessed(old self, changes.smallest(old @text, text))
+        and @has_guessed(old self, (old self).guess_change(text))
     }
   }
 
@@ -280,14 +280,30 @@ pub fn Draft.set_text(edit self, text: Str, caret: Int) fails BadRange {
       return
     }
 
-    guess = changes.smallest(@text, text)
+    guess = @guess_change(text)
     @splice(guess.start, guess.end, guess.inserted, (guess.start, guess.end))
   }
 
   @move_caret(caret)
 }
 
-fn Draft.selection(self) -> (Size, Size) { (min(@anchor, @caret), max(@anchor, @caret)) }
+// In "@Al @Bo", deleting "@Al " gives the same text as deleting "Al @". A trigger belongs with what
+// follows it, so this takes the earliest reading, unless a later one avoids cutting a reference.
+internal fn Draft.guess_change(self, text: Str) -> changes.Change {
+  from text
+  claim result.turns(@text, text) and result.is_smallest(@text, text)
+  claim every each in @references {
+    if each.start < result.start < each.end() {
+      not text.bytes.starts_with(@text.bytes[..each.end()])
+    }
+  }
+
+  earliest = changes.smallest(@text, text, 0)
+  edge = @edge_after(earliest.start)
+  if text.starts_with(@text[..edge]) { changes.smallest(@text, text, edge) } else { earliest }
+}
+
+internal fn Draft.selection(self) -> (Size, Size) { (min(@anchor, @caret), max(@anchor, @caret)) }
 
 fn Draft.apply_edit(edit self, start: Size, end: Size, inserted: Str) {
   require start <= end and @text.is_boundary(start) and @text.is_boundary(end)

@@ -380,6 +380,13 @@ test "a mention that's added or deleted away from the caret leaves the next one 
   expect draft.query() is none
 }
 
+test "deleting a mention away from the caret doesn't give its value to a longer name" {
+  var draft = draft_of("")
+  draft.load([bo, :text(" "), :reference("@Bob", 3), :text("!")])
+  draft.set_text("@Bob!", 5)
+  expect draft.pieces() == [:reference("@Bob", 3), :text("!")]
+}
+
 test "a guessed edit never deletes text that the box shows" {
   var draft = greeting()
   draft.set_text("Hi @Ada Lovelace, @Cy!", 21)

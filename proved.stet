@@ -76,13 +76,12 @@ fn make_call(edit draft: Draft<Int>, call: Call, at: Int) -> Int? {
 
 // The range that the call replaces, which is empty if it isn't an edit.
 fn edited_range(draft: Draft<Int>, call: Call) -> (Int, Int) {
-  selection = (min(draft.anchor, draft.caret), max(draft.anchor, draft.caret))
+  selection = draft.selection()
   match call {
     :insert(_) => selection
     :replace(start, end, _) => (start, end)
     :set_text(text, caret) if text.is_boundary(caret) and text != draft.text => {
-      change =
-        changes.at_caret(draft.text, selection, text, caret) else changes.smallest(draft.text, text)
+      change = changes.at_caret(draft.text, selection, text, caret) else draft.guess_change(text)
       (change.start, change.end)
     }
     :accept(_, _) => if draft.query() is some(open) { (open.start, open.end) } else { (0, 0) }
@@ -99,6 +98,12 @@ pub fn set_text_after_trigger(edit draft: Draft<Int>, at: Size, head: Size, text
 
   // If more than this followed the caret, it could be a paste that pushed the trigger along.
   proved require text.size - caret <= draft.text.size - head
+
+  // If either text ended with all of the other from the trigger on, a mention could have been added
+  // or deleted in front of it. Only a key at the caret rules that out.
+  proved require changes.key_start(draft.text, draft.selection(), text, caret) is not none
+    or not (text.bytes.ends_with(draft.text.bytes[at..])
+      or draft.text.bytes.ends_with(text.bytes[at..]))
   claim succeeds and draft.is_dismissed(at) and draft.query()?.start != at
 
   draft.set_text(text, caret)
