@@ -55,6 +55,12 @@ test "an edit before a trigger can put it in a word, or take it out of one" {
   expect draft.query()?.text == "example"
 }
 
+test "a trigger with a mark on it opens nothing, even if the caret is between them" {
+  var draft = draft_of("#\u{fe0f}\u{20e3}")
+  draft.move_caret(each(1, 4, 7))
+  expect draft.query() is none
+}
+
 test "a selection closes the query, and typing replaces it" {
   var draft = draft_of("@Ada")
   (anchor, caret) = each((2, 4), (4, 2))
