@@ -176,6 +176,10 @@ pub fn Draft.query(self) -> Query? {
     not rules.is_inside_word(@triggers, @text.bytes[..@caret], open.start)
   }
 
+  claim if result is some(open) {
+    not rules.is_mark_at(@text, open.start + open.trigger.utf8_size())
+  }
+
   if @anchor != @caret { return none }
   query = try rules.query_at_end(@triggers, @text[..@caret])
   if @dismissed.has(query.start) { return none }

@@ -208,6 +208,11 @@ pub spec fn char_at(text: [u8], at: Int) -> Char? {
   }
 }
 
+pub spec fn is_mark_at(text: [u8], at: Int) -> Bool {
+  char_at(text, at) is some(character)
+    and unicode.category(character) is :nonspacing_mark | :spacing_mark | :enclosing_mark
+}
+
 // The query's range of `text` holds its trigger, then its text, and nothing else.
 pub spec fn Query.is_spelled_in(self, text: [u8]) -> Bool {
   @start < @end <= text.size
@@ -315,8 +320,7 @@ spec fn Trigger.is_closed_at(self, typed: [u8], at: Int) -> Bool {
     or @closers.chars.has(character)
     or (character.is_space()
       and (is_word_empty_at(typed, at) or spaces_before(typed, at) + 1 == @max_words))
-    or (at == 0
-      and unicode.category(character) is :nonspacing_mark | :spacing_mark | :enclosing_mark)
+    or (at == 0 and is_mark_at(typed, at))
 }
 
 spec fn Trigger.could_name(self, typed: [u8]) -> Bool {
