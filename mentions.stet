@@ -182,6 +182,7 @@ pub fn Draft.query(self) -> Query? {
 
   if @anchor != @caret { return none }
   query = try rules.query_at_end(@triggers, @text[..@caret])
+  if query.text.is_empty() and rules.starts_with_mark(@text[@caret..]) { return none }
   if @dismissed.has(query.start) { return none }
   if @references.any(reference => reference.overlaps(query.start, query.end)) { return none }
   query
@@ -444,6 +445,8 @@ spec fn are_valid(triggers: [Trigger]) -> Bool {
 // A query runs from `start` to the caret, and no selection, dismissal or reference is in its way.
 spec fn Draft.is_open_at(self, start: Int) -> Bool {
   rules.starts_query(@triggers, @text.bytes[..@caret], start)
+    and rules.char_at(@text, start) is some(trigger)
+    and not rules.is_mark_at(@text, start + trigger.utf8_size())
     and @anchor == @caret
     and not @is_dismissed(start)
     and every each in @references {

@@ -118,8 +118,7 @@ fn last_opener(triggers: [Trigger], text: Str) -> (Size, Trigger)? {
 fn Trigger.admits(self, typed: Str) -> Bool {
   claim result == @could_name(typed)
 
-  // A mark makes the trigger part of another character, such as the keycap emoji for #.
-  if typed.chars.first() is some(first) and is_mark(first) { return false }
+  if starts_with_mark(typed) { return false }
 
   var words = 1, is_word_empty = true
   for character in typed.chars {
@@ -138,6 +137,13 @@ fn Trigger.admits(self, typed: Str) -> Bool {
   }
 
   true
+}
+
+// A mark after a trigger makes it part of another character, such as the keycap emoji for #.
+pub fn starts_with_mark(text: Str) -> Bool {
+  claim result == is_mark_at(text, 0)
+
+  text.chars.first() is some(first) and is_mark(first)
 }
 
 fn Context.after(self, character: Char) -> Context {
