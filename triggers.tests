@@ -65,7 +65,7 @@ test "each boundary rule allows one more place than the one before it" {
 }
 
 test "a script without spaces needs its own rule, which still ignores an email address" {
-  before = each("你好", "ユーザー", "สวัสดี", "你好!")
+  before = each("你好", "ユーザー", "ｶｰﾄﾞ", "สวัสดี", "你好!")
   expect opens(:word_start_or_unspaced, before) and not opens(:word_start, before)
   expect not opens(:word_start_or_unspaced, "请写信给ada")
 }
