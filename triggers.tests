@@ -70,6 +70,17 @@ test "a script without spaces needs its own rule, which still ignores an email a
   expect not opens(:word_start_or_unspaced, "请写信给ada")
 }
 
+test "every letter that Unicode says Japanese or Chinese uses is one of a script without spaces" {
+  script = each("Han", "Hiragana", "Katakana")
+  ranges = unicode.property_ranges("Script_Extensions={script}") else panic("it's a script")
+  for range in ranges.chunks(2) {
+    for code in range[0]..=range[1] {
+      character = Char.of(u32(code)) else panic("a script has only characters")
+      if unicode.is_letter(character) { expect opens(:word_start_or_unspaced, "{character}") }
+    }
+  }
+}
+
 test "a name may have as many words as its trigger allows" {
   expect typed("@Ada ") == "Ada "
   expect typed("@Ada K. O'Neil-Byron") == "Ada K. O'Neil-Byron"
