@@ -198,8 +198,8 @@ fn continues_word(character: Char) -> Bool {
 const address_punctuation = ascii_set("!\"#$%&'*+-./=?@^_`\{|}~")
 
 fn is_unspaced(character: Char) -> Bool {
-  // Japanese words often end in a long vowel mark, which Unicode assigns to no one script.
-  character is 'ー' | 'ｰ'
+  // Unicode assigns some Japanese letters to no one script, such as the long vowel mark.
+  character is 'ー' | 'ｰ' | 'ﾞ' | 'ﾟ' | '〆' | '〱'..='〵' | '〼'
     or unicode.script(character) is :han | :hiragana | :katakana | :thai | :lao | :khmer | :myanmar
 }
 
@@ -240,7 +240,7 @@ spec fn kind_of(character: Char) -> Kind {
   if unicode.is_letter(character)
       or unicode.is_digit(character)
       or unicode.category(character) is :letter_number | :other_number {
-    if character is 'ー' | 'ｰ'
+    if character is 'ー' | 'ｰ' | 'ﾞ' | 'ﾟ' | '〆' | '〱'..='〵' | '〼'
         or unicode.script(character) is :han | :hiragana | :katakana | :thai | :lao | :khmer
           | :myanmar {
       return :unspaced_letter
@@ -361,7 +361,7 @@ pub spec fn is_inside_word(triggers: [Trigger], text: [u8], at: Int) -> Bool {
 }
 
 spec fn has_no_spaces(character: Char) -> Bool {
-  character is 'ー' | 'ｰ'
+  character is 'ー' | 'ｰ' | 'ﾞ' | 'ﾟ' | '〆' | '〱'..='〵' | '〼'
     or unicode.script(character) is :han | :hiragana | :katakana | :thai | :lao | :khmer | :myanmar
 }
 
