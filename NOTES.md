@@ -4,6 +4,10 @@
 - **Does a cut reference go whole, or turn into plain text?** The spec allows either. The caller chooses for each draft, and it goes whole unless they say otherwise.
 - **What are a query's own characters when the caret is inside a word?** We take the trigger up to the caret. So accepting at `@An|na` leaves `na`, and accepting at `@|world` doesn't eat `world`.
 - **Is a trigger after a Chinese or Japanese letter in the middle of a word?** Those scripts have no spaces to say. It opens nothing, unless the caller picks the boundary rule that allows it.
+- **Which punctuation is part of a word?** Only the ASCII that an email address may have, and ’. So a trigger opens after `ada＿`, `col·`, a Hebrew geresh or a Unicode hyphen. Counting more would also stop it where those separate words.
+- **Is a link one word?** Not to us. Under `:word_start`, `#` opens in `wiki/Ada_(language)#History`, and `/` opens in `https://`. `:after_space` avoids both. The alternative is to detect links.
+- **Should a reference outlast an edit that writes its label back?** It doesn't, since the same label could now mean someone else. So a reference between two changes in one `set_text` becomes plain text, and a keyboard that rewrites a label's last word cuts it. The alternative is to match labels, as we do dismissed triggers.
+- **Is a dismissed trigger the same one after an edit that both shifts it and changes how many come before it?** We can't tell. If `replace` swaps all of `@ad` for `@bo @ad`, the dismissal stays on the first. The alternative is to compare the text of the queries too.
 
 ## Rules that must always hold
 1. A trigger in the middle of a word, such as the at sign of an email address, opens nothing.

@@ -23,7 +23,10 @@ test "mention someone" {
   ]
 
   // One backspace removes the whole reference.
-  draft.replace(draft.caret - 1, draft.caret, "")
+  if draft.text[..draft.caret].chars.last() is some(last) {
+    draft.replace(draft.caret - last.utf8_size(), draft.caret, "")
+  }
+
   expect draft.text == "Mail bo@example.com and "
 }
 ```
@@ -61,11 +64,11 @@ Each boundary also allows what the ones above it do.
 | `:line_start` | `@ada`, as the first thing on a line |
 | `:after_space` | `hi @ada` |
 | `:word_start` | `(@ada` and `cc:@ada` |
-| `:word_start_or_unspaced` | `你好@ada`, and after other scripts that have no spaces |
+| `:word_start_or_unspaced` | `你好@ada`: after Chinese, Japanese, Thai, Lao, Khmer or Burmese |
 
 None opens in `bo@example.com`, `bo_@example.com` or `example.com/@ada`. A line break, two spaces in a row or a space straight after the trigger closes a query.
 
-Each call takes time in proportion to the message: about 0.01 ms for a key in a comment of 2 KB, and under 10 ms in a single line of 1 MB. An edit reads its own text again for each dismissed trigger that it replaces.
+Each call takes time in proportion to the message: about 0.01 ms for a key in a comment of 2 KB, and up to about 10 ms in a single line of 1 MB. An edit reads its own text again for each dismissed trigger that it replaces.
 
 ## What's proved
 The proofs are checked here with Int values and the demo's type, and take the `unicode` package's tables as given. Those about several calls are in proved.stet.
@@ -80,7 +83,7 @@ The proofs are checked here with Int values and the demo's type, and take the `u
 - Whatever calls are made, every reference shows its whole label in the text, and no two overlap.
 - `accept` succeeds exactly when a query is open and the label isn't empty. It replaces just the query's range, adds the reference, and keeps all the others.
 - `insert` and `replace` change just the selection or the given range, which under `:remove` is widened to the edges of any reference that it cuts. The references that they touch are gone, and all the others remain with their values.
-- `set_text` does the same as `replace` when the new text and caret fit typing over the selection, a plain insertion or a plain deletion. Otherwise it takes the text and the caret as given, and keeps the references and dismissals outside one range, which is as small as any that explains the change. That range never starts inside a reference that's unchanged along with all the text before it.
+- `set_text` only moves the caret if the text is the same, even if a selection was typed over. It does the same as `replace` when a different text and its caret fit typing over the selection, a plain insertion or a plain deletion. Otherwise it takes the text and the caret as given, and keeps the references and dismissals outside one range, which is as small as any that explains the change. That range never starts inside a reference that's unchanged along with all the text before it.
 - `dismiss`, `select` and `move_caret` leave the text and the references alone.
 
 **Pieces**
@@ -93,7 +96,7 @@ The proofs are checked here with Int values and the demo's type, and take the `u
 
 ## What's only tested
 - That the rules suit real text, such as addresses, links, emoji and other scripts. One test tries every letter, digit and mark in Unicode, and checks that no mark is also a letter, a digit or a space.
-- That `set_text` picks the right range when a word is added or deleted away from the caret.
+- That `set_text` picks the right range when a word is added or deleted away from the caret, and that the rule for a trigger that's written back suits a correction that comes with the next key.
 - Which failure a refused call gives, and its message.
 - That a program with value types of its own can add the package and be released, and that a line of 1 MB doesn't stall it (test/importer.sh). The times above were measured by hand.
 
