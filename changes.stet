@@ -51,6 +51,23 @@ pub fn smallest(before: Str, after: Str, head: Size) -> Change {
 
   (end, stop) = (before.size - kept, after.size - kept)
   start = before[..end].common_prefix(after[..stop]).size
+
+  // No change is smaller, since the shared start is kept as far as the shared end allows.
+  prove every at in 0..=min(before.size, after.size) {
+    if before.is_boundary(at) and before.bytes[..at] == after.bytes[..at] {
+      min(at, min(end, stop)) <= start
+    }
+  }
+
+  // And all of the shared end is kept, unless it reaches `head`.
+  prove every at in 0..=before.size {
+    if before.is_boundary(at)
+        and before.size - at <= after.size
+        and before.bytes[at..] == after.bytes[after.size - (before.size - at)..] {
+      end <= at or min(end, stop) == head
+    }
+  }
+
   Change { start, end, inserted: after[start..stop] }
 }
 
