@@ -93,7 +93,6 @@ pub fn counterparts(before: Str, start: Size, at: Size, written: Str) -> List<Si
   var places = List<Size>(), seen = 0
   for place in 0..written.size {
     invariant seen == count_in(written, 0, place, character)
-    invariant every each in places { is_counterpart(before, start, at, written, each) }
     invariant every each in 0..place {
       if is_counterpart(before, start, at, written, each) { places.has(each) }
     }

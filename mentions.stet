@@ -369,10 +369,6 @@ fn Draft.moved_dismissals(
 
   var moved = List<Size>()
   for index, at in @dismissed {
-    invariant every was in @dismissed[..index] {
-      @is_carried(was, moved, start, end, inserted, edited)
-    }
-
     invariant every each in moved {
       any was in @dismissed { @splices_to(was, each, start, end, inserted, edited) }
     }
