@@ -205,6 +205,11 @@ pub fn Draft.accept(edit self, label: Str, take value: Value) fails NoQuery | Em
   if label.is_empty() { fail EmptyLabel {} }
 
   @splice(query.start, query.end, label, none)
+
+  // The splice settles the dismissals and the other references, which makes for a shorter search.
+  prove @has_moved_dismissals(old self, query.start, query.end, "", query.start)
+  prove @has_kept_others(old self, query.start, query.end)
+
   index = @references.find_where(reference => reference.start >= query.start) else @references.size
   @references.insert(index, Reference { start: query.start, label, value })
 }
