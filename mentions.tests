@@ -433,3 +433,80 @@ test "loading joins text pieces, and loading nothing clears the draft" {
   draft.load([])
   expect draft == draft_of("")
 }
+
+fn loaded_draft(pieces: List<Piece<Int>>, on_cut: OnCut = :remove) -> Draft<Int> {
+  var draft = Draft<Int>.new([Trigger { character: '@', max_words: 3 }], on_cut)
+  draft.load(pieces)
+  draft
+}
+
+const lovelace: Piece<Int> = :reference("@Ada Lovelace", 7)
+
+fn hi_ada(on_cut: OnCut = :remove) -> Draft<Int> { loaded_draft([:text("Hi "), lovelace], on_cut) }
+
+test "a key that comes with a label's last word keeps the reference" {
+  var draft = hi_ada(each(OnCut.all))
+  draft.replace(8, 16, "Lovelace,")
+  expect draft.pieces() == [:text("Hi "), lovelace, :text(",")]
+  expect draft.caret == 17 and draft.query() is none
+}
+
+test "writing a label's last word back changes nothing" {
+  before = hi_ada(each(OnCut.all))
+  var draft = copy before
+  draft.replace(8, 16, "Lovelace")
+  expect draft == before
+}
+
+test "a backspace that comes as a label's last word cuts the reference as any backspace does" {
+  var removed = hi_ada(:remove), plain = hi_ada(:to_text)
+  removed.replace(8, 16, "Lovelac")
+  expect removed.pieces() == [:text("Hi ")] and removed.caret == 3
+  plain.replace(8, 16, "Lovelac")
+  expect plain.pieces() == [:text("Hi @Ada Lovelac")] and plain.caret == 15
+  expect plain.query()?.text == "Ada Lovelac"
+}
+
+test "a label that's written back changed goes by the range as given" {
+  (start, written, text) = each((8, "Loveless", "Hi Loveless"), (3, "@Ada Smith", "Hi @Ada Smith"))
+  var draft = hi_ada()
+  draft.replace(start, 16, written)
+  expect draft.pieces() == [:text(text)] and draft.caret == text.size
+}
+
+test "a label that's typed over its selected reference is plain" {
+  var draft = hi_ada()
+  draft.select(3, 16)
+  draft.replace(3, 16, "@Ada Lovelace")
+  expect draft.pieces() == [:text("Hi @Ada Lovelace")] and draft.query()?.text == "Ada Lovelace"
+}
+
+test "a correction before a reference keeps it" {
+  var draft = loaded_draft([:text("im "), :reference("@Zoë", 7)])
+  draft.replace(0, 8, "I'm @Zoë")
+  expect draft.pieces() == [:text("I'm "), :reference("@Zoë", 7)]
+  expect draft.caret == 9 and draft.query() is none
+}
+
+test "references that are written back keep their own values" {
+  al: Piece<Int> = :reference("@Al", 1)
+  before = loaded_draft([al, :text(" "), bo])
+  var added = copy before, parted = copy before, deleted = copy before
+  added.replace(0, 7, "@Cy @Al @Bo")
+  expect added.pieces() == [:text("@Cy "), al, :text(" "), bo]
+  parted.replace(0, 7, "@Al and @Bo")
+  expect parted.pieces() == [al, :text(" and "), bo]
+  deleted.replace(0, 7, "@Bo")
+  expect deleted.pieces() == [bo]
+}
+
+test "a key that repeats a label's last letter is typed and deleted outside it" {
+  ann: Piece<Int> = :reference("@Ann", 7)
+  var draft = loaded_draft([ann])
+  draft.replace(1, 4, "Annn")
+  expect draft.pieces() == [ann, :text("n")] and draft.caret == 5
+  draft.replace(1, 5, "Ann")
+  expect draft.pieces() == [ann] and draft.caret == 4
+  draft.replace(1, 4, "An")
+  expect draft.text == "" and draft.pieces() == []
+}
