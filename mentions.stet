@@ -260,6 +260,20 @@ pub fn Draft.replace(edit self, start: Int, end: Int, inserted: Str) fails BadRa
   claim if fails { identical(self, old self) }
   claim if succeeds { @has_applied(old self, start, end, inserted) }
 
+  // Writing back text that wasn't selected loses nothing, even if more is typed after it.
+  claim if succeeds and (start, end) != (old self).selection() {
+    if inserted == (old @text)[start..end] {
+      @text == old @text and identical(@references, old @references)
+    }
+  }
+
+  claim if succeeds and (start, end) != (old self).selection() {
+    if inserted.bytes.starts_with((old @text).bytes[start..end])
+        and not (old self).is_inside_reference(end) {
+      @has_replaced(old self, start, end, inserted) and @has_every_reference(old self)
+    }
+  }
+
   check_range(@text, start, end)
   @apply_edit(start, end, inserted)
 }
@@ -616,6 +630,18 @@ spec fn Draft.has_only_others(self, before: Draft<Value>, start: Int, end: Int) 
       or (each.start - growth >= end
         and before.has_reference(each.start - growth, each.label, each.value))
   }
+}
+
+// None of `before`'s references is lost. Each is as far as it was from one end of the text.
+spec fn Draft.has_every_reference(self, before: Draft<Value>) -> Bool {
+  every each in before.references {
+    @has_reference(each.start, each.label, each.value)
+      or @has_reference(each.start + @text.size - before.text.size, each.label, each.value)
+  }
+}
+
+spec fn Draft.is_inside_reference(self, at: Int) -> Bool {
+  any each in @references { each.start < at < each.start + each.label.size }
 }
 
 spec fn Draft.widened_start(self, at: Int) -> Int {

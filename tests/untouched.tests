@@ -61,12 +61,8 @@ fn Word.type_in(self, edit draft: Draft<Int>, digit: Int) {
   draft.insert(" ")
 }
 
-test "a word that's added or deleted away from the caret changes no other" (
-  on_cut: OnCut,
-  words: List<Word>,
-  pick: u8,
-  added: Word?,
-) {
+// Types the words and then "end". Also returns where each of them starts.
+fn draft_of(words: [Word], on_cut: OnCut) -> (Draft<Int>, List<Int>) {
   var draft = Draft<Int>.new([Trigger { character: '@' }], on_cut), edges: List<Int> = [0]
   for digit, word in words.first_items(9) {
     word.type_in(edit draft, digit)
@@ -74,6 +70,16 @@ test "a word that's added or deleted away from the caret changes no other" (
   }
 
   draft.insert("end")
+  (draft, edges)
+}
+
+test "a word that's added or deleted away from the caret changes no other" (
+  on_cut: OnCut,
+  words: List<Word>,
+  pick: u8,
+  added: Word?,
+) {
+  var (draft, edges) = draft_of(words, on_cut)
   index = Int(pick) % edges.size
   var expected = copy draft
   if added is some(word) {
@@ -85,4 +91,75 @@ test "a word that's added or deleted away from the caret changes no other" (
   expected.move_caret(each(0, expected.text.size))
   draft.set_text(expected.text, expected.caret)
   expect draft == expected
+}
+
+// The positions between characters, from `start` to `end`.
+fn positions(draft: Draft<Int>, start: Int, end: Int) -> List<Int> {
+  List.filled_by(end - start + 1, at => start + at).filter(at => draft.text.is_boundary(at))
+}
+
+fn is_inside_reference(draft: Draft<Int>, at: Int) -> Bool {
+  draft.references.any(each => each.start < at < each.end())
+}
+
+test "a word that's added or deleted in a longer rewrite changes no other" (
+  on_cut: OnCut,
+  words: List<Word>,
+  pick: u8,
+  added: Word?,
+) {
+  (before, edges) = draft_of(words.first_items(4), on_cut)
+  index = Int(pick) % edges.size
+  (from, to, word) = match added {
+    some(new) => (edges[index], edges[index], "{new.text(9)} ")
+    none => (edges[max(index - 1, 0)], edges[index], "")
+  }
+
+  var expected = copy before
+  expected.replace(from, to, word)
+  for start in positions(before, 0, from) {
+    for end in positions(before, to, before.text.size) {
+      written = "{before.text[start..from]}{word}{before.text[to..end]}"
+
+      var draft = copy before
+      draft.replace(start, end, written)
+      expect draft.pieces() == expected.pieces() and draft.caret == start + written.size
+    }
+  }
+}
+
+test "a key does the same however much the keyboard writes back with it" (
+  on_cut: OnCut,
+  words: List<Word>,
+  key: Plain,
+) {
+  (before, _) = draft_of(words.first_items(3), on_cut)
+  for caret in positions(before, 0, before.text.size) {
+    if is_inside_reference(before, caret) { continue }
+    var typed = copy before
+    typed.replace(caret, caret, "{key.character}")
+    for start in positions(before, 0, caret) {
+      var draft = copy before
+      draft.replace(start, caret, "{before.text[start..caret]}{key.character}")
+      expect draft == typed
+    }
+  }
+}
+
+test "a backspace does the same however much the keyboard writes back from inside a label" (
+  on_cut: OnCut,
+  words: List<Word>,
+) {
+  (before, _) = draft_of(words.first_items(3), on_cut)
+  places = positions(before, 0, before.text.size)
+  for index in 1..places.size {
+    (last, caret) = (places[index - 1], places[index])
+    var deleted = copy before
+    deleted.replace(last, caret, "")
+    for start in places[..index].filter(at => is_inside_reference(before, at)) {
+      var draft = copy before
+      draft.replace(start, caret, before.text[start..last])
+      expect draft == deleted
+    }
+  }
 }
