@@ -6,7 +6,6 @@
 - **Is a trigger after a Chinese or Japanese letter in the middle of a word?** Those scripts have no spaces to say. It opens nothing, unless the caller picks the boundary rule that allows it.
 - **Which punctuation is part of a word?** Only the ASCII that an email address may have, and ’. So a trigger opens after `ada＿`, `col·`, a Hebrew geresh or a Unicode hyphen. Counting more would also stop it where those separate words.
 - **Is a link one word?** Not to us. Under `:word_start`, `#` opens in `wiki/Ada_(language)#History`, and `/` opens in `https://`. `:after_space` avoids both. The alternative is to detect links.
-- **Should a reference outlast an edit that writes its label back?** It doesn't, since the same label could now mean someone else. So a reference between two changes in one `set_text` becomes plain text, and a keyboard that rewrites a label's last word cuts it. The alternative is to match labels, as we do dismissed triggers.
 - **Is a dismissed trigger the same one after an edit that both shifts it and changes how many come before it?** We can't tell. If `replace` swaps all of `@ad` for `@bo @ad`, the dismissal stays on the first. The alternative is to compare the text of the queries too.
 
 ## Rules that must always hold
@@ -19,6 +18,8 @@
 7. A call that's refused changes nothing.
 8. Loading a message's pieces gives me the same message back.
 9. No call panics.
+10. An edit that writes back just the text that it replaces changes no text and no reference, unless I selected that text.
+11. A reference that's kept shows its own whole label and has its own value. No edit turns plain text that it left alone into a reference.
 
 ## Other rules
 - Only the last trigger before the caret that's at its boundary counts. When its query is closed or dismissed, an earlier one doesn't take over.
@@ -28,8 +29,12 @@
 - No query is open while text is selected, or if it would cover any of a reference.
 - Moving the caret back into a query that wasn't dismissed opens it again. So does turning a reference into plain text.
 - The caret may be inside a reference, since it's the caller's. Typing there cuts the reference.
-- An edit that covers a whole reference replaces it with plain text, even if that's the same text.
-- An edit that writes a dismissed trigger back, as autocorrect does, keeps it dismissed, unless it replaces the selection or accepts a suggestion. It's written back if it's as many bytes from the edit's start as before, or if the edit is more than one key and has it after as many of that character as before. If those are two different triggers, both stay dismissed.
+- Typing over the selection keeps no reference in it, even if that's the same text.
+- When the range of `replace` isn't exactly the selection, then under both `:remove` and `:to_text`:
+  1. If the range starts inside a reference, and the new text is just the start of the range's old text, it's a backspace. It does exactly what deleting the rest of the range does.
+  2. Otherwise its change is the smallest single one within the range that turns the old text into the new, and ties go as they do for `set_text`. A reference that this doesn't touch is kept, with its value, and the range isn't widened for it.
+  3. A reference that the change touches goes by the range as given: it's cut if an end of the range is inside it, and replaced with plain text if the range covers it. The caret ends after the new text, and dismissals go by the range as given too.
+- An edit that writes a dismissed trigger back, as autocorrect does, keeps it dismissed, unless it replaces the selection or accepts a suggestion. It's written back if it's as many bytes from the edit's start as before, or if the edit is more than one key and has it after as many of that character as before. If those are two different triggers, both stay dismissed. A trigger in a reference that the edit keeps is never dismissed.
 - If `set_text` is given a change that no key or paste at the caret explains, it keeps the text as given, and takes the edit to be the smallest single range that explains it. There, references become plain text, and a dismissal is forgotten unless its trigger is written back.
 - If several such ranges would do, it takes the earliest, unless that starts inside a reference and a later one doesn't. So of two mentions in a row that read the same, it's the first that was added or deleted.
 - A trigger can't be declared twice, and a reference's label can't be empty.

@@ -254,11 +254,24 @@ pub fn Draft.insert(edit self, inserted: Str) {
 
 // Replaces `start..end`, and leaves the caret after what was inserted. To delete, insert "". If
 // that removes a reference that it cut, more has changed than you asked for, so show `text` again.
+// Phone keyboards write a whole word again to change part of it. So unless the range is the
+// selection, a reference is kept if the smallest change that explains the new text leaves it alone.
 pub fn Draft.replace(edit self, start: Int, end: Int, inserted: Str) fails BadRange {
   claim fails
     == not (start <= end and (old @text).is_boundary(start) and (old @text).is_boundary(end))
   claim if fails { identical(self, old self) }
-  claim if succeeds { @has_applied(old self, start, end, inserted) }
+  claim if succeeds {
+    replaced = (old @text).bytes[start..end]
+    if (start, end) == (old self).selection() {
+      @has_applied(old self, start, end, inserted)
+    } else if replaced == inserted.bytes {
+      @has_selected(old self, end, end)
+    } else if (old self).is_inside_reference(start) and replaced.starts_with(inserted.bytes) {
+      @has_applied(old self, start + inserted.size, end, "")
+    } else {
+      @has_rewritten(old self, start, end, inserted, (old self).guess_change(start, end, inserted))
+    }
+  }
 
   // Writing back text that wasn't selected loses nothing, even if more is typed after it.
   claim if succeeds and (start, end) != (old self).selection() {
@@ -275,7 +288,16 @@ pub fn Draft.replace(edit self, start: Int, end: Int, inserted: Str) fails BadRa
   }
 
   check_range(@text, start, end)
-  @apply_edit(start, end, inserted)
+  replaced = @text[start..end]
+  if (start, end) == @selection() {
+    @apply_edit(start, end, inserted)
+  } else if replaced == inserted {
+    @move_caret(end)
+  } else if @edge_before(start) < start and replaced.starts_with(inserted) {
+    @apply_edit(start + inserted.size, end, "")  // It's a backspace.
+  } else {
+    @rewrite(start, end, inserted)
+  }
 }
 
 // Reports an edit by the text and caret that it led to. If it looks like a key or a paste, this is
@@ -293,7 +315,7 @@ pub fn Draft.set_text(edit self, text: Str, caret: Int) fails BadRange {
       @text == text
         and @caret == caret
         and @anchor == caret
-        and @has_guessed(old self, (old self).guess_change(text))
+        and @has_guessed(old self, (old self).guess_change(0, old @text.size, text))
     }
   }
 
@@ -304,27 +326,36 @@ pub fn Draft.set_text(edit self, text: Str, caret: Int) fails BadRange {
       return
     }
 
-    guess = @guess_change(text)
+    guess = @guess_change(0, @text.size, text)
     @splice(guess.start, guess.end, guess.inserted, (guess.start, guess.end))
   }
 
   @move_caret(caret)
 }
 
+// Returns the smallest change that turns the text of `start..end` into `written`, with positions
+// that count from `start`.
+//
 // In "@Al @Bo", deleting "@Al " gives the same text as deleting "Al @". A trigger belongs with what
 // follows it, so this takes the earliest reading, unless a later one avoids cutting a reference.
-internal fn Draft.guess_change(self, text: Str) -> changes.Change {
-  from text
-  claim result.turns(@text, text) and result.is_smallest(@text, text)
+internal fn Draft.guess_change(self, start: Size, end: Size, written: Str) -> changes.Change {
+  from written
+  require start <= end and @text.is_boundary(start) and @text.is_boundary(end)
+  claim result.turns(@text[start..end], written) and result.is_smallest(@text[start..end], written)
   claim every each in @references {
-    if each.start < result.start < each.end() {
-      not text.bytes.starts_with(@text.bytes[..each.end()])
+    if each.start < start + result.start < each.end() and each.end() <= end {
+      not written.bytes.starts_with(@text.bytes[start..each.end()])
     }
   }
 
-  earliest = changes.smallest(@text, text, 0)
-  edge = @edge_after(earliest.start)
-  if text.starts_with(@text[..edge]) { changes.smallest(@text, text, edge) } else { earliest }
+  replaced = @text[start..end]
+  earliest = changes.smallest(replaced, written, 0)
+  edge = @edge_after(start + earliest.start) - start
+  if edge <= replaced.size and written.starts_with(replaced[..edge]) {
+    changes.smallest(replaced, written, edge)
+  } else {
+    earliest
+  }
 }
 
 internal fn Draft.selection(self) -> (Size, Size) { (min(@anchor, @caret), max(@anchor, @caret)) }
@@ -344,6 +375,40 @@ fn Draft.apply_edit(edit self, start: Size, end: Size, inserted: Str) {
     :to_text => @splice(start, end, inserted, (start, end))
     :remove => @splice(@edge_before(start), @edge_after(end), inserted, (start, end))
   }
+}
+
+// Like apply_edit, but it keeps the references that the edit only writes back.
+fn Draft.rewrite(edit self, start: Size, end: Size, written: Str) {
+  require start <= end and @text.is_boundary(start) and @text.is_boundary(end)
+  claim @has_rewritten(old self, start, end, written, (old self).guess_change(start, end, written))
+
+  guess = @guess_change(start, end, written)
+  (from, to) = (start + guess.start, start + guess.end)
+
+  // The range is only widened for a reference that the change touches.
+  (first, last) = match @on_cut {
+    :to_text => (start, end)
+    :remove => (min(start, @edge_before(from)), max(end, @edge_after(to)))
+  }
+
+  // Dismissals and the caret go by the whole range.
+  var dismissed = @moved_dismissals(first, last, written, (start, end))
+  caret = first + written.size
+
+  // The splice leaves out what's written back at each end, unless that end was widened.
+  head = if first < start { 0 } else { from - start }
+  tail = if last > end { 0 } else { end - to }
+  @splice(first + head, last - tail, written[head..written.size - tail], none)
+
+  // A trigger in a reference that was kept is its own, and not a dismissed one written back.
+  dismissed.retain(at => not (first <= at < caret and @is_in_reference(at)))
+  @dismissed = dismissed
+  @caret = caret
+  @anchor = caret
+}
+
+fn Draft.is_in_reference(self, at: Size) -> Bool {
+  @references.any(reference => reference.start <= at < reference.end())
 }
 
 // These move a position that's inside a reference out to one of its edges.
@@ -518,6 +583,28 @@ spec fn Draft.has_applied(
     and @has_moved_dismissals(before, start, end, inserted, first)
 }
 
+// `start..end` was written again, and `guess` is the part of it that changed. Only the references
+// that this touches are gone, and the range was only widened for those.
+spec fn Draft.has_rewritten(
+  self,
+  before: Draft<Value>,
+  start: Int,
+  end: Int,
+  written: [u8],
+  guess: changes.Change,
+) -> Bool {
+  (from, to) = (start + guess.start, start + guess.end)
+  (first, last) = match before.on_cut {
+    :to_text => (start, end)
+    :remove => (min(start, before.widened_start(from)), max(end, before.widened_end(to)))
+  }
+
+  @has_replaced(before, first, last, written)
+    and @has_kept_others(before, from, to)
+    and @has_only_others(before, from, to)
+    and @has_moved_dismissals(before, start, end, written, first)
+}
+
 // A change that's only a guess is never widened.
 spec fn Draft.has_guessed(self, before: Draft<Value>, guess: changes.Change) -> Bool {
   @has_kept_others(before, guess.start, guess.end)
@@ -526,7 +613,8 @@ spec fn Draft.has_guessed(self, before: Draft<Value>, guess: changes.Change) -> 
 }
 
 // The dismissed triggers are just those of `before` that outlast an edit of `start..end`. It put
-// the plain text `written` at `placed`, which is before `start` if it removed a reference there.
+// the text `written` at `placed`, which is before `start` if it removed a reference there. A
+// trigger that's written back inside a reference that was kept is that reference's own.
 spec fn Draft.has_moved_dismissals(
   self,
   before: Draft<Value>,
@@ -543,7 +631,9 @@ spec fn Draft.has_moved_dismissals(
       @is_dismissed(was + growth)
     } else {
       every place in 0..written.size {
-        if before.writes_back(was, start, end, written, place) { @is_dismissed(placed + place) }
+        if before.writes_back(was, start, end, written, place) {
+          @is_dismissed(placed + place) or any each in @references { each.covers(placed + place) }
+        }
       }
     }
   })

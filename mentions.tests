@@ -294,8 +294,9 @@ test "a cut reference can turn into plain text, and its query opens again" {
   expect draft.query()?.text == "Ada Lovelac"
 }
 
-test "text that replaces a reference is plain, even if it's the same" {
+test "text that replaces a selected reference is plain, even if it's the same" {
   var draft = greeting(each(OnCut.all))
+  draft.select(18, 21)
   draft.replace(18, 21, "@Bo")
   expect draft.pieces() == [:text("Hi "), ada, :text(", @Bo!")]
 }
@@ -509,4 +510,43 @@ test "a key that repeats a label's last letter is typed and deleted outside it" 
   expect draft.pieces() == [ann] and draft.caret == 4
   draft.replace(1, 4, "An")
   expect draft.text == "" and draft.pieces() == []
+}
+
+test "only a reference that the change touches widens the range" {
+  var neither = greeting(), first = greeting(), second = greeting()
+  neither.replace(8, 20, "Lovelace and @B")
+  expect neither.pieces() == [:text("Hi "), ada, :text(" and "), bo, :text("!")]
+  first.replace(8, 20, "Byron, @B")
+  expect first.pieces() == [:text("Hi Byron, "), bo, :text("!")]
+  second.replace(8, 20, "Lovelace, #B")
+  expect second.pieces() == [:text("Hi "), ada, :text(", #B!")]
+  expect [neither.caret, first.caret, second.caret] == [23, 12, 20]
+}
+
+test "a change is only looked for within the range" {
+  var draft = loaded_draft([:reference("@Ann", 7)], :to_text)
+  draft.replace(1, 3, "Ann")
+  expect draft.pieces() == [:text("@Annn")] and draft.caret == 4
+}
+
+test "a reference between two changes in one call becomes plain text" {
+  var draft = greeting()
+  draft.replace(0, 17, "Oh @Ada Lovelace;")
+  expect draft.pieces() == [:text("Oh @Ada Lovelace; "), bo, :text("!")]
+}
+
+test "a plain copy of a label doesn't take the place of a deleted reference" {
+  var draft = loaded_draft([bo, :text(" @Bo")])
+  draft.replace(0, 7, "@Bo")
+  expect draft.pieces() == [:text("@Bo")]
+}
+
+test "a reference that's kept doesn't inherit a dismissal from the trigger whose place it takes" {
+  var draft = loaded_draft([:text("@a "), bo], :to_text)
+  draft.move_caret(2)
+  draft.dismiss()
+  draft.replace(0, 6, "@Bo")
+  expect draft.pieces() == [bo]
+  draft.replace(2, 3, "")
+  expect draft.query()?.text == "B"
 }

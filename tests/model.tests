@@ -22,6 +22,7 @@ type Step =
   | backspace
   | replace(u8, u8, List<Key>)
   | correct(u8, Key)  // Writes the text up to the caret again, with its first character changed.
+  | rewrite([u8; 4], List<Key>)  // Writes a range again, with a range inside it replaced.
   | move_caret(u8)
   | select(u8, u8)
   | dismiss
@@ -48,12 +49,18 @@ fn Model.is_inside_reference(self, position: Int) -> Bool {
     and @cells[position - 1].reference == @cells[position].reference
 }
 
+// A reference that goes on in `inserted` isn't cut.
+fn Model.is_cut_at(self, position: Int, inserted: [Cell]) -> Bool {
+  @is_inside_reference(position)
+    and not inserted.any(cell => cell.reference == @cells[position].reference)
+}
+
 fn Model.replace(edit self, from: Int, to: Int, take inserted: List<Cell>) {
   var start = from, end = to
   if start < end or not inserted.is_empty() {
-    cut = [start, end].filter(at => @is_inside_reference(at)).map(at => @cells[at].reference)
-    while @on_cut is :remove and @is_inside_reference(start) { start -= 1 }
-    while @on_cut is :remove and @is_inside_reference(end) { end += 1 }
+    cut = [start, end].filter(at => @is_cut_at(at, inserted)).map(at => @cells[at].reference)
+    while @on_cut is :remove and @is_cut_at(start, inserted) { start -= 1 }
+    while @on_cut is :remove and @is_cut_at(end, inserted) { end += 1 }
     for edit cell in @cells {
       if cut.has(cell.reference) { cell.reference = none }
     }
@@ -77,6 +84,48 @@ fn Model.replace(edit self, from: Int, to: Int, take inserted: List<Cell>) {
   @cells = @cells[..start] + inserted + @cells[end..]
   @caret = start + inserted.size
   @anchor = @caret
+}
+
+// Tries every change of `from..to` that would give `written`, and returns the best one's range.
+fn Model.smallest_change(self, from: Int, to: Int, written: [Cell]) -> (Int, Int) {
+  var ranges = List<(Int, Int)>()
+  text = text_of(written)
+  for start in from..=to {
+    rest = text.strip_prefix(text_of(@cells[from..start])) else continue
+    for end in start..=to {
+      if rest.ends_with(text_of(@cells[end..to])) { ranges.push((start, end)) }
+    }
+  }
+
+  ranges.min_by(((start, end)) => (end - start, @is_inside_reference(start), start))
+    else panic("changing the whole range would do")
+}
+
+// A keyboard reports that `from..to` is now `written`, which may be mostly what it was.
+fn Model.rewrite(edit self, from: Int, to: Int, take written: List<Cell>) {
+  if (from, to) == (min(@anchor, @caret), max(@anchor, @caret)) {
+    @replace(from, to, written)
+    return
+  }
+
+  if @is_inside_reference(from) and text_of(@cells[from..to]).starts_with(text_of(written)) {
+    @replace(from + written.size, to, [])
+    return
+  }
+
+  (start, end) = @smallest_change(from, to, written)
+  var touched = @cells[start..end].map(cell => cell.reference)
+  if written.size > to - from and @is_inside_reference(start) {
+    touched.push(@cells[start].reference)
+  }
+
+  for was in from..to {
+    if start <= was < end or touched.has(@cells[was].reference) { continue }
+    at = if was < start { was - from } else { written.size - (to - was) }
+    written[at].reference = @cells[was].reference
+  }
+
+  @replace(from, to, written)
 }
 
 // The at sign starts a word, and its query may have two. The hash follows a space, and has one.
@@ -129,9 +178,9 @@ fn Model.pieces(self) -> List<Piece<Int>> {
   pieces
 }
 
-fn replace_in_both(edit draft: Draft<Int>, edit model: Model, start: Int, end: Int, keys: [Key]) {
-  draft.replace(model.offset(start), model.offset(end), text_of(cells_of(keys)))
-  model.replace(start, end, cells_of(keys))
+fn replace_in_both(edit draft: Draft<Int>, edit model: Model, start: Int, end: Int, cells: [Cell]) {
+  draft.replace(model.offset(start), model.offset(end), text_of(cells))
+  model.rewrite(start, end, cells.map(cell => Cell { character: cell.character }))
 }
 
 fn type_in_both(edit draft: Draft<Int>, edit model: Model, keys: [Key]) {
@@ -146,15 +195,19 @@ fn take_step(edit draft: Draft<Int>, edit model: Model, step: Step, id: Int) {
     :backspace => replace_in_both(edit draft, edit model, max(model.caret - 1, 0), model.caret, [])
     :replace(first, second, keys) => {
       (a, b) = (model.position(first), model.position(second))
-      replace_in_both(edit draft, edit model, min(a, b), max(a, b), keys.first_items(4))
+      replace_in_both(edit draft, edit model, min(a, b), max(a, b), cells_of(keys.first_items(4)))
     }
     :correct(pick, key) => {
       start = min(model.position(pick), model.caret)
-      var corrected =
-        model.cells[start..model.caret].map(cell => Cell { character: cell.character })
+      var corrected = copy model.cells[start..model.caret]
       if not corrected.is_empty() { corrected[0].character = key.character }
-      draft.replace(model.offset(start), model.offset(model.caret), text_of(corrected))
-      model.replace(start, model.caret, corrected)
+      replace_in_both(edit draft, edit model, start, model.caret, corrected)
+    }
+    :rewrite(picks, keys) => {
+      places = picks.map(pick => model.position(pick)).sorted()
+      (start, from, to, end) = (places[0], places[1], places[2], places[3])
+      written = model.cells[start..from] + cells_of(keys.first_items(2)) + model.cells[to..end]
+      replace_in_both(edit draft, edit model, start, end, written)
     }
     :move_caret(pick) => {
       model.caret = model.position(pick)
@@ -207,15 +260,45 @@ const opening: List<Step> = [
   :accept(:at, [:accent, :space, :letter]),
 ]
 
-test "a draft agrees with the model" (on_cut: OnCut, is_empty_at_first: Bool, steps: List<Step>) {
-  var (draft, model) = after_steps(on_cut, if is_empty_at_first { steps } else { opening + steps })
-
-  // A dismissal that's out of place only shows when the caret is after it.
+// A dismissal that's out of place only shows when the caret is after it.
+fn expect_same_queries(edit draft: Draft<Int>, edit model: Model) {
   for position in 0..=model.cells.size {
     model.caret = position
     model.anchor = position
     draft.move_caret(model.offset(position))
     expect draft.query() == model.query()
+  }
+}
+
+test "a draft agrees with the model" (on_cut: OnCut, is_empty_at_first: Bool, steps: List<Step>) {
+  var (draft, model) = after_steps(on_cut, if is_empty_at_first { steps } else { opening + steps })
+  expect_same_queries(edit draft, edit model)
+}
+
+// In " [@éé]é [@éé] @é", whose last query is dismissed, most changes have several readings.
+const namesakes: List<Step> = [
+  :start_query(:letter),
+  :accept(:at, [:accent, :accent]),
+  :type_keys([:accent]),
+  :start_query(:letter),
+  :accept(:at, [:accent, :accent]),
+  :start_query(:accent),
+  :dismiss,
+]
+
+test "every rewrite that drops or repeats part of its range agrees with the model" {
+  (first_draft, first_model) = after_steps(each(OnCut.all), namesakes)
+  cells = first_model.cells
+  start = each(0..=cells.size)
+  end = each(start..=cells.size)
+  for head_end in start..=end {
+    for tail_start in start..=end {
+      var draft = copy first_draft, model = copy first_model
+      written = cells[start..head_end] + cells[tail_start..end]
+      replace_in_both(edit draft, edit model, start, end, written)
+      expect draft.pieces() == model.pieces() and draft.caret == model.offset(model.caret)
+      expect_same_queries(edit draft, edit model)
+    }
   }
 }
 

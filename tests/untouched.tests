@@ -123,7 +123,14 @@ test "a word that's added or deleted in a longer rewrite changes no other" (
 
       var draft = copy before
       draft.replace(start, end, written)
-      expect draft.pieces() == expected.pieces() and draft.caret == start + written.size
+      if is_inside_reference(before, start) and before.text[start..end].starts_with(written) {
+        // That's just how a backspace is reported, so it has to be taken for one.
+        var deleted = copy before
+        deleted.replace(start + written.size, end, "")
+        expect draft == deleted
+      } else {
+        expect draft.pieces() == expected.pieces() and draft.caret == start + written.size
+      }
     }
   }
 }
