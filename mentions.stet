@@ -294,6 +294,8 @@ pub fn Draft.replace(edit self, start: Int, end: Int, inserted: Str) fails BadRa
   } else if replaced == inserted {
     @move_caret(end)
   } else if @edge_before(start) < start and replaced.starts_with(inserted) {
+    prove replaced.is_boundary(inserted.size)
+    prove @text.is_boundary(start + inserted.size)
     @apply_edit(start + inserted.size, end, "")  // It's a backspace.
   } else {
     @rewrite(start, end, inserted)
@@ -384,12 +386,21 @@ fn Draft.rewrite(edit self, start: Size, end: Size, written: Str) {
 
   guess = @guess_change(start, end, written)
   (from, to) = (start + guess.start, start + guess.end)
+  prove start <= from <= to <= end
+  prove @text.is_boundary(from) and @text.is_boundary(to)
+  prove written.size == (from - start) + guess.inserted.size + (end - to)
+  prove written.bytes[..from - start] == @text.bytes[start..from]
+  prove written.bytes[written.size - (end - to)..] == @text.bytes[to..end]
+  prove written.is_boundary(from - start) and written.is_boundary(written.size - (end - to))
 
   // The range is only widened for a reference that the change touches.
   (first, last) = match @on_cut {
     :to_text => (start, end)
     :remove => (min(start, @edge_before(from)), max(end, @edge_after(to)))
   }
+
+  prove first <= start and end <= last and @text.is_boundary(first) and @text.is_boundary(last)
+  prove every at in @dismissed { not (first <= at < start) and not (end <= at < last) }
 
   // Dismissals and the caret go by the whole range.
   var dismissed = @moved_dismissals(first, last, written, (start, end))
@@ -398,13 +409,39 @@ fn Draft.rewrite(edit self, start: Size, end: Size, written: Str) {
   // The splice leaves out what's written back at each end, unless that end was widened.
   head = if first < start { 0 } else { from - start }
   tail = if last > end { 0 } else { end - to }
+  prove every each in @references {
+    each.overlaps(first + head, last - tail) == each.overlaps(from, to)
+  }
+
+  prove @text.bytes[..first + head] == @text.bytes[..first] + written.bytes[..head]
+  prove @text.bytes[last - tail..] == written.bytes[written.size - tail..] + @text.bytes[last..]
+  prove written.bytes
+    == written.bytes[..head]
+      + written.bytes[head..written.size - tail]
+      + written.bytes[written.size - tail..]
   @splice(first + head, last - tail, written[head..written.size - tail], none)
+  prove @text.bytes == (old @text).bytes[..first] + written.bytes + (old @text).bytes[last..]
+  prove @has_kept_others(old self, first + head, last - tail)
+  prove @has_only_others(old self, first + head, last - tail)
+  prove @has_kept_others(old self, from, to)
+  prove @has_only_others(old self, from, to)
+  prove every at in dismissed { at < @text.size }
+  prove every at in dismissed {
+    first <= at < caret or every each in @references { not each.covers(at) }
+  }
 
   // A trigger in a reference that was kept is its own, and not a dismissed one written back.
+  spec moved = dismissed
   dismissed.retain(at => not (first <= at < caret and @is_in_reference(at)))
+  prove every at in moved {
+    dismissed.has(at) or (first <= at < caret and any each in @references { each.covers(at) })
+  }
+
+  prove every at in dismissed { moved.has(at) }
   @dismissed = dismissed
   @caret = caret
   @anchor = caret
+  prove @has_moved_dismissals(old self, start, end, written, first)
 }
 
 fn Draft.is_in_reference(self, at: Size) -> Bool {
@@ -413,10 +450,16 @@ fn Draft.is_in_reference(self, at: Size) -> Bool {
 
 // These move a position that's inside a reference out to one of its edges.
 fn Draft.edge_before(self, at: Size) -> Size {
+  claim result == @widened_start(at)
+  claim if @text.is_boundary(at) { @text.is_boundary(result) }
+
   @references.first_where(reference => reference.overlaps(at, at))?.start else at
 }
 
 fn Draft.edge_after(self, at: Size) -> Size {
+  claim result == @widened_end(at)
+  claim if @text.is_boundary(at) { @text.is_boundary(result) }
+
   @references.first_where(reference => reference.overlaps(at, at))?.end() else at
 }
 
@@ -425,6 +468,9 @@ fn Draft.edge_after(self, at: Size) -> Size {
 // if they accepted a suggestion.
 fn Draft.splice(edit self, start: Size, end: Size, inserted: Str, edited: (Size, Size)?) {
   require start <= end and @text.is_boundary(start) and @text.is_boundary(end)
+  claim @has_replaced(old self, start, end, inserted)
+  claim @has_kept_others(old self, start, end) and @has_only_others(old self, start, end)
+  claim @dismissed == (old self).moved_dismissals(start, end, inserted, edited)
 
   @dismissed = @moved_dismissals(start, end, inserted, edited)
   growth = inserted.size - (end - start)
