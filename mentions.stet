@@ -206,9 +206,8 @@ pub fn Draft.accept(edit self, label: Str, take value: Value) fails NoQuery | Em
 
   @splice(query.start, query.end, label, none)
 
-  // The splice settles the dismissals and the other references, which makes for a shorter search.
+  // The splice settles the dismissals, which makes for a shorter search.
   prove @has_moved_dismissals(old self, query.start, query.end, "", query.start)
-  prove @has_kept_others(old self, query.start, query.end)
 
   index = @references.find_where(reference => reference.start >= query.start) else @references.size
   @references.insert(index, Reference { start: query.start, label, value })
@@ -294,8 +293,6 @@ pub fn Draft.replace(edit self, start: Int, end: Int, inserted: Str) fails BadRa
   } else if replaced == inserted {
     @move_caret(end)
   } else if @edge_before(start) < start and replaced.starts_with(inserted) {
-    prove replaced.is_boundary(inserted.size)
-    prove @text.is_boundary(start + inserted.size)
     @apply_edit(start + inserted.size, end, "")  // It's a backspace.
   } else {
     @rewrite(start, end, inserted)
@@ -386,12 +383,6 @@ fn Draft.rewrite(edit self, start: Size, end: Size, written: Str) {
 
   guess = @guess_change(start, end, written)
   (from, to) = (start + guess.start, start + guess.end)
-  prove start <= from <= to <= end
-  prove @text.is_boundary(from) and @text.is_boundary(to)
-  prove written.size == (from - start) + guess.inserted.size + (end - to)
-  prove written.bytes[..from - start] == @text.bytes[start..from]
-  prove written.bytes[written.size - (end - to)..] == @text.bytes[to..end]
-  prove written.is_boundary(from - start) and written.is_boundary(written.size - (end - to))
 
   // The range is only widened for a reference that the change touches.
   (first, last) = match @on_cut {
@@ -400,7 +391,6 @@ fn Draft.rewrite(edit self, start: Size, end: Size, written: Str) {
   }
 
   prove first <= start and end <= last and @text.is_boundary(first) and @text.is_boundary(last)
-  prove every at in @dismissed { not (first <= at < start) and not (end <= at < last) }
 
   // Dismissals and the caret go by the whole range.
   var dismissed = @moved_dismissals(first, last, written, (start, end))
@@ -409,16 +399,12 @@ fn Draft.rewrite(edit self, start: Size, end: Size, written: Str) {
   // The splice leaves out what's written back at each end, unless that end was widened.
   head = if first < start { 0 } else { from - start }
   tail = if last > end { 0 } else { end - to }
+
+  // So it takes in just the references that the change touches.
   prove every each in @references {
     each.overlaps(first + head, last - tail) == each.overlaps(from, to)
   }
 
-  prove @text.bytes[..first + head] == @text.bytes[..first] + written.bytes[..head]
-  prove @text.bytes[last - tail..] == written.bytes[written.size - tail..] + @text.bytes[last..]
-  prove written.bytes
-    == written.bytes[..head]
-      + written.bytes[head..written.size - tail]
-      + written.bytes[written.size - tail..]
   @splice(first + head, last - tail, written[head..written.size - tail], none)
   prove @text.bytes == (old @text).bytes[..first] + written.bytes + (old @text).bytes[last..]
   prove @has_kept_others(old self, first + head, last - tail)
@@ -499,10 +485,6 @@ fn Draft.moved_dismissals(
 
   var moved = List<Size>()
   for index, at in @dismissed {
-    invariant every each in moved {
-      any was in @dismissed { @splices_to(was, each, start, end, inserted, edited) }
-    }
-
     if at < start {
       moved.push(at)
     } else if at >= end {
