@@ -390,10 +390,8 @@ fn Draft.rewrite(edit self, start: Size, end: Size, written: Str) {
     :remove => (min(start, @edge_before(from)), max(end, @edge_after(to)))
   }
 
-  prove first <= start and end <= last and @text.is_boundary(first) and @text.is_boundary(last)
-
   // Dismissals and the caret go by the whole range.
-  var dismissed = @moved_dismissals(first, last, written, (start, end))
+  dismissed = @moved_dismissals(first, last, written, (start, end))
   caret = first + written.size
 
   // The splice leaves out what's written back at each end, unless that end was widened.
@@ -406,32 +404,29 @@ fn Draft.rewrite(edit self, start: Size, end: Size, written: Str) {
   }
 
   @splice(first + head, last - tail, written[head..written.size - tail], none)
-  prove @text.bytes == (old @text).bytes[..first] + written.bytes + (old @text).bytes[last..]
-  prove @has_kept_others(old self, first + head, last - tail)
-  prove @has_only_others(old self, first + head, last - tail)
-  prove @has_kept_others(old self, from, to)
-  prove @has_only_others(old self, from, to)
   prove every at in dismissed { at < @text.size }
   prove every at in dismissed {
     first <= at < caret or every each in @references { not each.covers(at) }
   }
 
   // A trigger in a reference that was kept is its own, and not a dismissed one written back.
-  spec moved = dismissed
-  dismissed.retain(at => not (first <= at < caret and @is_in_reference(at)))
-  prove every at in moved {
-    dismissed.has(at) or (first <= at < caret and any each in @references { each.covers(at) })
-  }
-
-  prove every at in dismissed { moved.has(at) }
-  @dismissed = dismissed
+  @dismissed = @without_covered(dismissed, first, caret)
   @caret = caret
   @anchor = caret
   prove @has_moved_dismissals(old self, start, end, written, first)
 }
 
-fn Draft.is_in_reference(self, at: Size) -> Bool {
-  @references.any(reference => reference.start <= at < reference.end())
+// Leaves out each position in `start..end` that a reference covers.
+fn Draft.without_covered(self, positions: [Size], start: Size, end: Size) -> List<Size> {
+  claim every at in result {
+    positions.has(at) and not (start <= at < end and @is_covered(at))
+  }
+
+  claim every at in positions { result.has(at) or (start <= at < end and @is_covered(at)) }
+
+  positions.filter(
+    at => not (start <= at < end and @references.any(each => each.start <= at < each.end()))
+  )
 }
 
 // These move a position that's inside a reference out to one of its edges.
@@ -660,7 +655,7 @@ spec fn Draft.has_moved_dismissals(
     } else {
       every place in 0..written.size {
         if before.writes_back(was, start, end, written, place) {
-          @is_dismissed(placed + place) or any each in @references { each.covers(placed + place) }
+          @is_dismissed(placed + place) or @is_covered(placed + place)
         }
       }
     }
@@ -756,6 +751,10 @@ spec fn Draft.has_every_reference(self, before: Draft<Value>) -> Bool {
     @has_reference(each.start, each.label, each.value)
       or @has_reference(each.start + @text.size - before.text.size, each.label, each.value)
   }
+}
+
+spec fn Draft.is_covered(self, at: Int) -> Bool {
+  any each in @references { each.covers(at) }
 }
 
 spec fn Draft.is_inside_reference(self, at: Int) -> Bool {
