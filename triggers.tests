@@ -70,9 +70,29 @@ test "a script without spaces needs its own rule, which still ignores an email a
   expect not opens(:word_start_or_unspaced, "请写信给ada")
 }
 
-test "every letter that Unicode says Japanese or Chinese uses is one of a script without spaces" {
-  script = each("Han", "Hiragana", "Katakana")
-  ranges = unicode.property_ranges("Script_Extensions={script}") else panic("it's a script")
+test "a query opens after a Khmer, Lao or Burmese word under that rule alone" {
+  (word, start) = each(("សួស្តី", 18), ("ສະບາຍດີ", 21), ("မင်္ဂလာပါ", 27))
+  trigger = Trigger { character: '@', boundary: :word_start_or_unspaced, max_words: 3 }
+  expect query_at_end([trigger], "{word}@a")
+    == Query { trigger: '@', text: "a", start, end: start + 2 }
+
+  expect typed("{word}@a") is none
+}
+
+test "every letter of each script without spaces that the README names is taken for one" {
+  // Japanese has letters that Unicode gives to no one script, which the extensions take in. Thai's
+  // would take in ʼ, which is also a letter of Latin and Cyrillic words.
+  property = each(
+    "Script_Extensions=Han",
+    "Script_Extensions=Hiragana",
+    "Script_Extensions=Katakana",
+    "Script=Thai",
+    "Script=Lao",
+    "Script=Khmer",
+    "Script=Myanmar",
+  )
+
+  ranges = unicode.property_ranges(property) else panic("it's a script")
   for range in ranges.chunks(2) {
     for code in range[0]..=range[1] {
       character = Char.of(u32(code)) else panic("a script has only characters")
