@@ -38,7 +38,7 @@ demo/main.stet is a small program to start from, with two triggers and a list of
 |-|-|
 | `Draft<T>.new(triggers, on_cut)` | Starts an empty message. An edit that cuts into a reference removes it whole (`:remove`, the default) or leaves plain text (`:to_text`). |
 | `insert(text)` | Types at the caret, or over the selection. |
-| `replace(start, end, text)` | Reports any edit, and leaves the caret after it. |
+| `replace(start, end, text)` | Reports any edit, and leaves the caret after it. A reference that it only writes back is kept, unless the range is the selection. |
 | `set_text(text, caret)` | Reports an edit from a box that only gives you its new contents. Report selections too, so that it can tell what was replaced. |
 | `move_caret(at)`, `select(anchor, caret)` | Report where the caret is. |
 | `query()` | Returns the open query, with its `trigger`, `text`, `start` and `end`, or none. |
@@ -47,6 +47,13 @@ demo/main.stet is a small program to start from, with two triggers and a list of
 | `pieces()`, `load(pieces)` | Return the message as text and references, and start over from such a list. |
 
 Positions are UTF-8 byte offsets, so convert a browser's UTF-16 ones. A position that's outside the text or inside a character fails with `BadRange`. After each edit, show `draft.text` and `draft.caret` in your box, since removing a reference changes more than the user did. `draft.references` has the ranges to highlight. For undo, keep a copy of the draft.
+
+## Keyboards that write a word again
+A phone keyboard reports each key by writing the whole last word again, and you can pass that to `replace` as it comes. If `Hi @Ada Lovelace` ends with a reference, `replace(8, 16, "Lovelace,")` keeps it and adds a comma, and `replace(8, 16, "Lovelac")` is a backspace. NOTES.md has the rules.
+
+- **Report each change by itself.** A reference between two changes that come in one call of `replace` or `set_text` is lost, since its label could now mean someone else.
+- **Report selections.** Typing over the selection keeps no reference in it, but a paste over one that wasn't reported can look like a label that's written back.
+- An edit that both shifts a dismissed trigger and changes how many come before it may reopen its query, as when all of `@ad` is replaced by `@bo @ad`.
 
 ## Triggers
 | Field | Default | Meaning |
@@ -68,7 +75,9 @@ Each boundary also allows what the ones above it do.
 
 None opens in `bo@example.com`, `bo_@example.com` or `example.com/@ada`. A line break, two spaces in a row or a space straight after the trigger closes a query.
 
-Each call takes time in proportion to the message: about 0.01 ms for a key in a comment of 2 KB, and up to about 10 ms in a single line of 1 MB. An edit reads its own text again for each dismissed trigger that it replaces.
+Links aren't detected, so under `:word_start` a `/` trigger opens in `https://`. `:after_space` avoids that.
+
+Each call takes time in proportion to the message: about 0.01 ms for a key in a comment of 2 KB, and up to about 10 ms in a single line of 1 MB. An edit reads its own text and the references again for each dismissed trigger that it replaces.
 
 ## What's proved
 The proofs are checked here with Int values and the demo's type, and take the `unicode` package's tables as given. Those about several calls are in proved.stet.
@@ -77,12 +86,14 @@ The proofs are checked here with Int values and the demo's type, and take the `u
 - A query is open exactly when the rules under Triggers and in NOTES.md say so, and no selection, dismissal or reference is in its way. The end of triggers.stet states those rules for the proof.
 - Its range starts at a declared trigger, ends at the caret, and holds just that trigger and the query's text.
 - No query opens after a letter or digit of any alphabet, even with accents or an email address's punctuation in between, as in `zoë@` or `bo_@`. The one exception is a script without spaces, under `:word_start_or_unspaced`.
-- `dismiss` closes the query. It doesn't open again, whatever is typed, deleted, accepted or selected, until an edit's range takes in its trigger or `load` starts over. Even such an edit keeps the dismissal if it writes the trigger back, in place or shifted by a correction, as NOTES.md describes. Nothing else dismisses a query.
+- `dismiss` closes the query. It doesn't open again, whatever is typed, deleted, accepted or selected, until an edit's range takes in its trigger or `load` starts over. Even such an edit keeps the dismissal if it writes the trigger back, in place or shifted by a correction, as NOTES.md describes, unless that place is in a reference that it keeps. Nothing else dismisses a query.
 
 **Edits**
 - Whatever calls are made, every reference shows its whole label in the text, and no two overlap.
 - `accept` succeeds exactly when a query is open and the label isn't empty. It replaces just the query's range, adds the reference, and keeps all the others.
-- `insert` and `replace` change just the selection or the given range, which under `:remove` is widened to the edges of any reference that it cuts. The references that they touch are gone, and all the others remain with their values.
+- `insert` and `replace` change just the selection or the given range, which under `:remove` is widened to the edges of any reference that it cuts. The references that they touch are gone, and all the others remain with their values. No plain text becomes a reference.
+- If the range of `replace` isn't the selection, it only touches and cuts what its change does, which is as small as any within the range that explains the new text. But if it starts inside a reference and only shortens the range's text at its end, it just deletes that end.
+- Writing back the text of a range that isn't the selection changes no text and no reference. Typing more after it loses neither, unless the range ends inside a reference.
 - `set_text` only moves the caret if the text is the same, even if a selection was typed over. It does the same as `replace` when a different text and its caret fit typing over the selection, a plain insertion or a plain deletion. Otherwise it takes the text and the caret as given, and keeps the references and dismissals outside one range, which is as small as any that explains the change. That range never starts inside a reference that's unchanged along with all the text before it.
 - `dismiss`, `select` and `move_caret` leave the text and the references alone.
 
@@ -96,8 +107,9 @@ The proofs are checked here with Int values and the demo's type, and take the `u
 
 ## What's only tested
 - That the rules suit real text, such as addresses, links, emoji and other scripts. One test tries every letter, digit and mark in Unicode, and checks that no mark is also a letter, a digit or a space.
-- That `set_text` picks the right range when a word is added or deleted away from the caret, and that the rule for a trigger that's written back suits a correction that comes with the next key.
+- That each script named under Triggers counts as one without spaces. The proofs take that list as given, so a test tries every letter of each.
+- That `set_text` and `replace` take the earliest of several changes that would do, that this is the right one when a word is added or deleted, and that the rule for a trigger that's written back suits a correction that comes with the next key.
 - Which failure a refused call gives, and its message.
 - That a program with value types of its own can add the package and be released, and that a line of 1 MB doesn't stall it (test/importer.sh). The times above were measured by hand.
 
-Random editing is also compared with a slow model, in tests/model.tests. Nothing can show that `set_text` guessed the edit that a user really made, since two edits can give the same text, so use `replace` if your box reports ranges.
+Random editing is also compared with a slow model, in tests/model.tests. Nothing can show that `set_text` guessed the edit that a user really made, since two edits can give the same text, so use `replace` if your box reports ranges, and give it the smallest range that you know.

@@ -45,6 +45,11 @@ test "an email address or a link opens nothing" {
   expect typed("example.com/#top") is none
 }
 
+test "a slash opens in a link's scheme, unless it has to follow a space" {
+  expect query_at_end([Trigger { character: '/' }], "see https://")?.start == 10
+  expect query_at_end([Trigger { character: '/', boundary: :after_space }], "see https://") is none
+}
+
 test "a trigger in a word doesn't let the next one open" {
   expect typed(each("ada@@", "ada@#a")) is none
   expect query_at_end([Trigger { character: ':' }], "std::vec") is none
