@@ -45,12 +45,16 @@ pub fn smallest(before: Str, after: Str, head: Size) -> Change {
     if before.is_boundary(at) and before.bytes[..at] == after.bytes[..at] { at <= result.start }
   }
 
-  // Str's common_suffix gives the same answer, but doesn't claim that it's the longest.
+  // Str's common_suffix and common_prefix give the same answers, but don't claim the longest.
   var kept = before.bytes[head..].common_suffix(after.bytes[head..]).size
   while not before.is_boundary(before.size - kept) { kept -= 1 }
 
   (end, stop) = (before.size - kept, after.size - kept)
-  start = before[..end].common_prefix(after[..stop]).size
+  var start = before.bytes[..end].common_prefix(after.bytes[..stop]).size
+  while not before.is_boundary(start) { start -= 1 }
+
+  // The same whole characters come before it in both texts.
+  prove before.bytes[..start] == after.bytes[..start] and after.is_boundary(start)
 
   // No change is smaller, since the shared start is kept as far as the shared end allows.
   prove every at in 0..=min(before.size, after.size) {
