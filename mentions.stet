@@ -261,7 +261,7 @@ pub fn Draft.replace(edit self, start: Int, end: Int, inserted: Str) fails BadRa
   claim if fails { identical(self, old self) }
   claim if succeeds {
     replaced = (old @text).bytes[start..end]
-    if (start, end) == (old self).selection() {
+    if start == end or inserted.is_empty() or (start, end) == (old self).selection() {
       @has_applied(old self, start, end, inserted)
     } else if replaced == inserted.bytes {
       @has_selected(old self, end, end)
@@ -288,11 +288,11 @@ pub fn Draft.replace(edit self, start: Int, end: Int, inserted: Str) fails BadRa
 
   check_range(@text, start, end)
   replaced = @text[start..end]
-  if (start, end) == @selection() {
-    @apply_edit(start, end, inserted)
+  if start == end or inserted.is_empty() or (start, end) == @selection() {
+    @apply_edit(start, end, inserted)  // Nothing is written back.
   } else if replaced == inserted {
     @move_caret(end)
-  } else if @edge_before(start) < start and replaced.starts_with(inserted) {
+  } else if replaced.starts_with(inserted) and @edge_before(start) < start {
     @apply_edit(start + inserted.size, end, "")  // It's a backspace.
   } else {
     @rewrite(start, end, inserted)
