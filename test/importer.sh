@@ -18,4 +18,5 @@ diff - printed.txt <<'END'
 Hi @Ada @ 1
 @Bo 1
 1000000 999998
+1000002 999998
 END

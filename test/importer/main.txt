@@ -25,4 +25,9 @@ fn main() {
   // Looking back from each trigger in this line would take many minutes.
   tickets.set_text("a{"#@".repeat(499_998)} @b", 1_000_000)
   Console.print("{tickets.text.size} {tickets.query()?.start else -1}")
+
+  // A keyboard writes all of that line again, with a key after the reference at its end.
+  tickets.accept("@Bo", Ticket { id: 2 })
+  tickets.replace(0, tickets.text.size, "{tickets.text},")
+  Console.print("{tickets.text.size} {tickets.references.last()?.start else -1}")
 }
