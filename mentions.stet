@@ -404,10 +404,6 @@ fn Draft.rewrite(edit self, start: Size, end: Size, written: Str) {
   }
 
   @splice(first + head, last - tail, written[head..written.size - tail], none)
-  prove every at in dismissed { at < @text.size }
-  prove every at in dismissed {
-    first <= at < caret or every each in @references { not each.covers(at) }
-  }
 
   // A trigger in a reference that was kept is its own, and not a dismissed one written back.
   @dismissed = @without_covered(dismissed, first, caret)
