@@ -15,6 +15,8 @@ None.
 9. No call panics.
 10. An edit that writes back just the text that it replaces changes no text and no reference, unless I selected that text.
 11. A reference that's kept shows its own whole label and has its own value. No edit turns plain text that it left alone into a reference.
+12. Undo gives back exactly the message that I had, with each reference's label and value, and redo gives back exactly the one that I undid.
+13. A query that I dismissed stays dismissed through undo and redo.
 
 ## Other rules
 - The caller chooses for each draft what becomes of a cut reference, and by default it goes whole.
@@ -38,3 +40,15 @@ None.
 - If `set_text` is given a change that no key or paste at the caret explains, it keeps the text as given, and takes the edit to be the smallest single range that explains it. There, references become plain text, and a dismissal is forgotten unless its trigger is written back.
 - If several such ranges would do, it takes the earliest, unless that starts inside a reference and a later one doesn't. So of two mentions in a row that read the same, it's the first that was added or deleted.
 - A trigger can't be declared twice, and a reference's label can't be empty.
+
+### Undo and redo
+- Undo leaves the text, the references and both ends of the selection as they were just before the latest step, and redo as they were just after it. With nothing to undo or redo they change nothing, and end no row.
+- A draft keeps its latest 100 steps, or the number that it was made with. A new step discards what could be redone, and loading a message forgets every step.
+- Only a call that changes the text or the references makes a step. So typing the same plain text over a selection makes none, though it reopens a dismissed query there.
+- A key is an edit, made with nothing selected, that only adds one code point at the caret and leaves the caret after it. A backspace likewise only removes the one before the caret. Both go by their effect, however they're reported.
+- Keys in a row make one step, but a key that isn't whitespace starts a new one after a key that is. Whitespace is Unicode's. Backspaces in a row make one step.
+- Any other edit is a step by itself. So is an acceptance, and an edit that removes a reference, turns one into plain text or moves one past a character, even by one key.
+- A row ends when the caret or the selection moves, when a step is undone or redone, or when the caller ends it. A dismissal, a refused call or a report of the caret where it already is doesn't end it.
+- Through undo and redo, a dismissed trigger stays dismissed if the step left it in place or wrote it back, even if it was dismissed after the step. One that they bring back as plain text is dismissed if it was when it went. They dismiss nothing else, and never a trigger in a reference.
+- What a step wrote back goes by the rule above for edits, in both directions. So after `replace` swaps all of `@ad` for `@bo @ad`, undo keeps a dismissal of the first trigger, and the second goes with its own.
+- Where that rule makes two dismissed triggers of one, taking the step the other way gives just that one back. So dismissals don't spread as a step is undone and redone.
