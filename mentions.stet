@@ -11,6 +11,7 @@ pub module
 must not panic
 
 import ./changes
+import ./patches { Patch }
 import ./triggers as rules
 
 pub type WordCount = rules.WordCount
@@ -204,13 +205,8 @@ pub fn Draft.accept(edit self, label: Str, take value: Value) fails NoQuery | Em
   query = @query() else fail NoQuery {}
   if label.is_empty() { fail EmptyLabel {} }
 
-  @splice(query.start, query.end, label, none)
-
-  // The splice settles the dismissals, which makes for a shorter search.
-  prove @has_moved_dismissals(old self, query.start, query.end, "", query.start)
-
-  index = @references.find_where(reference => reference.start >= query.start) else @references.size
-  @references.insert(index, Reference { start: query.start, label, value })
+  (start, end) = (query.start, query.end)
+  @splice(Edit { start, end, written: label, reported: none, caret: start + label.size }, value)
 }
 
 // Closes the open query, if there is one. It stays closed until its trigger is deleted or typed
@@ -319,17 +315,15 @@ pub fn Draft.set_text(edit self, text: Str, caret: Int) fails BadRange {
   }
 
   check_range(text, caret, caret)
-  if text != @text {
-    if changes.at_caret(@text, @selection(), text, caret) is some(change) {
-      @apply_edit(change.start, change.end, change.inserted)
-      return
-    }
-
+  if text == @text {
+    @move_caret(caret)
+  } else if changes.at_caret(@text, @selection(), text, caret) is some(change) {
+    @apply_edit(change.start, change.end, change.inserted)
+  } else {
     guess = @guess_change(0, @text.size, text)
-    @splice(guess.start, guess.end, guess.inserted, (guess.start, guess.end))
+    (start, end) = (guess.start, guess.end)
+    @splice(Edit { start, end, written: guess.inserted, reported: (start, end), caret })
   }
-
-  @move_caret(caret)
 }
 
 // Returns the smallest change that turns the text of `start..end` into `written`, with positions
@@ -370,10 +364,13 @@ fn Draft.apply_edit(edit self, start: Size, end: Size, inserted: Str) {
     return
   }
 
-  match @on_cut {
-    :to_text => @splice(start, end, inserted, (start, end))
-    :remove => @splice(@edge_before(start), @edge_after(end), inserted, (start, end))
+  (first, last) = match @on_cut {
+    :to_text => (start, end)
+    :remove => (@edge_before(start), @edge_after(end))
   }
+
+  caret = first + inserted.size
+  @splice(Edit { start: first, end: last, written: inserted, reported: (start, end), caret })
 }
 
 // Like apply_edit, but it keeps the references that the edit only writes back.
@@ -390,10 +387,6 @@ fn Draft.rewrite(edit self, start: Size, end: Size, written: Str) {
     :remove => (min(start, @edge_before(from)), max(end, @edge_after(to)))
   }
 
-  // Dismissals and the caret go by the whole range.
-  dismissed = @moved_dismissals(first, last, written, (start, end))
-  caret = first + written.size
-
   // The splice leaves out what's written back at each end, unless that end was widened.
   head = if first < start { 0 } else { from - start }
   tail = if last > end { 0 } else { end - to }
@@ -403,26 +396,8 @@ fn Draft.rewrite(edit self, start: Size, end: Size, written: Str) {
     each.overlaps(first + head, last - tail) == each.overlaps(from, to)
   }
 
-  @splice(first + head, last - tail, written[head..written.size - tail], none)
-
-  // A trigger in a reference that was kept is its own, and not a dismissed one written back.
-  @dismissed = @without_covered(dismissed, first, caret)
-  @caret = caret
-  @anchor = caret
-  prove @has_moved_dismissals(old self, start, end, written, first)
-}
-
-// Leaves out each position in `start..end` that a reference covers.
-fn Draft.without_covered(self, positions: [Size], start: Size, end: Size) -> List<Size> {
-  claim every at in result {
-    positions.has(at) and not (start <= at < end and @is_covered(at))
-  }
-
-  claim every at in positions { result.has(at) or (start <= at < end and @is_covered(at)) }
-
-  positions.filter(
-    at => not (start <= at < end and @references.any(each => each.start <= at < each.end()))
-  )
+  caret = first + written.size
+  @splice(Edit { start: first, end: last, written, reported: (start, end), caret, head, tail })
 }
 
 // These move a position that's inside a reference out to one of its edges.
@@ -440,25 +415,88 @@ fn Draft.edge_after(self, at: Size) -> Size {
   @references.first_where(reference => reference.overlaps(at, at))?.end() else at
 }
 
-// Every change to the text goes through here. What's left of a reference that it cuts is plain
-// text. `edited` is the range that the user edited, before it was widened to a reference, or none
-// if they accepted a suggestion.
-fn Draft.splice(edit self, start: Size, end: Size, inserted: Str, edited: (Size, Size)?) {
-  require start <= end and @text.is_boundary(start) and @text.is_boundary(end)
-  claim @has_replaced(old self, start, end, inserted)
-  claim @has_kept_others(old self, start, end) and @has_only_others(old self, start, end)
-  claim @dismissed == (old self).moved_dismissals(start, end, inserted, edited)
+// An edit that puts `written` in place of `start..end`, and leaves the caret at `caret`.
+data Edit {
+  start: Size,
+  end: Size,
+  written: Str,
 
-  @dismissed = @moved_dismissals(start, end, inserted, edited)
-  growth = inserted.size - (end - start)
-  @references.retain(reference => not reference.overlaps(start, end))
-  for edit reference in @references {
-    if reference.start >= end { reference.start += growth }
+  // The range that the user edited, before it was widened to a reference, or none if they accepted
+  // a suggestion.
+  reported: (Size, Size)?,
+  caret: Size,
+
+  // This much at each end of `written` was there already, and its references are kept.
+  head: Size = 0,
+  tail: Size = 0,
+}
+
+// Every edit goes through here. What's left of a reference that it cuts is plain text. If there's a
+// value, what's written is the label of a reference to it.
+fn Draft.splice(edit self, change: Edit, take value: Value? = none) {
+  claim @text.bytes
+    == (old @text).bytes[..change.start] + change.written.bytes + (old @text).bytes[change.end..]
+  claim @caret == change.caret and @anchor == @caret
+  claim @has_kept_others(old self, change.start + change.head, change.end - change.tail)
+  claim if old value is none {
+    @has_only_others(old self, change.start + change.head, change.end - change.tail)
   }
 
-  @text.replace_range(start, end, inserted)
-  @caret = start + inserted.size
-  @anchor = @caret
+  claim every at in @dismissed {
+    (old self).moved_dismissals(change.start, change.end, change.written, change.reported).has(at)
+  }
+
+  claim every at in (old self).moved_dismissals(
+    change.start, change.end, change.written, change.reported,
+  ) {
+    @is_dismissed(at)
+      or (change.start <= at < change.start + change.written.size and @is_covered(at))
+  }
+
+  Edit { start, end, written, reported, caret, head, tail } = change
+  dismissed = @moved_dismissals(start, end, written, reported)
+  patch = @patch(start + head, end - tail, written[head..written.size - tail], value)
+  _ = patch.apply(edit @text, edit @references)
+
+  // A trigger in a reference that was kept is its own, and not a dismissed one written back.
+  @dismissed = without_covered(dismissed, start, start + written.size, @references)
+  @caret = caret
+  @anchor = caret
+}
+
+// Returns the patch that replaces `start..end`, and takes out the references that overlap it.
+fn Draft.patch(self, start: Size, end: Size, text: Str, take value: Value?) -> Patch<Value> {
+  first = @references.partition_point(each => each.end() <= start)
+  last = @references.partition_point(each => each.start < end)
+  var references = List<Reference<Value>>()
+  if take value is some(accepted) {
+    references.push(Reference { start, label: text, value: accepted })
+  }
+
+  Patch { start, end, text, first, last, references }
+}
+
+// Leaves out each position in `start..end` that a reference covers.
+fn without_covered<Value: Owned>(
+  positions: [Size],
+  start: Size,
+  end: Size,
+  references: [Reference<Value>],
+) -> List<Size> {
+  claim every at in result {
+    positions.has(at) and not (start <= at < end and is_covered(at, references))
+  }
+
+  claim every at in positions {
+    result.has(at) or (start <= at < end and is_covered(at, references))
+  }
+
+  positions.filter(at => not (start <= at < end and is_covered(at, references)))
+}
+
+fn is_covered<Value: Owned>(at: Size, references: [Reference<Value>]) -> Bool {
+  next = references.partition_point(each => each.end() <= at)
+  next < references.size and references[next].start <= at
 }
 
 // Where the dismissed triggers will be after that splice.
