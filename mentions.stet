@@ -11,13 +11,16 @@ pub module
 must not panic
 
 import ./changes
+import ./history { History }
 import ./patches { Patch }
+import ./steps { Side, Step }
 import ./triggers as rules
 
 pub type WordCount = rules.WordCount
 pub type Boundary = rules.Boundary
 pub type Trigger = rules.Trigger
 pub type Query = rules.Query
+pub type StepCount = history.StepCount
 
 // What becomes of a reference when an edit changes part of it.
 pub type OnCut = remove | to_text
@@ -75,6 +78,7 @@ pub type Draft<Value: Owned> {
   pub readonly caret: Size = 0,
   pub readonly references: List<Reference<Value>> = [],  // In the order of the text.
   dismissed: List<Size> = [],  // The position of each trigger whose query was dismissed.
+  history: History<Value>,
 }
   // A reference is never left in part: the text shows its whole label, which no other shares.
   claim every reference in @references { reference.is_shown_in(@text.bytes) }
@@ -88,9 +92,12 @@ pub type Draft<Value: Owned> {
     identical(@triggers, old @triggers) and @on_cut == old @on_cut
   }
 
-// Starts an empty message.
-pub fn Draft.new(take triggers: List<Trigger>, on_cut: OnCut = :remove) -> Draft<Value>
-    fails TriggerError {
+// Starts an empty message, whose latest `max_steps` steps can be undone.
+pub fn Draft.new(
+  take triggers: List<Trigger>,
+  on_cut: OnCut = :remove,
+  max_steps: StepCount = 100,
+) -> Draft<Value> fails TriggerError {
   claim succeeds == are_valid(old triggers)
   claim if succeeds {
     identical(result.triggers, old triggers) and result.on_cut == on_cut
@@ -109,7 +116,7 @@ pub fn Draft.new(take triggers: List<Trigger>, on_cut: OnCut = :remove) -> Draft
     seen.add(trigger.character)
   }
 
-  Draft { triggers, on_cut }
+  Draft { triggers, on_cut, history: History { max_steps } }
 }
 
 // Returns the message in order. No piece is empty, and no two text pieces are neighbors.
@@ -133,7 +140,8 @@ pub fn Draft.pieces<Value: Owned + Copy>(self) -> List<Piece<Value>> {
   pieces
 }
 
-// Starts over with a saved message, or with none, and puts the caret at its end.
+// Starts over with a saved message, or with none, and puts the caret at its end. It forgets every
+// step.
 pub fn Draft.load(edit self, take pieces: List<Piece<Value>>) fails EmptyLabel {
   claim fails == any piece in old pieces { piece is :reference(label, _) and label.is_empty() }
   claim if fails { identical(self, old self) }
@@ -161,6 +169,7 @@ pub fn Draft.load(edit self, take pieces: List<Piece<Value>>) fails EmptyLabel {
   @text = text
   @references = references
   @dismissed.clear()
+  @history.clear()
   @caret = @text.size
   @anchor = @caret
 }
@@ -326,6 +335,28 @@ pub fn Draft.set_text(edit self, text: Str, caret: Int) fails BadRange {
   }
 }
 
+pub fn Draft.can_undo(self) -> Bool { not @history.past.is_empty() }
+
+pub fn Draft.can_redo(self) -> Bool { not @history.future.is_empty() }
+
+// Takes back the latest step, so that the text, the references and the selection are as they were
+// just before it. Returns false if there's none.
+pub fn Draft.undo(edit self) -> ignorable Bool {
+  step = @history.past.pop_back() else return false
+  (@anchor, @caret) = (step.there.anchor, step.there.caret)
+  @history.future.push_back(step.follow(edit @text, edit @references, edit @dismissed))
+  true
+}
+
+// Makes the step that was last undone again, so that they're as they were just after it. Returns
+// false if there's none.
+pub fn Draft.redo(edit self) -> ignorable Bool {
+  step = @history.future.pop_back() else return false
+  (@anchor, @caret) = (step.there.anchor, step.there.caret)
+  @history.past.push_back(step.follow(edit @text, edit @references, edit @dismissed))
+  true
+}
+
 // Returns the smallest change that turns the text of `start..end` into `written`, with positions
 // that count from `start`.
 //
@@ -456,12 +487,18 @@ fn Draft.splice(edit self, change: Edit, take value: Value? = none) {
   Edit { start, end, written, reported, caret, head, tail } = change
   dismissed = @moved_dismissals(start, end, written, reported)
   patch = @patch(start + head, end - tail, written[head..written.size - tail], value)
-  _ = patch.apply(edit @text, edit @references)
+  is_step = patch.changes(@text)
+  before = Side { end, anchor: @anchor, caret: @caret }
+  back = patch.apply(edit @text, edit @references)
 
   // A trigger in a reference that was kept is its own, and not a dismissed one written back.
   @dismissed = without_covered(dismissed, start, start + written.size, @references)
   @caret = caret
   @anchor = caret
+  if is_step {
+    after = Side { end: start + written.size, anchor: caret, caret }
+    @history.record(Step { patch: back, start, here: after, there: before })
+  }
 }
 
 // Returns the patch that replaces `start..end`, and takes out the references that overlap it.
@@ -494,7 +531,7 @@ fn without_covered<Value: Owned>(
   positions.filter(at => not (start <= at < end and is_covered(at, references)))
 }
 
-fn is_covered<Value: Owned>(at: Size, references: [Reference<Value>]) -> Bool {
+internal fn is_covered<Value: Owned>(at: Size, references: [Reference<Value>]) -> Bool {
   next = references.partition_point(each => each.end() <= at)
   next < references.size and references[next].start <= at
 }

@@ -9,6 +9,11 @@ fn draft_of(text: Str, on_cut: OnCut = :remove) -> Draft<Int> {
   draft
 }
 
+fn without_steps(take draft: Draft<Int>) -> Draft<Int> {
+  draft.history.clear()
+  draft
+}
+
 test "a trigger can't be whitespace, or be declared twice" {
   expect Draft<Int>.new([Trigger { character: '\n' }]) fails :whitespace('\n')
   expect Draft<Int>.new(triggers + [Trigger { character: '#' }]) fails :repeated('#')
@@ -192,7 +197,7 @@ test "a label doesn't inherit a dismissal from the query that it replaces" {
   draft.accept("@a@b", 1)
   var loaded = draft_of("")
   loaded.load(draft.pieces())
-  expect draft == loaded
+  expect without_steps(draft) == loaded
 }
 
 test "a dismissal is of one trigger, and doesn't uncover the one before it" {
@@ -424,7 +429,7 @@ test "a new text with a bad caret is refused" {
 test "a saved message can be edited again" {
   var draft = dismissed_draft("@x")
   draft.load(greeting().pieces())
-  expect draft == greeting()
+  expect draft == without_steps(greeting())
 }
 
 test "loading joins text pieces, and loading nothing clears the draft" {

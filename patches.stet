@@ -13,6 +13,13 @@ pub data Patch<Value: Owned> {
   references: List<Reference<Value>>,
 }
 
+// Whether it would change the text or the references.
+pub fn Patch.changes(self, text: Str) -> Bool {
+  require @start <= @end and text.is_boundary(@start) and text.is_boundary(@end)
+
+  @first < @last or not @references.is_empty() or text[@start..@end] != @text
+}
+
 // Makes the change, and returns the patch that takes it back. References are moved into that one,
 // since their values may not be ones that can be copied.
 pub fn Patch.apply(

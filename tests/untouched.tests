@@ -62,8 +62,9 @@ fn Word.type_in(self, edit draft: Draft<Int>, digit: Int) {
 }
 
 // Types the words and then "end". Also returns where each of them starts.
-fn draft_of(words: [Word], on_cut: OnCut) -> (Draft<Int>, List<Int>) {
-  var draft = Draft<Int>.new([Trigger { character: '@' }], on_cut), edges: List<Int> = [0]
+fn draft_of(words: [Word], on_cut: OnCut, max_steps: Size = 100) -> (Draft<Int>, List<Int>) {
+  var draft = Draft<Int>.new([Trigger { character: '@' }], on_cut, max_steps)
+  var edges: List<Int> = [0]
   for digit, word in words.first_items(9) {
     word.type_in(edit draft, digit)
     edges.push(draft.caret)
@@ -79,7 +80,8 @@ test "a word that's added or deleted away from the caret changes no other" (
   pick: u8,
   added: Word?,
 ) {
-  var (draft, edges) = draft_of(words, on_cut)
+  // The two ways leave the caret in different places, so their steps would differ.
+  var (draft, edges) = draft_of(words, on_cut, max_steps: 0)
   index = Int(pick) % edges.size
   var expected = copy draft
   if added is some(word) {
@@ -140,7 +142,7 @@ test "a key does the same however much the keyboard writes back with it" (
   words: List<Word>,
   key: Plain,
 ) {
-  (before, _) = draft_of(words.first_items(3), on_cut)
+  (before, _) = draft_of(words.first_items(3), on_cut, max_steps: 0)
   for caret in positions(before, 0, before.text.size) {
     if is_inside_reference(before, caret) { continue }
     var typed = copy before
