@@ -77,11 +77,12 @@ pub fn smallest(before: Str, after: Str, head: Size) -> Change {
 
 // `written` replaces some of `before`, from `start` on. Returns where it may have the character
 // that was at `at`: in place, or shifted by a correction, and so after as many of that character as
-// before. Those can differ, and nothing says which is right, so both are returned.
-pub fn counterparts(before: Str, start: Size, at: Size, written: Str) -> List<Size> {
-  claim every place in result { is_counterpart(before, start, at, written, place) }
+// before. Those can differ, and nothing says which is right, so both are returned. `typed` is
+// the size of the edit's new text, which is `written` unless the edit is being undone.
+pub fn counterparts(before: Str, start: Size, at: Size, written: Str, typed: Size) -> List<Size> {
+  claim every place in result { is_counterpart(before, start, at, written, typed, place) }
   claim every place in 0..written.size {
-    if is_counterpart(before, start, at, written, place) { result.has(place) }
+    if is_counterpart(before, start, at, written, typed, place) { result.has(place) }
   }
 
   character = decoded(before, at) else return []
@@ -93,12 +94,12 @@ pub fn counterparts(before: Str, start: Size, at: Size, written: Str) -> List<Si
   }
 
   // A character by itself was typed, and isn't a correction.
-  can_shift = written.size > character.utf8_size()
+  can_shift = typed > character.utf8_size()
   var places = List<Size>(), seen = 0
   for place in 0..written.size {
     invariant seen == count_in(written, 0, place, character)
     invariant every each in 0..place {
-      if is_counterpart(before, start, at, written, each) { places.has(each) }
+      if is_counterpart(before, start, at, written, typed, each) { places.has(each) }
     }
 
     if decoded(written, place) != character { continue }
@@ -158,11 +159,18 @@ spec fn differ_only_in(before: [u8], start: Int, end: Int, after: [u8], stop: In
     and before[end..] == after[stop..]
 }
 
-pub spec fn is_counterpart(before: [u8], start: Int, at: Int, written: [u8], place: Int) -> Bool {
+pub spec fn is_counterpart(
+  before: [u8],
+  start: Int,
+  at: Int,
+  written: [u8],
+  typed: Int,
+  place: Int,
+) -> Bool {
   character = char_at(before, at) else return false
   char_at(written, place) == character
     and (place == at - start
-      or (written.size > character.utf8_size()
+      or (typed > character.utf8_size()
         and count_in(written, 0, place, character) == count_in(before, start, at, character)))
 }
 

@@ -13,7 +13,7 @@ must not panic
 import ./changes
 import ./history { History }
 import ./patches { Patch }
-import ./steps { Side, Step }
+import ./steps { Route, Side, Step }
 import ./triggers as rules
 
 pub type WordCount = rules.WordCount
@@ -343,7 +343,7 @@ pub fn Draft.can_redo(self) -> Bool { not @history.future.is_empty() }
 // just before it. Returns false if there's none.
 pub fn Draft.undo(edit self) -> ignorable Bool {
   step = @history.past.pop_back() else return false
-  (@anchor, @caret) = (step.there.anchor, step.there.caret)
+  (@anchor, @caret) = (step.route.there.anchor, step.route.there.caret)
   @history.future.push_back(step.follow(edit @text, edit @references, edit @dismissed))
   true
 }
@@ -352,7 +352,7 @@ pub fn Draft.undo(edit self) -> ignorable Bool {
 // false if there's none.
 pub fn Draft.redo(edit self) -> ignorable Bool {
   step = @history.future.pop_back() else return false
-  (@anchor, @caret) = (step.there.anchor, step.there.caret)
+  (@anchor, @caret) = (step.route.there.anchor, step.route.there.caret)
   @history.past.push_back(step.follow(edit @text, edit @references, edit @dismissed))
   true
 }
@@ -488,7 +488,7 @@ fn Draft.splice(edit self, change: Edit, take value: Value? = none) {
   dismissed = @moved_dismissals(start, end, written, reported)
   patch = @patch(start + head, end - tail, written[head..written.size - tail], value)
   is_step = patch.changes(@text)
-  before = Side { end, anchor: @anchor, caret: @caret }
+  var route = @route_back(change)
   back = patch.apply(edit @text, edit @references)
 
   // A trigger in a reference that was kept is its own, and not a dismissed one written back.
@@ -496,9 +496,28 @@ fn Draft.splice(edit self, change: Edit, take value: Value? = none) {
   @caret = caret
   @anchor = caret
   if is_step {
-    after = Side { end: start + written.size, anchor: caret, caret }
-    @history.record(Step { patch: back, start, here: after, there: before })
+    route.here.dismissed = steps.within(@dismissed, start, start + written.size)
+    @history.record(Step { patch: back, route })
   }
+}
+
+// The route from just after the edit to the draft as it is now.
+fn Draft.route_back(self, change: Edit) -> Route {
+  Edit { start, end, written, reported, caret, .. } = change
+  var here = Side { end: start + written.size, anchor: caret, caret }
+  var there = Side {
+    end,
+    anchor: @anchor,
+    caret: @caret,
+    dismissed: steps.within(@dismissed, start, end),
+  }
+
+  if reported is some(range) and range != @selection() {
+    here.rewritten = (start, here.end)
+    there.rewritten = range
+  }
+
+  Route { start, typed: written.size, here, there }
 }
 
 // Returns the patch that replaces `start..end`, and takes out the references that overlap it.
@@ -514,7 +533,7 @@ fn Draft.patch(self, start: Size, end: Size, text: Str, take value: Value?) -> P
 }
 
 // Leaves out each position in `start..end` that a reference covers.
-fn without_covered<Value: Owned>(
+internal fn without_covered<Value: Owned>(
   positions: [Size],
   start: Size,
   end: Size,
@@ -584,7 +603,7 @@ fn Draft.written_back(self, at: Size, start: Size, end: Size, inserted: Str) -> 
   }
 
   if not (start <= at < end) or (start, end) == @selection() { return [] }
-  changes.counterparts(@text, start, at, inserted)
+  changes.counterparts(@text, start, at, inserted, inserted.size)
 }
 
 fn check_range(text: Str, start: Int, end: Int) fails BadRange {
@@ -785,7 +804,7 @@ spec fn Draft.splices_to(
 spec fn Draft.writes_back(self, at: Int, start: Int, end: Int, written: [u8], place: Int) -> Bool {
   start <= at < end
     and not (start == min(@anchor, @caret) and end == max(@anchor, @caret))
-    and changes.is_counterpart(@text, start, at, written, place)
+    and changes.is_counterpart(@text, start, at, written, written.size, place)
 }
 
 spec fn Draft.has_reference(self, start: Int, label: Str, value: Value) -> Bool {

@@ -13,6 +13,13 @@ fn type_keys(edit draft: Draft<Int>, keys: Str) {
   for key in keys.chars { draft.insert("{key}") }
 }
 
+fn backspace(edit draft: Draft<Int>, times: Int = 1) {
+  for _ in 0..times {
+    last = draft.text[..draft.caret].chars.last() else panic("there's nothing to delete")
+    draft.replace(draft.caret - last.utf8_size(), draft.caret, "")
+  }
+}
+
 // The message, with each reference in brackets and followed by its value.
 fn shown(draft: Draft<Int>) -> Text {
   draft.pieces()
@@ -135,4 +142,110 @@ test "a dismissal moves with a trigger that the step left in place" {
   expect redone(edit draft) == "Hi @a"
   draft.move_caret(5)
   expect draft.query() is none
+}
+
+// Where a query opens if the caret is put just after each at sign.
+fn open_triggers(draft: Draft<Int>) -> List<Int> {
+  var moved = copy draft, open = List<Int>()
+  for at, byte in draft.text.bytes {
+    if byte != '@' { continue }
+    moved.move_caret(at + 1)
+    if moved.query()?.start == at { open.push(at) }
+  }
+
+  open
+}
+
+test "a dismissal under a reference that undo brings back returns with redo, and no other edit" {
+  var draft = loaded([:reference("@Ada", 1)], :to_text)
+  backspace(edit draft)
+  expect shown(draft) == "@Ad" and draft.query()?.text == "Ad"
+  draft.dismiss()
+  expect undone(edit draft) == "[@Ada]1"
+  expect redone(edit draft) == "@Ad" and draft.query() is none
+  draft.undo()
+  backspace(edit draft)
+  expect draft.query()?.text == "Ad"
+}
+
+test "a deleted trigger comes back dismissed only if it was" {
+  var draft = loaded([:text("@a @b")])
+  draft.dismiss()
+  draft.replace(0, 5, "")
+  draft.insert("@c @d")
+  expect open_triggers(draft) == [0, 3]
+  draft.undo()
+  expect undone(edit draft) == "@a @b" and open_triggers(draft) == [0]
+  draft.redo()
+  expect redone(edit draft) == "@c @d" and open_triggers(draft) == [0, 3]
+}
+
+test "a query that's dismissed after its acceptance was undone stays so, though it's redone" {
+  var draft = loaded([:text("@a")])
+  draft.accept("@Al", 1)
+  draft.undo()
+  draft.dismiss()
+  expect redone(edit draft) == "[@Al]1"
+  expect undone(edit draft) == "@a" and draft.query() is none
+}
+
+test "a trigger that a step wrote back stays dismissed, whenever it was dismissed" {
+  (typed, corrected) = each(("im @ad", "I'm @ada"), ("cc:@ad", "Cc:@ada"), ("@", "(@)"))
+  moment = each(0..3)
+  var draft = loaded([:text(typed)])
+  if moment == 0 { draft.dismiss() }
+  if each(true, false) {
+    draft.replace(0, typed.size, corrected)
+  } else {
+    draft.set_text(corrected, corrected.size)
+  }
+
+  if moment == 1 { draft.dismiss() }
+  expect undone(edit draft) == typed and (draft.query() is none) == (moment < 2)
+  draft.dismiss()
+  expect redone(edit draft) == corrected and draft.query() is none
+  expect undone(edit draft) == typed and draft.query() is none
+}
+
+test "dismissing a trigger that was typed over another doesn't dismiss that one" {
+  var draft = loaded([:text("Hi @ad")])
+  if each(true, false) {
+    draft.select(3, 6)
+    draft.insert("@bo")
+  } else {
+    draft.replace(0, 6, "@")
+  }
+
+  draft.dismiss()
+  expect undone(edit draft) == "Hi @ad" and open_triggers(draft) == [3]
+  draft.redo()
+  expect open_triggers(draft).is_empty()
+}
+
+test "a dismissal that a correction makes two of doesn't spread" {
+  var draft = loaded([:text("@a @b @c")])
+  draft.dismiss()
+  draft.replace(0, 8, "Oh @a @b @c")
+  for _ in 0..3 {
+    expect open_triggers(draft) == [3]
+    expect undone(edit draft) == "@a @b @c" and open_triggers(draft) == [0, 3]
+    draft.redo()
+  }
+}
+
+test "undo doesn't dismiss a trigger that was written back, and then typed again" {
+  var draft = loaded([:text("im @ad")])
+  draft.dismiss()
+  draft.replace(0, 6, "I'm @ada")
+  draft.select(4, 5)
+  draft.insert("@")
+  expect undone(edit draft) == "im @ad" and draft.query()?.text == "ad"
+}
+
+test "a dismissed trigger whose place a kept reference took comes back dismissed" {
+  var draft = loaded([:text("@a "), :reference("@Bo", 2)])
+  draft.move_caret(2)
+  draft.dismiss()
+  draft.replace(0, 6, "@Bo")
+  expect undone(edit draft) == "@a [@Bo]2" and draft.caret == 2 and draft.query() is none
 }
