@@ -110,6 +110,13 @@ pub fn counterparts(before: Str, start: Size, at: Size, written: Str, typed: Siz
   places
 }
 
+// Returns the one character that `longer` has after all of `shorter`, if that's how they differ.
+pub fn added_character(shorter: Str, longer: Str) -> Char? {
+  var rest = try longer.strip_prefix(shorter)
+  character = try rest.next_char()
+  if rest.is_empty() { character } else { none }
+}
+
 fn decoded(text: Str, at: Int) -> Char? {
   claim result == char_at(text, at)
 

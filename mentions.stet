@@ -11,7 +11,7 @@ pub module
 must not panic
 
 import ./changes
-import ./history { History }
+import ./history { History, Stroke }
 import ./patches { Patch }
 import ./steps { Route, Side, Step }
 import ./triggers as rules
@@ -244,8 +244,7 @@ pub fn Draft.select(edit self, anchor: Int, caret: Int) fails BadRange {
   claim if succeeds { @has_selected(old self, anchor, caret) }
 
   check_range(@text, min(anchor, caret), max(anchor, caret))
-  @anchor = anchor
-  @caret = caret
+  @set_selection(anchor, caret)
 }
 
 // Types or pastes at the caret, in place of any selection.
@@ -335,6 +334,9 @@ pub fn Draft.set_text(edit self, text: Str, caret: Int) fails BadRange {
   }
 }
 
+// Makes the next key or backspace start a new step, as you might after a pause.
+pub fn Draft.end_step(edit self) { @history.row = none }
+
 pub fn Draft.can_undo(self) -> Bool { not @history.past.is_empty() }
 
 pub fn Draft.can_redo(self) -> Bool { not @history.future.is_empty() }
@@ -343,6 +345,7 @@ pub fn Draft.can_redo(self) -> Bool { not @history.future.is_empty() }
 // just before it. Returns false if there's none.
 pub fn Draft.undo(edit self) -> ignorable Bool {
   step = @history.past.pop_back() else return false
+  @history.row = none
   (@anchor, @caret) = (step.route.there.anchor, step.route.there.caret)
   @history.future.push_back(step.follow(edit @text, edit @references, edit @dismissed))
   true
@@ -352,6 +355,7 @@ pub fn Draft.undo(edit self) -> ignorable Bool {
 // false if there's none.
 pub fn Draft.redo(edit self) -> ignorable Bool {
   step = @history.future.pop_back() else return false
+  @history.row = none
   (@anchor, @caret) = (step.route.there.anchor, step.route.there.caret)
   @history.past.push_back(step.follow(edit @text, edit @references, edit @dismissed))
   true
@@ -384,14 +388,21 @@ internal fn Draft.guess_change(self, start: Size, end: Size, written: Str) -> ch
 
 internal fn Draft.selection(self) -> (Size, Size) { (min(@anchor, @caret), max(@anchor, @caret)) }
 
+fn Draft.set_selection(edit self, anchor: Size, caret: Size) {
+  require @text.is_boundary(anchor) and @text.is_boundary(caret)
+
+  if (anchor, caret) != (@anchor, @caret) { @end_step() }
+  @anchor = anchor
+  @caret = caret
+}
+
 fn Draft.apply_edit(edit self, start: Size, end: Size, inserted: Str) {
   require start <= end and @text.is_boundary(start) and @text.is_boundary(end)
   claim @has_applied(old self, start, end, inserted)
 
   // An edit that changes nothing doesn't cut the reference that it's in.
   if start == end and inserted.is_empty() {
-    @caret = start
-    @anchor = start
+    @set_selection(start, start)
     return
   }
 
@@ -484,11 +495,13 @@ fn Draft.splice(edit self, change: Edit, take value: Value? = none) {
       or (change.start <= at < change.start + change.written.size and @is_covered(at))
   }
 
-  Edit { start, end, written, reported, caret, head, tail } = change
+  Edit { start, end, written, reported, caret, .. } = change
   dismissed = @moved_dismissals(start, end, written, reported)
-  patch = @patch(start + head, end - tail, written[head..written.size - tail], value)
+  stroke = @stroke(change)
+  effect = if stroke is none { change } else { change.at_end() }
+  patch = @patch(effect, value)
   is_step = patch.changes(@text)
-  var route = @route_back(change)
+  var route = @route_back(effect)
   back = patch.apply(edit @text, edit @references)
 
   // A trigger in a reference that was kept is its own, and not a dismissed one written back.
@@ -496,9 +509,33 @@ fn Draft.splice(edit self, change: Edit, take value: Value? = none) {
   @caret = caret
   @anchor = caret
   if is_step {
-    route.here.dismissed = steps.within(@dismissed, start, start + written.size)
-    @history.record(Step { patch: back, route })
+    route.here.dismissed = steps.within(@dismissed, route.start, route.here.end)
+    @history.record(Step { patch: back, route }, stroke)
   }
+}
+
+// Returns which key or backspace the edit is, if it has just the effect of one.
+fn Draft.stroke(self, change: Edit) -> Stroke? {
+  Edit { start, end, written, reported, caret, head, .. } = change
+  if reported is none or @selection() != (end, end) or caret != start + written.size { return none }
+
+  (first, last) = @overlapping(start + head, end)
+  if first < last { return none }
+
+  replaced = @text[start..end]
+  if changes.added_character(replaced, written) is some(key) {
+    return if key.is_space() { :space } else { :other_key }
+  }
+
+  if changes.added_character(written, replaced) is none { none } else { :backspace }
+}
+
+// Just the key or the backspace, without what the keyboard wrote back before it.
+fn Edit.at_end(self) -> Edit {
+  from self
+
+  same = min(@end - @start, @written.size)
+  Edit { start: @start + same, end: @end, written: @written[same..], reported: none, caret: @caret }
 }
 
 // The route from just after the edit to the draft as it is now.
@@ -520,16 +557,23 @@ fn Draft.route_back(self, change: Edit) -> Route {
   Route { start, typed: written.size, here, there }
 }
 
-// Returns the patch that replaces `start..end`, and takes out the references that overlap it.
-fn Draft.patch(self, start: Size, end: Size, text: Str, take value: Value?) -> Patch<Value> {
-  first = @references.partition_point(each => each.end() <= start)
-  last = @references.partition_point(each => each.start < end)
+// Returns the patch that makes the edit, and takes out the references that it touches.
+fn Draft.patch(self, change: Edit, take value: Value?) -> Patch<Value> {
+  (start, end) = (change.start + change.head, change.end - change.tail)
+  text = change.written[change.head..change.written.size - change.tail]
+  (first, last) = @overlapping(start, end)
   var references = List<Reference<Value>>()
   if take value is some(accepted) {
     references.push(Reference { start, label: text, value: accepted })
   }
 
   Patch { start, end, text, first, last, references }
+}
+
+// The indexes of the references that overlap `start..end`, as a range.
+fn Draft.overlapping(self, start: Size, end: Size) -> (Size, Size) {
+  first = @references.partition_point(each => each.end() <= start)
+  (first, @references.partition_point(each => each.start < end))
 }
 
 // Leaves out each position in `start..end` that a reference covers.

@@ -51,6 +51,16 @@ pub fn Step.follow(
   }
 }
 
+// Makes a step that undoes a row of keys, or of backspaces, undo the next one too.
+pub fn Step.join(edit self, take next: Step<Value>) {
+  @patch.start = min(@patch.start, next.patch.start)
+  @patch.end = next.patch.end
+  @patch.text.insert(0, next.patch.text)
+  @route.start = @patch.start
+  @route.here = next.route.here
+  @route.there.dismissed.append(next.route.there.dismissed)
+}
+
 pub fn within(positions: [Size], start: Size, end: Size) -> List<Size> {
   positions.filter(at => start <= at < end)
 }

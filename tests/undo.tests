@@ -249,3 +249,153 @@ test "a dismissed trigger whose place a kept reference took comes back dismissed
   draft.replace(0, 6, "@Bo")
   expect undone(edit draft) == "@a [@Bo]2" and draft.caret == 2 and draft.query() is none
 }
+
+// What each undo gives in turn, until there's none.
+fn every_undo(edit draft: Draft<Int>) -> List<Text> {
+  var messages = List<Text>()
+  while draft.undo() { messages.push(shown(draft)) }
+  messages
+}
+
+test "typing comes back a word at a time, and an acceptance by itself" {
+  var draft = loaded([])
+  type_keys(edit draft, "Hi @ada l")
+  draft.accept("@Ada Lovelace", 7)
+  type_keys(edit draft, ", ok")
+  expect undone(edit draft) == "Hi [@Ada Lovelace]7, "
+  expect undone(edit draft) == "Hi [@Ada Lovelace]7"
+  expect undone(edit draft) == "Hi @ada l" and draft.query()?.text == "ada l"
+  expect every_undo(edit draft) == ["Hi @ada ", "Hi ", ""]
+  expect_no_undo(edit draft)
+  for _ in 0..6 { expect draft.redo() }
+  expect shown(draft) == "Hi [@Ada Lovelace]7, ok" and draft.caret == 20
+}
+
+test "backspaces in a row make one step, but one that removes a reference is by itself" {
+  var draft = loaded([:text("Hi "), :reference("@Ada Lovelace", 7), :text(" ok")])
+  expect_no_undo(edit draft)
+  backspace(edit draft, 5)
+  expect shown(draft) == "Hi"
+  expect undone(edit draft) == "Hi "
+  expect undone(edit draft) == "Hi [@Ada Lovelace]7" and draft.caret == 16
+  expect undone(edit draft) == "Hi [@Ada Lovelace]7 ok" and draft.caret == 19
+}
+
+test "keys make one step however they're reported" {
+  var draft = loaded([:reference("@Ann", 7)])
+  draft.replace(1, 4, "Anna")
+  draft.replace(1, 5, "Annas")
+  draft.set_text("@Annas!", 7)
+  draft.move_caret(7)
+  type_keys(edit draft, "!")
+  expect undone(edit draft) == "[@Ann]7" and draft.caret == 4
+  expect_no_undo(edit draft)
+}
+
+test "a key or a backspace that repeats a letter stays in its row" {
+  var draft = loaded([:text("é")])
+  draft.replace(0, 2, "éé")
+  draft.replace(0, 4, "ééé")
+  draft.replace(0, 6, "éé")
+  draft.set_text("é", 2)
+  draft.replace(0, 2, "")
+  expect every_undo(edit draft) == ["ééé", "é"]
+}
+
+test "a dismissal that's made after a step lasts through undo and redo" {
+  var draft = loaded([])
+  type_keys(edit draft, "@a")
+  draft.insert("da")
+  draft.dismiss()
+  expect undone(edit draft) == "@a" and draft.query() is none
+  expect undone(edit draft) == "" and draft.query() is none
+  expect redone(edit draft) == "@a" and draft.query() is none
+  expect redone(edit draft) == "@ada" and draft.query() is none
+  for _ in 0..4 {
+    backspace(edit draft)
+    expect draft.query() is none
+  }
+
+  expect undone(edit draft) == "@ada" and draft.query() is none
+}
+
+test "a row counts as one of the steps that a draft keeps" {
+  var two = Draft<Int>.new(triggers, max_steps: 2), off = Draft<Int>.new(triggers, max_steps: 0)
+  type_keys(edit two, "a b c")
+  expect every_undo(edit two) == ["a b ", "a "]
+  type_keys(edit off, "a b c")
+  expect_no_undo(edit off)
+}
+
+test "any whitespace goes with the word before it" {
+  var draft = loaded([])
+  type_keys(edit draft, " a \n😀\u{a0}e\u{301}\u{3000}z")
+  expect every_undo(edit draft)
+    == [" a \n😀\u{a0}e\u{301}\u{3000}", " a \n😀\u{a0}", " a \n", " ", ""]
+}
+
+test "a row ends when the caller says so, the caret moves, or a step is undone and redone" {
+  var draft = loaded([])
+  type_keys(edit draft, "ab")
+  match each(0..6) {
+    0 => draft.end_step()
+    1 => draft.move_caret(1)
+    2 => draft.select(0, 2)
+    3 => draft.replace(1, 1, "")
+    4 => draft.set_text("ab", 0)
+    else => expect draft.undo() and draft.redo()
+  }
+
+  draft.move_caret(2)
+  type_keys(edit draft, "c")
+  expect every_undo(edit draft) == ["ab", ""]
+}
+
+test "a row goes on through calls that leave the caret where it is" {
+  var draft = loaded([])
+  type_keys(edit draft, "@a")
+  draft.dismiss()
+  draft.select(2, 2)
+  draft.insert("")
+  draft.replace(0, 2, "@a")
+  draft.set_text("@a", 2)
+  expect draft.move_caret(3) fails BadRange { .. }
+  expect not draft.redo()
+  type_keys(edit draft, "b")
+  expect every_undo(edit draft) == [""]
+}
+
+test "an edit that's only like a key is a step by itself" {
+  var draft = loaded([:text("!")])
+  draft.move_caret(0)
+  type_keys(edit draft, "@a")
+  match each(0..7) {
+    0 => draft.insert("e\u{301}")
+    1 => draft.replace(0, 2, "@Ab")
+    2 => draft.replace(1, 1, "b")
+    3 => draft.replace(2, 3, "")
+    4 => draft.replace(0, 3, "@ab!")
+    5 => draft.set_text("@ab!", 0)
+    else => draft.accept("@ab", 1)
+  }
+
+  edited = shown(draft)
+  type_keys(edit draft, "c")
+  expect every_undo(edit draft) == [edited, "@a!", "!"]
+}
+
+test "a key that cuts a reference is a step by itself" {
+  var draft = loaded([:reference("@Al", 1)], each(OnCut.all))
+  draft.move_caret(2)
+  type_keys(edit draft, "x")
+  cut = shown(draft)
+  type_keys(edit draft, "yz")
+  expect every_undo(edit draft) == [cut, "[@Al]1"]
+}
+
+test "a key that's read as coming before a reference is a step by itself" {
+  var draft = loaded([:reference("😀", 1)])
+  draft.replace(0, 4, "😀😀")
+  type_keys(edit draft, "!")
+  expect every_undo(edit draft) == ["😀[😀]1", "[😀]1"]
+}

@@ -142,9 +142,12 @@ test "a key does the same however much the keyboard writes back with it" (
   words: List<Word>,
   key: Plain,
 ) {
-  (before, _) = draft_of(words.first_items(3), on_cut, max_steps: 0)
+  // At the caret it makes the same step too. Elsewhere, its step has the range as given.
+  is_at_caret = each(true, false)
+  var (before, _) = draft_of(words.first_items(3), on_cut, if is_at_caret { 100 } else { 0 })
   for caret in positions(before, 0, before.text.size) {
     if is_inside_reference(before, caret) { continue }
+    if is_at_caret { before.move_caret(caret) }
     var typed = copy before
     typed.replace(caret, caret, "{key.character}")
     for start in positions(before, 0, caret) {
