@@ -27,11 +27,30 @@ type Step =
   | select(u8, u8)
   | dismiss
   | accept(Key, List<Key>)
+  | press(u8, Key?)  // A key or else a backspace, with some of the text before it written back.
+  | end_step
+  | undo
+  | redo
 
 // Each reference has its own id, which is also its value.
 data Cell { character: Char, reference: Int? = none, is_dismissed: Bool = false }
 
-data Model { on_cut: OnCut, cells: List<Cell> = [], anchor: Int = 0, caret: Int = 0 }
+data State { cells: List<Cell>, anchor: Int, caret: Int }
+
+// An edit, with a copy of the message on each side as it was when last seen. A pair has the
+// positions, before and after, of a character that was left in place or written back.
+data Edit { before: State, after: State, pairs: List<(Int, Int)> }
+
+data Model {
+  on_cut: OnCut,
+  max_steps: Int,
+  cells: List<Cell> = [],
+  anchor: Int = 0,
+  caret: Int = 0,
+  past: List<List<Edit>> = [],  // Each step is a list of edits.
+  future: List<List<Edit>> = [],
+  is_in_row: Bool = false,
+}
 
 fn cells_of(keys: [Key], reference: Int? = none) -> List<Cell> {
   keys.map(key => Cell { character: key.character, reference })
@@ -55,8 +74,15 @@ fn Model.is_cut_at(self, position: Int, inserted: [Cell]) -> Bool {
     and not inserted.any(cell => cell.reference == @cells[position].reference)
 }
 
-fn Model.replace(edit self, from: Int, to: Int, take inserted: List<Cell>) {
-  var start = from, end = to
+fn Model.replace(
+  edit self,
+  from: Int,
+  to: Int,
+  take inserted: List<Cell>,
+  is_acceptance: Bool = false,
+) {
+  before = @state()
+  var start = from, end = to, pairs = List<(Int, Int)>()
   if start < end or not inserted.is_empty() {
     cut = [start, end].filter(at => @is_cut_at(at, inserted)).map(at => @cells[at].reference)
     while @on_cut is :remove and @is_cut_at(start, inserted) { start -= 1 }
@@ -66,24 +92,102 @@ fn Model.replace(edit self, from: Int, to: Int, take inserted: List<Cell>) {
     }
   }
 
-  // Plain text has written a dismissed trigger back if it has that character as far from its start
+  // Plain text has written a trigger back if it has that character as far from its start
   // as before, or isn't a single key and has it after as many others.
-  if (from, to) != (min(@anchor, @caret), max(@anchor, @caret)) {
+  if not is_acceptance and (from, to) != (min(@anchor, @caret), max(@anchor, @caret)) {
     for was in from..to {
-      if not @cells[was].is_dismissed { continue }
       (trigger, ahead) = (@cells[was].character, text_of(@cells[from..was]))
       for at in 0..inserted.size {
         if inserted[at].character != trigger or inserted[at].reference is not none { continue }
         now = text_of(inserted[..at])
         is_shifted = inserted.size > 1 and now.count("{trigger}") == ahead.count("{trigger}")
-        if now.size == ahead.size or is_shifted { inserted[at].is_dismissed = true }
+        if now.size != ahead.size and not is_shifted { continue }
+        pairs.push((was, start + at))
+        if @cells[was].is_dismissed { inserted[at].is_dismissed = true }
       }
     }
   }
 
+  for was in 0..start { pairs.push((was, was)) }
+  for was in end..@cells.size { pairs.push((was, was + inserted.size - (end - start))) }
+
   @cells = @cells[..start] + inserted + @cells[end..]
   @caret = start + inserted.size
   @anchor = @caret
+  @record(Edit { before, after: @state(), pairs })
+}
+
+fn Model.state(self) -> State { State { cells: @cells, anchor: @anchor, caret: @caret } }
+
+fn Model.select(edit self, anchor: Int, caret: Int) {
+  if (anchor, caret) != (@anchor, @caret) { @is_in_row = false }
+  (@anchor, @caret) = (anchor, caret)
+}
+
+fn message_of(cells: [Cell]) -> List<(Char, Int?)> {
+  cells.map(cell => (cell.character, cell.reference))
+}
+
+// The character that `longer` has before its caret, if it's otherwise the same as `shorter`.
+fn extra_character(shorter: State, longer: State) -> Char? {
+  at = shorter.caret
+  if shorter.anchor != at or longer.anchor != at + 1 or longer.caret != at + 1 { return none }
+  is_same = message_of(longer.cells[..at] + longer.cells[at + 1..]) == message_of(shorter.cells)
+  if is_same and longer.cells[at].reference is none { longer.cells[at].character } else { none }
+}
+
+fn Edit.key(self) -> Char? { extra_character(@before, @after) }
+
+fn Edit.is_backspace(self) -> Bool { extra_character(@after, @before) is not none }
+
+fn Edit.is_followed_by(self, next: Edit) -> Bool {
+  if @key() is some(earlier) and next.key() is some(later) {
+    return later.is_space() or not earlier.is_space()
+  }
+
+  @is_backspace() and next.is_backspace()
+}
+
+fn Model.record(edit self, take new: Edit) {
+  if message_of(new.before.cells) == message_of(new.after.cells) {
+    if new.before.anchor != @anchor or new.before.caret != @caret { @is_in_row = false }
+    return
+  }
+
+  if @is_in_row and @past.last()?.last() is some(latest) and latest.is_followed_by(new) {
+    @past[@past.size - 1].push(new)
+  } else {
+    @past.push([new])
+  }
+
+  @past = copy @past.last_items(@max_steps)
+  @future = []
+  @is_in_row = true
+}
+
+// Takes back each edit of a step, and returns the step that takes that back in turn.
+fn Model.take_back(edit self, edits: [Edit]) -> List<Edit> {
+  var undone = List<Edit>()
+  for each in reverse edits {
+    left = State { ..each.after, cells: @cells }
+    @cells = each.before.cells
+    for at, cell in each.before.cells {
+      twins = each.pairs.filter(pair => pair.0 == at and left.cells[pair.1].reference is none)
+      if cell.reference is not none or twins.is_empty() { continue }
+
+      // A dismissal that the edit itself carried over only goes back to where it was.
+      @cells[at].is_dismissed = twins.any(
+        ((_, twin)) => left.cells[twin].is_dismissed
+          and (cell.is_dismissed or not each.after.cells[twin].is_dismissed)
+      )
+    }
+
+    (@anchor, @caret) = (each.before.anchor, each.before.caret)
+    undone.push(Edit { before: left, after: @state(), pairs: each.pairs.map(((a, b)) => (b, a)) })
+  }
+
+  @is_in_row = false
+  undone
 }
 
 // Tries every change of `from..to` that would give `written`, and returns the best one's range.
@@ -210,13 +314,11 @@ fn take_step(edit draft: Draft<Int>, edit model: Model, step: Step, id: Int) {
       replace_in_both(edit draft, edit model, start, end, written)
     }
     :move_caret(pick) => {
-      model.caret = model.position(pick)
-      model.anchor = model.caret
+      model.select(model.position(pick), model.position(pick))
       draft.move_caret(model.offset(model.caret))
     }
     :select(anchor, caret) => {
-      model.anchor = model.position(anchor)
-      model.caret = model.position(caret)
+      model.select(model.position(anchor), model.position(caret))
       draft.select(model.offset(model.anchor), model.offset(model.caret))
     }
     :dismiss => {
@@ -227,24 +329,51 @@ fn take_step(edit draft: Draft<Int>, edit model: Model, step: Step, id: Int) {
       label = cells_of([first] + rest.first_items(4), id)
       if model.query_start() is some(start) {
         draft.accept(text_of(label), id)
-        model.replace(start, model.caret, label)
+        model.replace(start, model.caret, label, is_acceptance: true)
       } else {
         expect draft.accept(text_of(label), id) fails mentions.NoQuery {}
       }
     }
+    :press(pick, key) => {
+      start = max(model.caret - Int(pick % 6), 0)
+      written = match key {
+        some(pressed) => model.cells[start..model.caret] + cells_of([pressed])
+        none => copy model.cells[start..max(model.caret - 1, start)]
+      }
+
+      replace_in_both(edit draft, edit model, start, model.caret, written)
+    }
+    :end_step => {
+      draft.end_step()
+      model.is_in_row = false
+    }
+    :undo => {
+      expect draft.undo() == not model.past.is_empty()
+      if model.past.pop() is some(edits) { model.future.push(model.take_back(edits)) }
+    }
+    :redo => {
+      expect draft.redo() == not model.future.is_empty()
+      if model.future.pop() is some(edits) { model.past.push(model.take_back(edits)) }
+    }
   }
 }
 
+fn expect_same(draft: Draft<Int>, model: Model) {
+  expect draft.text == text_of(model.cells) and draft.pieces() == model.pieces()
+  expect draft.anchor == model.offset(model.anchor) and draft.caret == model.offset(model.caret)
+  expect draft.query() == model.query()
+  expect draft.can_undo() != model.past.is_empty() and draft.can_redo() != model.future.is_empty()
+}
+
 // Takes the steps in a new draft and a new model, which have to agree after each one.
-fn after_steps(on_cut: OnCut, steps: [Step]) -> (Draft<Int>, Model) {
+fn after_steps(on_cut: OnCut, steps: [Step], max_steps: Size = 100) -> (Draft<Int>, Model) {
   person = Trigger { character: '@', max_words: 2 }
   topic = Trigger { character: '#', boundary: :after_space, closers: "," }
-  var draft = Draft<Int>.new([person, topic], on_cut), model = Model { on_cut }
+  var draft = Draft<Int>.new([person, topic], on_cut, max_steps)
+  var model = Model { on_cut, max_steps }
   for id, step in steps {
     take_step(edit draft, edit model, step, id)
-    expect draft.text == text_of(model.cells) and draft.pieces() == model.pieces()
-    expect draft.anchor == model.offset(model.anchor) and draft.caret == model.offset(model.caret)
-    expect draft.query() == model.query()
+    expect_same(draft, model)
   }
 
   (draft, model)
@@ -263,8 +392,7 @@ const opening: List<Step> = [
 // A dismissal that's out of place only shows when the caret is after it.
 fn expect_same_queries(edit draft: Draft<Int>, edit model: Model) {
   for position in 0..=model.cells.size {
-    model.caret = position
-    model.anchor = position
+    model.select(position, position)
     draft.move_caret(model.offset(position))
     expect draft.query() == model.query()
   }
@@ -273,6 +401,33 @@ fn expect_same_queries(edit draft: Draft<Int>, edit model: Model) {
 test "a draft agrees with the model" (on_cut: OnCut, is_empty_at_first: Bool, steps: List<Step>) {
   var (draft, model) = after_steps(on_cut, if is_empty_at_first { steps } else { opening + steps })
   expect_same_queries(edit draft, edit model)
+}
+
+// Dismisses every query whose position is one that `picks` has a bit for.
+fn dismiss_some(edit draft: Draft<Int>, edit model: Model, picks: u8) {
+  for position in 0..model.cells.size {
+    if model.cells[position].character != '@' or (picks >> (position % 8)) & 1 == 0 { continue }
+    take_step(edit draft, edit model, :move_caret(u8.wrap(position + 1)), 0)
+    take_step(edit draft, edit model, :dismiss, 0)
+  }
+}
+
+test "undoing and redoing every step agrees with the model" (
+  on_cut: OnCut,
+  steps: List<Step>,
+  dismissals: List<u8>,
+) {
+  var (draft, model) = after_steps(on_cut, opening + steps.first_items(20), each(3, 100))
+  var turn = 0
+  for step in [Step.undo, :redo, :undo] {
+    for _ in 0..model.past.size + model.future.size {
+      dismiss_some(edit draft, edit model, dismissals.get(turn) else 0)
+      take_step(edit draft, edit model, step, 0)
+      expect_same(draft, model)
+      expect_same_queries(edit draft, edit model)
+      turn += 1
+    }
+  }
 }
 
 // In " [@éé]é [@éé] @é", whose last query is dismissed, most changes have several readings.
@@ -298,6 +453,12 @@ test "every rewrite that drops or repeats part of its range agrees with the mode
       replace_in_both(edit draft, edit model, start, end, written)
       expect draft.pieces() == model.pieces() and draft.caret == model.offset(model.caret)
       expect_same_queries(edit draft, edit model)
+      dismiss_some(edit draft, edit model, 255)
+      for step in [Step.undo, :redo] {
+        take_step(edit draft, edit model, step, 0)
+        expect_same(draft, model)
+        expect_same_queries(edit draft, edit model)
+      }
     }
   }
 }
@@ -346,4 +507,47 @@ test "any new text is kept as given, if cuts leave plain text" (
   draft.set_text(text_of(cells), caret)
   expect draft.text == text_of(cells) and draft.caret == caret
   expect draft.references.all(each => draft.text.slice(each.start, each.end()) == each.label)
+}
+
+fn queries(draft: Draft<Int>) -> List<Query?> {
+  var moved = copy draft, found = List<Query?>()
+  for at in 0..=draft.text.size {
+    moved.move_caret(at) catch _ { continue }
+    found.push(moved.query())
+  }
+
+  found
+}
+
+fn expect_to_look_alike(draft: Draft<Int>, other: Draft<Int>) {
+  expect draft.pieces() == other.pieces() and queries(draft) == queries(other)
+  expect draft.anchor == other.anchor and draft.caret == other.caret
+}
+
+// This needs no model, and shares no rule with the package about what an edit did.
+test "undo and redo give back all that I saw, whatever new text was reported" (
+  on_cut: OnCut,
+  steps: List<Step>,
+  picks: [u8; 3],
+  head: List<Key>,
+  middle: List<Key>,
+) {
+  (before, model) = after_steps(on_cut, opening + steps + [:end_step])
+  places = picks[..2].map(pick => model.position(pick)).sorted()
+  cells = cells_of(head.first_items(1))
+    + model.cells[..places[0]]
+    + cells_of(middle)
+    + model.cells[places[1]..]
+  if text_of(cells) == before.text { return }
+
+  var after = copy before
+  after.set_text(text_of(cells), text_of(cells[..Int(picks[2]) % (cells.size + 1)]).size)
+
+  var draft = copy after
+  for _ in 0..2 {
+    expect draft.undo()
+    expect_to_look_alike(draft, before)
+    expect draft.redo()
+    expect_to_look_alike(draft, after)
+  }
 }
