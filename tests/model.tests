@@ -96,6 +96,7 @@ fn Model.replace(
   // as before, or isn't a single key and has it after as many others.
   if not is_acceptance and (from, to) != (min(@anchor, @caret), max(@anchor, @caret)) {
     for was in from..to {
+      if @cells[was].character is not '@' | '#' { continue }
       (trigger, ahead) = (@cells[was].character, text_of(@cells[from..was]))
       for at in 0..inserted.size {
         if inserted[at].character != trigger or inserted[at].reference is not none { continue }
@@ -160,7 +161,7 @@ fn Model.record(edit self, take new: Edit) {
     @past.push([new])
   }
 
-  @past = copy @past.last_items(@max_steps)
+  if @past.size > @max_steps { _ = @past.remove(0) }
   @future = []
   @is_in_row = true
 }
