@@ -79,8 +79,11 @@ pub fn smallest(before: Str, after: Str, head: Size) -> Change {
 // that was at `at`: in place, or shifted by a correction, and so after as many of that character as
 // before. Those can differ, and nothing says which is right, so both are returned. `typed` is
 // the size of the edit's new text, which is `written` unless the edit is being undone.
-pub fn counterparts(before: Str, start: Size, at: Size, written: Str, typed: Size) -> List<Size> {
-  claim every place in result { is_counterpart(before, start, at, written, typed, place) }
+pub fn counterparts(before: [u8], start: Size, at: Size, written: [u8], typed: Size) -> List<Size> {
+  claim every place in result {
+    place < written.size and is_counterpart(before, start, at, written, typed, place)
+  }
+
   claim every place in 0..written.size {
     if is_counterpart(before, start, at, written, typed, place) { result.has(place) }
   }
@@ -117,10 +120,10 @@ pub fn added_character(shorter: Str, longer: Str) -> Char? {
   if rest.is_empty() { character } else { none }
 }
 
-fn decoded(text: Str, at: Int) -> Char? {
+fn decoded(text: [u8], at: Int) -> Char? {
   claim result == char_at(text, at)
 
-  text.bytes.decode_char(at)?.0
+  text.decode_char(at)?.0
 }
 
 // The claims above are written in terms of these definitions, which are never compiled.

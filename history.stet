@@ -1,5 +1,6 @@
 // The steps that a draft can undo and redo.
 
+import ./mentions { Reference }
 import ./steps { Step }
 
 pub type StepCount = Int where it >= 0
@@ -25,6 +26,19 @@ pub data History<Value: Owned> {
 
 // Keeps the step that undoes a new edit.
 pub fn History.record(edit self, take step: Step<Value>, stroke: Stroke?) {
+  claim if (old self).can_record(old step, stroke) {
+    are_linked(@past.items()) and @is_row_at(old step.route.here.caret)
+  }
+
+  claim @future.size == 0 and @max_steps == old @max_steps
+  claim if old @past.size <= @max_steps { @past.size <= @max_steps }
+  claim if old @past.size <= @max_steps and @max_steps > 0 {
+    @past.size > 0
+      and identical(@latest().source, old step.source)
+      and @latest().route.here == old step.route.here
+      and ((@has_pushed(old self) and identical(@latest(), old step)) or @has_joined(old self))
+  }
+
   is_in_row = @row is some(earlier) and stroke is some(later) and is_same_step(earlier, later)
   @row = stroke
   @future.clear()
@@ -41,4 +55,71 @@ pub fn History.clear(edit self) {
   @past.clear()
   @future.clear()
   @row = none
+}
+
+// The claims above are written in terms of these definitions, which are never compiled.
+
+// Each step leads to the message that the one before it in the list starts from.
+pub spec fn are_linked<Value: Owned>(steps: [Step<Value>]) -> Bool {
+  (every step in steps { step.is_sound() })
+    and every index in 1..steps.size { steps[index - 1].source.is_same(steps[index].target) }
+}
+
+// The steps can be taken one after another, from this message.
+pub spec fn lead_from<Value: Owned>(
+  steps: [Step<Value>],
+  text: [u8],
+  references: [Reference<Value>],
+) -> Bool {
+  are_linked(steps) and (steps.size == 0 or steps[steps.size - 1].source.shows(text, references))
+}
+
+// If a row is going on, the latest step undoes it, and it ended at the caret.
+pub spec fn History.is_row_at(self, caret: Int) -> Bool {
+  @past.size == 0 or undoes(@latest(), @row, caret)
+}
+
+pub spec fn undoes<Value: Owned>(step: Step<Value>, row: Stroke?, caret: Int) -> Bool {
+  stroke = row else return true
+  step.is_plain()
+    and step.patch.end == caret
+    and if stroke is :backspace { step.patch.start == caret } else { step.patch.text.size == 0 }
+}
+
+// `step` leads back to where the history is.
+pub spec fn History.can_record(self, step: Step<Value>, stroke: Stroke?) -> Bool {
+  are_linked(@past.items())
+    and (@past.size == 0 or @latest().source.is_same(step.target))
+    and step.is_sound()
+    and undoes(step, stroke, step.route.here.caret)
+    and (stroke is none or @is_row_at(step.patch.start + step.patch.text.size))
+}
+
+pub spec fn History.latest(self) -> Step<Value> {
+  require @past.size > 0
+
+  @past.items()[@past.size - 1]
+}
+
+pub spec fn History.has_same_steps(self, before: History<Value>) -> Bool {
+  identical(@past, before.past) and identical(@future, before.future)
+}
+
+// There's a new step, and the oldest was only dropped if there was no room for it.
+pub spec fn History.has_pushed(self, before: History<Value>) -> Bool {
+  @past.size > 0
+    and @past.size == min(before.past.size + 1, @max_steps)
+    and identical(
+      @past.items()[..@past.size - 1],
+      before.past.items()[before.past.size + 1 - @past.size..],
+    )
+}
+
+// An edit has joined a row's step, which still leads back to where the row began.
+pub spec fn History.has_joined(self, before: History<Value>) -> Bool {
+  before.row is not none
+    and 0 < @past.size == before.past.size
+    and identical(@past.items()[..@past.size - 1], before.past.items()[..@past.size - 1])
+    and identical(@latest().target, before.latest().target)
+    and @latest().route.there.selection() == before.latest().route.there.selection()
 }

@@ -13,7 +13,7 @@ must not panic
 import ./changes
 import ./history { History, Stroke }
 import ./patches { Patch }
-import ./steps { Route, Side, Step }
+import ./steps { Route, Side, Snapshot, Step }
 import ./triggers as rules
 
 pub type WordCount = rules.WordCount
@@ -88,8 +88,16 @@ pub type Draft<Value: Owned> {
   }
   claim @text.is_boundary(@anchor) and @text.is_boundary(@caret)
   claim every trigger in @triggers { not trigger.character.is_space() }
+
+  // Every step that's kept leads to a whole message, from the one that it would be taken in.
+  claim history.lead_from(@history.past.items(), @text.bytes, @references)
+  claim history.lead_from(@history.future.items(), @text.bytes, @references)
+  claim @history.is_row_at(@caret)
+    and @history.past.size + @history.future.size <= @history.max_steps
   claim every method {
-    identical(@triggers, old @triggers) and @on_cut == old @on_cut
+    identical(@triggers, old @triggers)
+      and @on_cut == old @on_cut
+      and @history.max_steps == old @history.max_steps
   }
 
 // Starts an empty message, whose latest `max_steps` steps can be undone.
@@ -104,6 +112,9 @@ pub fn Draft.new(
   }
 
   claim if succeeds { result.text.is_empty() and result.dismissed.is_empty() }
+  claim if succeeds {
+    result.max_steps() == max_steps and not result.can_undo() and not result.can_redo()
+  }
 
   var seen = Set<Char>()
   for index, trigger in triggers {
@@ -152,6 +163,8 @@ pub fn Draft.load(edit self, take pieces: List<Piece<Value>>) fails EmptyLabel {
   claim if succeeds {
     @dismissed.is_empty() and @caret == @text.size and @anchor == @caret
   }
+
+  claim if succeeds { not @can_undo() and not @can_redo() }
 
   var text = "", references = List<Reference<Value>>()
   for piece in take pieces {
@@ -211,6 +224,8 @@ pub fn Draft.accept(edit self, label: Str, take value: Value) fails NoQuery | Em
       and @has_moved_dismissals(old self, open.start, open.end, "", open.start)
   }
 
+  claim @has_recorded(old self)
+
   query = @query() else fail NoQuery {}
   if label.is_empty() { fail EmptyLabel {} }
 
@@ -250,6 +265,7 @@ pub fn Draft.select(edit self, anchor: Int, caret: Int) fails BadRange {
 // Types or pastes at the caret, in place of any selection.
 pub fn Draft.insert(edit self, inserted: Str) {
   claim @has_applied(old self, min(old @anchor, old @caret), max(old @anchor, old @caret), inserted)
+  claim @has_recorded(old self)
 
   (start, end) = @selection()
   @apply_edit(start, end, inserted)
@@ -290,6 +306,8 @@ pub fn Draft.replace(edit self, start: Int, end: Int, inserted: Str) fails BadRa
     }
   }
 
+  claim @has_recorded(old self)
+
   check_range(@text, start, end)
   replaced = @text[start..end]
   if start == end or inserted.is_empty() or (start, end) == @selection() {
@@ -322,6 +340,8 @@ pub fn Draft.set_text(edit self, text: Str, caret: Int) fails BadRange {
     }
   }
 
+  claim @has_recorded(old self)
+
   check_range(text, caret, caret)
   if text == @text {
     @move_caret(caret)
@@ -344,6 +364,12 @@ pub fn Draft.can_redo(self) -> Bool { not @history.future.is_empty() }
 // Takes back the latest step, so that the text, the references and the selection are as they were
 // just before it. Returns false if there's none.
 pub fn Draft.undo(edit self) -> ignorable Bool {
+  claim result == (old self).can_undo()
+  claim if not result { identical(self, old self) }
+  claim if result {
+    @has_followed(old self, ((old self).past(), @past()), ((old self).future(), @future()))
+  }
+
   step = @history.past.pop_back() else return false
   @history.row = none
   (@anchor, @caret) = (step.route.there.anchor, step.route.there.caret)
@@ -354,6 +380,12 @@ pub fn Draft.undo(edit self) -> ignorable Bool {
 // Makes the step that was last undone again, so that they're as they were just after it. Returns
 // false if there's none.
 pub fn Draft.redo(edit self) -> ignorable Bool {
+  claim result == (old self).can_redo()
+  claim if not result { identical(self, old self) }
+  claim if result {
+    @has_followed(old self, ((old self).future(), @future()), ((old self).past(), @past()))
+  }
+
   step = @history.future.pop_back() else return false
   @history.row = none
   (@anchor, @caret) = (step.route.there.anchor, step.route.there.caret)
@@ -399,6 +431,7 @@ fn Draft.set_selection(edit self, anchor: Size, caret: Size) {
 fn Draft.apply_edit(edit self, start: Size, end: Size, inserted: Str) {
   require start <= end and @text.is_boundary(start) and @text.is_boundary(end)
   claim @has_applied(old self, start, end, inserted)
+  claim @has_recorded(old self)
 
   // An edit that changes nothing doesn't cut the reference that it's in.
   if start == end and inserted.is_empty() {
@@ -419,6 +452,7 @@ fn Draft.apply_edit(edit self, start: Size, end: Size, inserted: Str) {
 fn Draft.rewrite(edit self, start: Size, end: Size, written: Str) {
   require start <= end and @text.is_boundary(start) and @text.is_boundary(end)
   claim @has_rewritten(old self, start, end, written, (old self).guess_change(start, end, written))
+  claim @has_recorded(old self)
 
   guess = @guess_change(start, end, written)
   (from, to) = (start + guess.start, start + guess.end)
@@ -472,10 +506,42 @@ data Edit {
   head: Size = 0,
   tail: Size = 0,
 }
+  where head + tail <= min(end - start, written.size)
+    and written.is_boundary(head)
+    and written.is_boundary(written.size - tail)
+
+fn Edit.is_within(self, text: Str) -> Bool {
+  (from, to) = @reported else (@start, @end)
+  @start <= from <= to <= @end
+    and text.is_boundary(@start)
+    and text.is_boundary(@end)
+    and text.is_boundary(@start + @head)
+    and text.is_boundary(@end - @tail)
+}
+
+// Its head and its tail are in the text, and its caret will be between characters.
+fn Edit.fits(self, text: Str) -> Bool {
+  stop = @start + @written.size
+  @is_within(text)
+    and text.bytes[@start..@start + @head] == @written.bytes[..@head]
+    and text.bytes[@end - @tail..@end] == @written.bytes[@written.size - @tail..]
+    and if @caret < @start {
+      text.is_boundary(@caret)
+    } else if @caret <= stop {
+      @written.is_boundary(@caret - @start)
+    } else {
+      text.is_boundary(@end + (@caret - stop))
+    }
+}
 
 // Every edit goes through here. What's left of a reference that it cuts is plain text. If there's a
 // value, what's written is the label of a reference to it.
 fn Draft.splice(edit self, change: Edit, take value: Value? = none) {
+  require change.fits(@text)
+  require value is none
+    or (change.reported is none
+      and not change.written.is_empty()
+      and change.head + change.tail == 0)
   claim @text.bytes
     == (old @text).bytes[..change.start] + change.written.bytes + (old @text).bytes[change.end..]
   claim @caret == change.caret and @anchor == @caret
@@ -495,6 +561,14 @@ fn Draft.splice(edit self, change: Edit, take value: Value? = none) {
       or (change.start <= at < change.start + change.written.size and @is_covered(at))
   }
 
+  claim if old value is some(accepted) { @has_reference(change.start, change.written, accepted) }
+  claim if old value is not none
+      and every each in old @references { not each.overlaps(change.start, change.end) } {
+    @references.size == old @references.size + 1
+  }
+
+  claim if old value is none { @has_recorded(old self) } else { @has_made_step(old self) }
+
   Edit { start, end, written, reported, caret, .. } = change
   dismissed = @moved_dismissals(start, end, written, reported)
   stroke = @stroke(change)
@@ -502,7 +576,14 @@ fn Draft.splice(edit self, change: Edit, take value: Value? = none) {
   patch = @patch(effect, value)
   is_step = patch.changes(@text)
   var route = @route_back(effect)
+  target = Snapshot.new(@text, @references)
+  spec made = patch
+  spec earlier = @references
   back = patch.apply(edit @text, edit @references)
+  proof patches.keeps_message(made, (old @text).bytes, earlier, @text.bytes, @references)
+  proof patches.keeps_others(made, earlier, @references)
+  prove @text.bytes == (old @text).bytes[..start] + written.bytes + (old @text).bytes[end..]
+  prove @text.is_boundary(caret)
 
   // A trigger in a reference that was kept is its own, and not a dismissed one written back.
   @dismissed = without_covered(dismissed, start, start + written.size, @references)
@@ -510,12 +591,39 @@ fn Draft.splice(edit self, change: Edit, take value: Value? = none) {
   @anchor = caret
   if is_step {
     route.here.dismissed = steps.within(@dismissed, route.start, route.here.end)
-    @history.record(Step { patch: back, route }, stroke)
+    source = Snapshot.new(@text, @references)
+    step = Step { patch: back, route, source, target }
+    prove step.route.here.fits(step.route.start, @text.bytes)
+    prove step.route.there.fits(step.route.start, (old @text).bytes)
+    prove step.is_sound()
+    prove history.undoes(step, stroke, caret)
+    prove @history.can_record(step, stroke)
+    @history.record(step, stroke)
+  } else {
+    @history.row = none
   }
 }
 
 // Returns which key or backspace the edit is, if it has just the effect of one.
 fn Draft.stroke(self, change: Edit) -> Stroke? {
+  require change.is_within(@text)
+  claim if result is some(stroke) {
+    replaced = @text.bytes[change.start..change.end]
+    change.reported is not none
+      and @anchor == change.end
+      and @caret == change.end
+      and change.caret == change.start + change.written.size
+      and replaced.size != change.written.size
+      and @text.is_boundary(change.start + min(replaced.size, change.written.size))
+      and change.written.is_boundary(min(replaced.size, change.written.size))
+      and (if stroke is :backspace {
+        replaced.starts_with(change.written.bytes)
+      } else {
+        change.written.bytes.starts_with(replaced)
+      })
+      and every each in @references { not each.overlaps(change.start + change.head, change.end) }
+  }
+
   Edit { start, end, written, reported, caret, head, .. } = change
   if reported is none or @selection() != (end, end) or caret != start + written.size { return none }
 
@@ -533,6 +641,7 @@ fn Draft.stroke(self, change: Edit) -> Stroke? {
 // Just the key or the backspace, without what the keyboard wrote back before it.
 fn Edit.at_end(self) -> Edit {
   from self
+  require @written.is_boundary(min(@end - @start, @written.size))
 
   same = min(@end - @start, @written.size)
   Edit { start: @start + same, end: @end, written: @written[same..], reported: none, caret: @caret }
@@ -540,6 +649,8 @@ fn Edit.at_end(self) -> Edit {
 
 // The route from just after the edit to the draft as it is now.
 fn Draft.route_back(self, change: Edit) -> Route {
+  require change.is_within(@text)
+
   Edit { start, end, written, reported, caret, .. } = change
   var here = Side { end: start + written.size, anchor: caret, caret }
   var there = Side {
@@ -559,6 +670,18 @@ fn Draft.route_back(self, change: Edit) -> Route {
 
 // Returns the patch that makes the edit, and takes out the references that it touches.
 fn Draft.patch(self, change: Edit, take value: Value?) -> Patch<Value> {
+  require change.is_within(@text)
+  claim result.start == change.start + change.head and result.end == change.end - change.tail
+  claim result.text.bytes == change.written.bytes[change.head..change.written.size - change.tail]
+  claim result.fits(@text, @references) and result.takes_overlapping(@references)
+  claim match old value {
+    some(accepted) => result.references.size == 1
+      and result.references[0].start == result.start
+      and result.references[0].label == result.text
+      and identical(result.references[0].value, accepted)
+    none => result.references.size == 0
+  }
+
   (start, end) = (change.start + change.head, change.end - change.tail)
   text = change.written[change.head..change.written.size - change.tail]
   (first, last) = @overlapping(start, end)
@@ -572,6 +695,13 @@ fn Draft.patch(self, change: Edit, take value: Value?) -> Patch<Value> {
 
 // The indexes of the references that overlap `start..end`, as a range.
 fn Draft.overlapping(self, start: Size, end: Size) -> (Size, Size) {
+  require start <= end
+  claim result.0 <= result.1 <= @references.size
+  claim every index, each in @references {
+    (index < result.0) == (each.start + each.label.size <= start)
+      and (index >= result.1) == (each.start >= end)
+  }
+
   first = @references.partition_point(each => each.end() <= start)
   (first, @references.partition_point(each => each.start < end))
 }
@@ -595,6 +725,10 @@ internal fn without_covered<Value: Owned>(
 }
 
 internal fn is_covered<Value: Owned>(at: Size, references: [Reference<Value>]) -> Bool {
+  claim if are_in_order(references) {
+    result == any each in references { each.covers(at) }
+  }
+
   next = references.partition_point(each => each.end() <= at)
   next < references.size and references[next].start <= at
 }
@@ -656,19 +790,34 @@ fn check_range(text: Str, start: Int, end: Int) fails BadRange {
 
 // The claims above are written in terms of these definitions, which are never compiled.
 
-spec fn Reference.is_shown_in(self, text: [u8]) -> Bool {
+internal spec fn Reference.is_shown_in(self, text: [u8]) -> Bool {
   @label.size > 0
     and @start + @label.size <= text.size
     and text[@start..@start + @label.size] == @label.bytes
 }
 
-spec fn Reference.covers(self, at: Int) -> Bool { @start <= at < @start + @label.size }
+internal spec fn Reference.covers(self, at: Int) -> Bool { @start <= at < @start + @label.size }
 
 spec fn are_in_order<Value: Owned>(references: [Reference<Value>]) -> Bool {
   every later in 0..references.size {
     every earlier in 0..later {
       references[earlier].start + references[earlier].label.size <= references[later].start
     }
+  }
+}
+
+internal spec fn is_message<Value: Owned>(text: [u8], references: [Reference<Value>]) -> Bool {
+  are_in_order(references) and every each in references { each.is_shown_in(text) }
+}
+
+// Each position is in the text, and outside the references.
+internal spec fn are_plain<Value: Owned>(
+  positions: [Size],
+  text: [u8],
+  references: [Reference<Value>],
+) -> Bool {
+  every at in positions {
+    at < text.size and every each in references { not each.covers(at) }
   }
 }
 
@@ -716,7 +865,63 @@ spec fn Draft.has_selected(self, before: Draft<Value>, anchor: Int, caret: Int) 
     and @text == before.text
     and identical(@references, before.references)
     and @dismissed == before.dismissed
+    and @history.has_same_steps(before.history)
+    and @history.row
+      == if (anchor, caret) == (before.anchor, before.caret) { before.history.row } else { none }
 }
+
+internal spec fn Draft.has_same_message(self, other: Draft<Value>) -> Bool {
+  @text == other.text and identical(@references, other.references)
+}
+
+// A call makes a step just if it changes the message.
+internal spec fn Draft.has_recorded(self, before: Draft<Value>) -> Bool {
+  if @has_same_message(before) {
+    @history.has_same_steps(before.history)
+  } else {
+    @has_made_step(before)
+  }
+}
+
+// Nothing can be redone, and the latest step leads back to `before`, or to the start of its row.
+spec fn Draft.has_made_step(self, before: Draft<Value>) -> Bool {
+  if @history.future.size > 0 { return false }
+  if @history.past.size == 0 { return @history.max_steps == 0 }
+  step = @history.latest()
+  step.route.here.selection() == (@anchor, @caret)
+    and (@history.has_joined(before.history)
+      or (@history.has_pushed(before.history) and before.is_after(step)))
+}
+
+// The message and the selection are those that the step leads to.
+spec fn Draft.is_after(self, step: Step<Value>) -> Bool {
+  step.target.shows(@text.bytes, @references) and step.route.there.selection() == (@anchor, @caret)
+}
+
+// The last of the steps `ahead` was taken, and the step that leads back was added to those
+// `behind`.
+spec fn Draft.has_followed(
+  self,
+  before: Draft<Value>,
+  ahead: ([Step<Value>], [Step<Value>]),
+  behind: ([Step<Value>], [Step<Value>]),
+) -> Bool {
+  step = ahead.0.last() else return false
+  back = behind.1.last() else return false
+  identical(ahead.1, ahead.0[..ahead.0.size - 1])
+    and identical(behind.0, behind.1[..behind.1.size - 1])
+    and @is_after(step)
+    and back.reverses(step)
+    and step.carries(before.dismissed, @dismissed)
+    and back.remembers(before.dismissed, @dismissed)
+    and @history.row is none
+}
+
+internal spec fn Draft.max_steps(self) -> Int { @history.max_steps }
+
+internal spec fn Draft.past(self) -> [Step<Value>] { @history.past.items() }
+
+internal spec fn Draft.future(self) -> [Step<Value>] { @history.future.items() }
 
 // The edit was made as given, unless it cut a reference that had to go whole. The references that
 // it touched are gone, and all the others remain.

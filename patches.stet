@@ -13,6 +13,18 @@ pub data Patch<Value: Owned> {
   references: List<Reference<Value>>,
 }
 
+pub fn Patch.growth(self) -> Int { @text.size - (@end - @start) }
+
+pub fn Patch.can_apply(self, text: Str, references: [Reference<Value>]) -> Bool {
+  claim result == @fits(text, references)
+
+  @start <= @end
+    and text.is_boundary(@start)
+    and text.is_boundary(@end)
+    and @first <= @last <= references.size
+    and references[@last..].all(each => @end <= each.start <= text.size)
+}
+
 // Whether it would change the text or the references.
 pub fn Patch.changes(self, text: Str) -> Bool {
   require @start <= @end and text.is_boundary(@start) and text.is_boundary(@end)
@@ -22,17 +34,23 @@ pub fn Patch.changes(self, text: Str) -> Bool {
 
 // Makes the change, and returns the patch that takes it back. References are moved into that one,
 // since their values may not be ones that can be copied.
+// allow(slow-guard): it goes through the later references anyway, to move them.
 pub fn Patch.apply(
   take self,
   edit text: Text,
   edit references: List<Reference<Value>>,
 ) -> Patch<Value> {
-  require @start <= @end and text.is_boundary(@start) and text.is_boundary(@end)
-  require @first <= @last <= references.size
+  require @can_apply(text, references)
+  claim (old self).turns_text(old text, text)
+    and (old self).turns_references(old references, references)
+  claim result.turns_text(text, old text) and result.turns_references(references, old references)
+  claim result.fits(text, references)
+  claim result.start == old @start and result.end == old @start + old @text.size
+  claim result.first == old @first and result.last == old @first + old @references.size
 
   removed: Text = text[@start..@end]
   text.replace_range(@start, @end, @text)
-  growth = @text.size - removed.size
+  growth = @growth()
   for edit reference in references[@last..] { reference.start += growth }
 
   last = @first + @references.size
@@ -55,6 +73,8 @@ fn exchange<T: Owned>(
   take added: List<T>,
 ) -> List<T> {
   require first <= last <= items.size
+  claim identical(result, (old items)[first..last])
+  claim identical(items, (old items)[..first] + old added + (old items)[last..])
 
   if first == last {
     items.replace_range(first, last, added)
@@ -66,4 +86,94 @@ fn exchange<T: Owned>(
   items.append(added)
   items.append(later)
   taken
+}
+
+// The claims above are written in terms of these definitions, which are never compiled.
+
+pub spec fn Patch.fits(self, text: [u8], references: [Reference<Value>]) -> Bool {
+  @start <= @end
+    and text.is_boundary(@start)
+    and text.is_boundary(@end)
+    and @first <= @last <= references.size
+    and every index in @last..references.size { @end <= references[index].start <= text.size }
+}
+
+pub spec fn Patch.turns_text(self, before: [u8], after: [u8]) -> Bool {
+  @start <= @end <= before.size and after == before[..@start] + @text.bytes + before[@end..]
+}
+
+pub spec fn Patch.turns_references(
+  self,
+  before: [Reference<Value>],
+  after: [Reference<Value>],
+) -> Bool {
+  added = @references.size - (@last - @first)
+  growth = @text.size - (@end - @start)
+  @first <= @last <= before.size
+    and after.size == before.size + added
+    and every index in 0..after.size {
+      if index < @first {
+        identical(after[index], before[index])
+      } else if index < @first + @references.size {
+        identical(after[index], @references[index - @first])
+      } else {
+        is_moved(before[index - added], growth, after[index])
+      }
+    }
+}
+
+spec fn is_moved<Value: Owned>(
+  before: Reference<Value>,
+  growth: Int,
+  after: Reference<Value>,
+) -> Bool {
+  after.start == before.start + growth
+    and after.label == before.label
+    and identical(after.value, before.value)
+}
+
+// The references that it takes out are just those that overlap its range.
+pub spec fn Patch.takes_overlapping(self, references: [Reference<Value>]) -> Bool {
+  every index, each in references {
+    (index < @first) == (each.start + each.label.size <= @start)
+      and (index >= @last) == (each.start >= @end)
+  }
+}
+
+pub proof fn keeps_message<Value: Owned>(
+  patch: Patch<Value>,
+  text: [u8],
+  references: [Reference<Value>],
+  new_text: [u8],
+  new_references: [Reference<Value>],
+) {
+  require mentions.is_message(text, references), patch.takes_overlapping(references)
+  require patch.turns_text(text, new_text), patch.turns_references(references, new_references)
+  require patch.references.size <= 1
+  require every each in patch.references {
+    each.start == patch.start and each.label == patch.text and each.label.size > 0
+  }
+
+  claim mentions.is_message(new_text, new_references)
+}
+
+pub proof fn keeps_others<Value: Owned>(
+  patch: Patch<Value>,
+  before: [Reference<Value>],
+  after: [Reference<Value>],
+) {
+  require patch.turns_references(before, after)
+  claim every index, each in before {
+    if index < patch.first { identical(after[index], each) }
+  }
+
+  claim every index, each in before {
+    if index >= patch.last {
+      is_moved(
+        each,
+        patch.text.size - (patch.end - patch.start),
+        after[index + after.size - before.size],
+      )
+    }
+  }
 }
