@@ -355,7 +355,11 @@ pub fn Draft.set_text(edit self, text: Str, caret: Int) fails BadRange {
 }
 
 // Makes the next key or backspace start a new step, as you might after a pause.
-pub fn Draft.end_step(edit self) { @history.row = none }
+pub fn Draft.end_step(edit self) {
+  claim identical(self, Draft { ..old self, history: History { ..old @history, row: none } })
+
+  @history.row = none
+}
 
 pub fn Draft.can_undo(self) -> Bool { not @history.past.is_empty() }
 
@@ -598,6 +602,15 @@ fn Draft.splice(edit self, change: Edit, take value: Value? = none) {
     prove step.is_sound()
     prove history.undoes(step, stroke, caret)
     prove @history.can_record(step, stroke)
+    prove every was in old @dismissed {
+      if start <= was < effect.start and rules.char_at(old @text, was) is not none {
+        rules.char_at(written, was - start) == rules.char_at(old @text, was)
+          and (old self).writes_back(was, start, end, written, was - start)
+          and @dismissed.has(was)
+      }
+    }
+
+    prove step.route.lists_only(old @dismissed, @dismissed)
     @history.record(step, stroke)
   } else {
     @history.row = none
@@ -609,7 +622,7 @@ fn Draft.stroke(self, change: Edit) -> Stroke? {
   require change.is_within(@text)
   claim if result is some(stroke) {
     replaced = @text.bytes[change.start..change.end]
-    change.reported is not none
+    change.reported == (change.start, change.end)
       and @anchor == change.end
       and @caret == change.end
       and change.caret == change.start + change.written.size
@@ -625,7 +638,8 @@ fn Draft.stroke(self, change: Edit) -> Stroke? {
   }
 
   Edit { start, end, written, reported, caret, head, .. } = change
-  if reported is none or @selection() != (end, end) or caret != start + written.size { return none }
+  if reported != (start, end) { return none }  // It's an acceptance, or it cuts a reference.
+  if @selection() != (end, end) or caret != start + written.size { return none }
 
   (first, last) = @overlapping(start + head, end)
   if first < last { return none }
@@ -890,7 +904,16 @@ spec fn Draft.has_made_step(self, before: Draft<Value>) -> Bool {
   step = @history.latest()
   step.route.here.selection() == (@anchor, @caret)
     and (@history.has_joined(before.history)
-      or (@history.has_pushed(before.history) and before.is_after(step)))
+      or (@history.has_pushed(before.history)
+        and before.is_after(step)
+        and @can_dismiss_again(before, step.route)))
+}
+
+// The route has what it needs to give back each trigger that was dismissed in `before`.
+spec fn Draft.can_dismiss_again(self, before: Draft<Value>, route: Route) -> Bool {
+  route.lists_only(before.dismissed, @dismissed) and every was in before.dismissed {
+    if rules.char_at(before.text, was) is not none { route.gives_back(was, @dismissed) }
+  }
 }
 
 // The message and the selection are those that the step leads to.
@@ -915,6 +938,17 @@ spec fn Draft.has_followed(
     and step.carries(before.dismissed, @dismissed)
     and back.remembers(before.dismissed, @dismissed)
     and @history.row is none
+}
+
+// Each trigger that's dismissed in `other` is dismissed here.
+internal spec fn Draft.has_dismissals_of(self, other: Draft<Value>) -> Bool {
+  every at in other.dismissed { @is_dismissed(at) }
+}
+
+// Its oldest step leads to the message of `first`, which is its own if it has no steps.
+internal spec fn Draft.began_as(self, first: Draft<Value>) -> Bool {
+  oldest = @past().first() else return @has_same_message(first)
+  oldest.target.shows(first.text.bytes, first.references)
 }
 
 internal spec fn Draft.max_steps(self) -> Int { @history.max_steps }

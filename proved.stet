@@ -57,21 +57,20 @@ fn make_call(edit draft: Draft<Int>, call: Call, at: Int) -> Int? {
 
   size = draft.text.size
   (start, end) = edited_range(draft, call)
-  {
-    match call {
-      :insert(text) => draft.insert(text)
-      :replace(from, to, text) => draft.replace(from, to, text)
-      :set_text(text, caret) => draft.set_text(text, caret)
-      :move_caret(caret) => draft.move_caret(caret)
-      :select(anchor, caret) => draft.select(anchor, caret)
-      :dismiss => draft.dismiss()
-      :accept(label, value) => draft.accept(label, value)
-    }
-  } catch _ {
-    return at
-  }
-
+  perform(edit draft, call) catch _ { return at }
   if at < start { at } else if at >= end { at + draft.text.size - size } else { none }
+}
+
+fn perform(edit draft: Draft<Int>, call: Call) {
+  match call {
+    :insert(text) => draft.insert(text)
+    :replace(from, to, text) => draft.replace(from, to, text)
+    :set_text(text, caret) => draft.set_text(text, caret)
+    :move_caret(caret) => draft.move_caret(caret)
+    :select(anchor, caret) => draft.select(anchor, caret)
+    :dismiss => draft.dismiss()
+    :accept(label, value) => draft.accept(label, value)
+  }
 }
 
 // The range that the call replaces, which is empty if it isn't an edit.
@@ -135,5 +134,96 @@ proof fn same_pieces_list_same_references(
       :reference(_, _) =>
         same_pieces_list_same_references(earlier, a[..a.size - 1], b[..b.size - 1])
     }
+  }
+}
+
+// If a call that begins a step changes the message, undo gives back the message and the selection
+// from before it, and each trigger that was dismissed then is still dismissed.
+pub fn edit_then_undo(edit draft: Draft<Int>, call: Call) -> Bool {
+  proved require draft.max_steps() > 0
+  claim draft.has_same_message(old draft)
+  claim if result {
+    draft.anchor == old draft.anchor and draft.caret == old draft.caret
+  }
+
+  claim every at in 0..draft.text.size {
+    if result and (old draft).is_dismissed(at) and triggers.char_at(draft.text, at) is not none {
+      draft.is_dismissed(at)
+    }
+  }
+
+  draft.end_step()
+  before = copy draft
+  perform(edit draft, call) catch _ { return false }
+  if draft.text == before.text and draft.references == before.references { return false }
+
+  draft.undo()
+  true
+}
+
+// Undo and then redo leave the message and the selection as an edit did, even if it joined a row.
+pub fn edit_then_redo(edit draft: Draft<Int>, call: Call) -> Draft<Int>? {
+  claim if result is some(edited) {
+    draft.has_same_message(edited) and draft.anchor == edited.anchor and draft.caret == edited.caret
+  }
+
+  before = copy draft
+  perform(edit draft, call) catch _ { return none }
+  if draft.text == before.text and draft.references == before.references { return none }
+
+  edited = copy draft
+  draft.undo()
+  draft.redo()
+  edited
+}
+
+// Any number of undos and then as many redos give the same message, and take back no dismissal.
+// allow(deep-input): it's never run.
+pub fn undo_then_redo(edit draft: Draft<Int>, times: Size) {
+  decreases times
+  claim draft.has_same_message(old draft) and draft.has_dismissals_of(old draft)
+  claim identical(draft.future(), (old draft).future())
+
+  if times > 0 and draft.undo() {
+    undo_then_redo(edit draft, times - 1)
+    draft.redo()
+  }
+}
+
+// allow(deep-input): it's never run.
+pub fn redo_then_undo(edit draft: Draft<Int>, times: Size) {
+  decreases times
+  claim draft.has_same_message(old draft) and draft.has_dismissals_of(old draft)
+  claim identical(draft.past(), (old draft).past())
+
+  if times > 0 and draft.redo() {
+    redo_then_undo(edit draft, times - 1)
+    draft.undo()
+  }
+}
+
+pub type Action = call(Call) | end_step | undo | redo
+
+// Whatever is done to a message, undoing every step gives it back, if there was room for them all.
+pub fn edit_then_undo_all(edit draft: Draft<Int>, actions: [Action]) {
+  proved require not draft.can_undo() and not draft.can_redo() and actions.size <= draft.max_steps()
+  claim draft.has_same_message(old draft)
+
+  for index, action in actions {
+    invariant draft.began_as(old draft) and draft.max_steps() == (old draft).max_steps()
+    invariant draft.past().size + draft.future().size <= index
+
+    match action {
+      :call(call) => perform(edit draft, call) catch _ {}
+      :end_step => draft.end_step()
+      :undo => _ = draft.undo()
+      :redo => _ = draft.redo()
+    }
+  }
+
+  while draft.can_undo() {
+    invariant draft.began_as(old draft)
+
+    draft.undo()
   }
 }

@@ -310,9 +310,14 @@ pub spec fn Step.carries(self, earlier: [Size], later: [Size]) -> Bool {
 
 // The step was made as `earlier` became `later`, and has what it needs to give `earlier` back.
 pub spec fn Step.remembers(self, earlier: [Size], later: [Size]) -> Bool {
-  (every at in @route.here.dismissed { later.has(at) })
-    and (every at in @route.there.dismissed { earlier.has(at) })
-    and every was in earlier {
-      @route.there.dismissed.has(was) or any at in later { @route.leaves(at, was) }
-    }
+  @route.lists_only(earlier, later) and every was in earlier { @route.gives_back(was, later) }
+}
+
+pub spec fn Route.lists_only(self, earlier: [Size], later: [Size]) -> Bool {
+  (every at in @here.dismissed { later.has(at) })
+    and every at in @there.dismissed { earlier.has(at) }
+}
+
+pub spec fn Route.gives_back(self, was: Size, later: [Size]) -> Bool {
+  @there.dismissed.has(was) or any at in later { @leaves(at, was) }
 }
