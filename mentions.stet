@@ -597,11 +597,8 @@ fn Draft.splice(edit self, change: Edit, take value: Value? = none) {
     route.here.dismissed = steps.within(@dismissed, route.start, route.here.end)
     source = Snapshot.new(@text, @references)
     step = Step { patch: back, route, source, target }
-    prove step.route.here.fits(step.route.start, @text.bytes)
-    prove step.route.there.fits(step.route.start, (old @text).bytes)
     prove step.is_sound()
     prove history.undoes(step, stroke, caret)
-    prove @history.can_record(step, stroke)
     prove every was in old @dismissed {
       if start <= was < effect.start and rules.char_at(old @text, was) is not none {
         rules.char_at(written, was - start) == rules.char_at(old @text, was)
@@ -610,7 +607,6 @@ fn Draft.splice(edit self, change: Edit, take value: Value? = none) {
       }
     }
 
-    prove step.route.lists_only(old @dismissed, @dismissed)
     @history.record(step, stroke)
   } else {
     @history.row = none

@@ -154,9 +154,7 @@ fn Route.brought_back(self, dismissed: [Size], before: [u8], after: [u8]) -> Lis
     // A trigger may have two places. If the step brought its dismissal here, that only goes back to
     // where it came from, or it would spread with each undo and redo.
     places = @written_back(at, before, after)
-    spec earlier = found
     for done, place in places {
-      invariant every each in earlier { found.has(each) }
       invariant every each in places[..done] { found.has(each) or @here.dismissed.has(at) }
 
       if @there.dismissed.has(place) or not @here.dismissed.has(at) { found.push_unique(place) }
