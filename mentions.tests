@@ -555,3 +555,22 @@ test "a reference that's kept doesn't inherit a dismissal from the trigger whose
   draft.replace(2, 3, "")
   expect draft.query()?.text == "B"
 }
+
+test "a small step holds little of a long message, however it's reported" {
+  var draft = loaded_draft(List.filled_by(2000, at => if at % 2 == 0 { bo } else { :text(" hi ") }))
+  (size, text) = (draft.text.size, copy draft.text)
+  match each(0..5) {
+    0 => draft.replace(0, size, "{text}!")
+    1 => draft.replace(0, size, "Oh {text}")
+    2 => draft.replace(1, size, "Al{text[3..]}")
+    3 => draft.set_text(text[7..], size - 7)
+    else => draft.set_text(text[..size - 1], size - 1)
+  }
+
+  expect draft.history.past.size == 1 and draft.undo() and draft.text == text
+  ahead = draft.history.future[0].patch
+  expect draft.redo()
+  behind = draft.history.past[0].patch
+  expect ahead.text.size + behind.text.size <= 7
+  expect ahead.references.size + behind.references.size <= 1
+}

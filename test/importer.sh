@@ -19,4 +19,7 @@ Hi @Ada @ 1
 @Bo 1
 1000000 999998
 1000002 999998
+1000197 0
+1000002 2
+1000197 0
 END

@@ -30,4 +30,13 @@ fn main() {
   tickets.accept("@Bo", Ticket { id: 2 })
   tickets.replace(0, tickets.text.size, "{tickets.text},")
   Console.print("{tickets.text.size} {tickets.references.last()?.start else -1}")
+
+  // It does so for a hundred more steps. Those come back, and so does a value that has no copies.
+  for _ in 0..99 { tickets.replace(0, tickets.text.size, "{tickets.text}ab") }
+  tickets.replace(999_999, 1_000_000, "")
+  Console.print("{tickets.text.size} {tickets.references.size}")
+  while tickets.undo() {}
+  Console.print("{tickets.text.size} {tickets.references.last()?.value.id else -1}")
+  while tickets.redo() {}
+  Console.print("{tickets.text.size} {tickets.references.size}")
 }
