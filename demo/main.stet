@@ -13,7 +13,7 @@ const directory: List<Suggestion> = [
   Suggestion { label: "#engines", target: :topic("engines") },
 ]
 
-type Input = keys(Text) | tab | escape | backspace
+type Input = keys(Text) | tab | escape | backspace | undo | redo
 
 const session: List<Input> = [
   :keys("Hi @ada"),
@@ -26,6 +26,12 @@ const session: List<Input> = [
   :keys(" on #e"),
   :tab,
   :backspace,
+  :undo,
+  :undo,
+  :undo,
+  :undo,
+  :undo,
+  :redo,
 ]
 
 fn suggestions(query: Query) -> List<Suggestion> {
@@ -35,7 +41,9 @@ fn suggestions(query: Query) -> List<Suggestion> {
 
 fn handle(edit draft: Draft<Target>, input: Input) {
   match input {
-    :keys(text) => draft.insert(text)
+    :keys(text) => for key in text.chars { draft.insert("{key}") }
+    :undo => draft.undo()
+    :redo => draft.redo()
     :escape => draft.dismiss()
     :tab => if draft.query() is some(query) and suggestions(query).first() is some(best) {
       draft.accept(best.label, best.target)
@@ -72,6 +80,8 @@ fn main() {
       :tab => "tab"
       :escape => "escape"
       :backspace => "backspace"
+      :undo => "undo"
+      :redo => "redo"
     }
 
     Console.print("{action.pad_end(10)}{render(draft)}")

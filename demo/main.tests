@@ -1,6 +1,6 @@
 import system { FakeLog, FakeStdout }
 
-test "the demo suggests, accepts, dismisses and deletes" {
+test "the demo suggests, accepts, dismisses, deletes and undoes" {
   var stdout = FakeStdout.new()
   code = with Console = edit stdout, Log = FakeLog.new() { main() }
   expect code == 0
@@ -15,6 +15,12 @@ test "the demo suggests, accepts, dismisses and deletes" {
     "type      Hi [@Ada Lovelace], mail cb@ada.org @ada on #e  -> #engines",
     "tab       Hi [@Ada Lovelace], mail cb@ada.org @ada on [#engines]",
     "backspace Hi [@Ada Lovelace], mail cb@ada.org @ada on ",
+    "undo      Hi [@Ada Lovelace], mail cb@ada.org @ada on [#engines]",
+    "undo      Hi [@Ada Lovelace], mail cb@ada.org @ada on #e  -> #engines",
+    "undo      Hi [@Ada Lovelace], mail cb@ada.org @ada on ",
+    "undo      Hi [@Ada Lovelace], mail cb@ada.org @ada ",
+    "undo      Hi [@Ada Lovelace], mail cb@ada.org ",
+    "redo      Hi [@Ada Lovelace], mail cb@ada.org @ada ",
     "The comment refers to [person(1)].",
   ]
 }
