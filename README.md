@@ -28,15 +28,21 @@ test "mention someone" {
   }
 
   expect draft.text == "Mail bo@example.com and "
+
+  // Undo brings it back with its value, and another opens its query again.
+  draft.undo()
+  expect draft.references[0].value == Person { id: 7 }
+  draft.undo()
+  expect draft.query()?.text == "ada l"
 }
 ```
 
-demo/main.stet is a small program to start from, with two triggers and a list of suggestions.
+demo/main.stet is a small program to start from, with two triggers, a list of suggestions and undo.
 
 ## Calls
 | Call | What it does |
 |-|-|
-| `Draft<T>.new(triggers, on_cut)` | Starts an empty message. An edit that cuts into a reference removes it whole (`:remove`, the default) or leaves plain text (`:to_text`). |
+| `Draft<T>.new(triggers, on_cut, max_steps)` | Starts an empty message. An edit that cuts into a reference removes it whole (`:remove`, the default) or leaves plain text (`:to_text`). It keeps its latest `max_steps` steps, 100 by default, and 0 turns undo off. |
 | `insert(text)` | Types at the caret, or over the selection. |
 | `replace(start, end, text)` | Reports any edit, and leaves the caret after it. A reference that it only writes back is kept, unless the range is the selection. |
 | `set_text(text, caret)` | Reports an edit from a box that only gives you its new contents. Report selections too, so that it can tell what was replaced. |
@@ -44,16 +50,30 @@ demo/main.stet is a small program to start from, with two triggers and a list of
 | `query()` | Returns the open query, with its `trigger`, `text`, `start` and `end`, or none. |
 | `accept(label, value)` | Replaces the query, from its trigger to the caret, with a reference. It adds no trigger and no space. |
 | `dismiss()` | Closes the query until its trigger is deleted or typed over. |
-| `pieces()`, `load(pieces)` | Return the message as text and references, and start over from such a list. |
+| `pieces()`, `load(pieces)` | Return the message as text and references, and start over from such a list. Loading forgets every step. |
+| `undo()`, `redo()` | Take back the latest step, and make it again. Each returns whether it did anything. |
+| `can_undo()`, `can_redo()` | Say so beforehand, as for a button. |
+| `end_step()` | Makes the next key or backspace start a new step, as after a pause. |
 
-Positions are UTF-8 byte offsets, so convert a browser's UTF-16 ones. A position that's outside the text or inside a character fails with `BadRange`. After each edit, show `draft.text` and `draft.caret` in your box, since removing a reference changes more than the user did. `draft.references` has the ranges to highlight. For undo, keep a copy of the draft.
+Positions are UTF-8 byte offsets, so convert a browser's UTF-16 ones. A position that's outside the text or inside a character fails with `BadRange`. After each edit, show `draft.text` and `draft.caret` in your box, since removing a reference changes more than the user did. `draft.references` has the ranges to highlight.
+
+## Undo and redo
+Turn your box's own undo off, since it brings a mention back as plain text. Call `undo()` and `redo()` instead, and then show `draft.text`, with the selection from `draft.anchor` to `draft.caret`. The references come back with their values.
+
+- **Typing comes back a word at a time,** with the whitespace after it, and backspaces in a row come back together. It doesn't matter which call reported them. Moving the caret ends such a row, and so do `undo`, `redo` and `end_step`.
+- **Any other edit is a step by itself,** such as a paste, a correction, an acceptance or a key that removes a reference. A call that changes neither the text nor the references makes none.
+- **A dismissal is never taken back,** even if it was made after the step. A trigger that comes back is dismissed if it was when it went.
+
+A step holds only the text and the references that it replaced, so a removed reference's value lives until its step is forgotten. NOTES.md has the rules.
 
 ## Keyboards that write a word again
 A phone keyboard reports each key by writing the whole last word again, and you can pass that to `replace` as it comes. If `Hi @Ada Lovelace` ends with a reference, `replace(8, 16, "Lovelace,")` keeps it and adds a comma, and `replace(8, 16, "Lovelac")` is a backspace. NOTES.md has the rules.
 
 - **Report each change by itself.** A reference between two changes that come in one call of `replace` or `set_text` is lost, since its label could now mean someone else.
 - **Report selections.** Typing over the selection keeps no reference in it, but a paste over one that wasn't reported can look like a label that's written back.
-- An edit that both shifts a dismissed trigger and changes how many come before it may reopen its query, as when all of `@ad` is replaced by `@bo @ad`.
+- An edit that both shifts a dismissed trigger and changes how many come before it may reopen its query, as when all of `@ad` is replaced by `@bo @ad`. Undo and redo read that edit the same way.
+- If a keyboard rewrites a whole label one character shorter, that leaves plain text. On a reference `@Bo`, `replace(0, 3, "@B")` gives plain `@B`, where a backspace would remove it whole.
+- A rewritten range that starts inside a reference and only gets shorter at its end is read as a backspace, even if something earlier was deleted. If `@0` and `@1` are references in `@0 @1 @2`, `replace(1, 7, "0 @")` gives `@0 2`.
 
 ## Triggers
 | Field | Default | Meaning |
@@ -77,7 +97,7 @@ None opens in `bo@example.com`, `bo_@example.com` or `example.com/@ada`. A line 
 
 Links aren't detected, so under `:word_start` a `/` trigger opens in `https://`. `:after_space` avoids that.
 
-Each call takes time in proportion to the message: about 0.01 ms for a key in a comment of 2 KB, and up to about 10 ms in a single line of 1 MB. An edit reads its own text and the references again for each dismissed trigger that it replaces.
+Each call takes time in proportion to the message: about 0.01 ms for a key in a comment of 2 KB, and up to about 10 ms in a single line of 1 MB. An edit reads its own text and the references again for each dismissed trigger that it replaces, and undoing or redoing it reads that text again likewise.
 
 ## What's proved
 The proofs are checked here with Int values and the demo's type, and take the `unicode` package's tables as given. Those about several calls are in proved.stet.
@@ -86,7 +106,7 @@ The proofs are checked here with Int values and the demo's type, and take the `u
 - A query is open exactly when the rules under Triggers and in NOTES.md say so, and no selection, dismissal or reference is in its way. The end of triggers.stet states those rules for the proof.
 - Its range starts at a declared trigger, ends at the caret, and holds just that trigger and the query's text.
 - No query opens after a letter or digit of any alphabet, even with accents or an email address's punctuation in between, as in `zoë@` or `bo_@`. The one exception is a script without spaces, under `:word_start_or_unspaced`.
-- `dismiss` closes the query. It doesn't open again, whatever is typed, deleted, accepted or selected, until an edit's range takes in its trigger or `load` starts over. Even such an edit keeps the dismissal if it writes the trigger back, in place or shifted by a correction, as NOTES.md describes, unless that place is in a reference that it keeps. Nothing else dismisses a query.
+- `dismiss` closes the query. It doesn't open again, whatever is typed, deleted, accepted or selected, until an edit's range takes in its trigger or `load` starts over. Even such an edit keeps the dismissal if it writes the trigger back, in place or shifted by a correction, as NOTES.md describes, unless that place is in a reference that it keeps. No edit or caret move dismisses any other query.
 
 **Edits**
 - Whatever calls are made, every reference shows its whole label in the text, and no two overlap.
@@ -96,6 +116,13 @@ The proofs are checked here with Int values and the demo's type, and take the `u
 - Writing back the text of a range that isn't the selection changes no text and no reference. Typing more after it loses neither, unless the range ends inside a reference.
 - `set_text` only moves the caret if the text is the same, even if a selection was typed over. It does the same as `replace` when a different text and its caret fit typing over the selection, a plain insertion or a plain deletion. Otherwise it takes the text and the caret as given, and keeps the references and dismissals outside one range, which is as small as any that explains the change. That range never starts inside a reference that's unchanged along with all the text before it.
 - `dismiss`, `select` and `move_caret` leave the text and the references alone.
+
+**Undo and redo**
+- Undo gives back exactly the text, the references with their labels and values, and the selection from just before the step's first edit. Redo gives back those from just after its last. Undoing every step of a session gives the first message, if the draft had room for them all.
+- Each does something exactly when `can_undo` or `can_redo` says so, and otherwise changes nothing.
+- Unless undo is off, an edit makes a step or joins the latest exactly when it changes the text or the references, and it then discards what could be redone. An edit that doesn't, a caret move and a dismissal leave every step alone. Once the caret has moved, or a step has been ended, undone or redone, the next edit joins no step.
+- A draft never holds more than `max_steps` steps, and an edit only drops the oldest when there's no room. `load` forgets them all.
+- Undoing an edit that began a step leaves dismissed every trigger that was before it. Any number of undos and then as many redos, or the other way around, lose no dismissal.
 
 **Pieces**
 - The pieces spell exactly the text, and the reference pieces are exactly the references, each in its place and with its value. None is empty, and no two text pieces are neighbors.
@@ -109,7 +136,10 @@ The proofs are checked here with Int values and the demo's type, and take the `u
 - That the rules suit real text, such as addresses, links, emoji and other scripts. One test tries every letter, digit and mark in Unicode, and checks that no mark is also a letter, a digit or a space.
 - That each script named under Triggers counts as one without spaces. The proofs take that list as given, so a test tries every letter of each.
 - That `set_text` and `replace` take the earliest of several changes that would do, that this is the right one when a word is added or deleted, and that the rule for a trigger that's written back suits a correction that comes with the next key.
+- Which edits are keys and backspaces, and which of those make one step.
+- That a dismissal that's made after a step lasts when the step is undone, and that undo and redo dismiss nothing else. Both are proved of the range that a step has recorded, but that it's the right range is only tested.
+- That a step holds little of a long message. The memory that a hundred of them take in 1 MB was measured by hand.
 - Which failure a refused call gives, and its message.
 - That a program with value types of its own can add the package and be released, and that a line of 1 MB doesn't stall it (test/importer.sh). The times above were measured by hand.
 
-Random editing is also compared with a slow model, in tests/model.tests. Nothing can show that `set_text` guessed the edit that a user really made, since two edits can give the same text, so use `replace` if your box reports ranges, and give it the smallest range that you know.
+Random editing, undoing and redoing is also compared with a slow model, in tests/model.tests. Nothing can show that `set_text` guessed the edit that a user really made, since two edits can give the same text, so use `replace` if your box reports ranges, and give it the smallest range that you know.

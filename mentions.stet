@@ -1,6 +1,6 @@
 // Mentions inside a message. Tell a Draft about each edit and caret move in a text box, and it says
 // which query is open. Accepting a suggestion turns that query into a reference, which holds a
-// value of your own type.
+// value of your own type. Undo and redo bring references back with their values.
 //
 // Every position is a byte offset into the draft's UTF-8 text, and a range leaves out its end.
 

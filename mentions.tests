@@ -517,6 +517,19 @@ test "a key that repeats a label's last letter is typed and deleted outside it" 
   expect draft.text == "" and draft.pieces() == []
 }
 
+test "a whole label that's written back one character shorter is plain" {
+  var draft = loaded_draft([bo])
+  draft.replace(0, 3, "@B")
+  expect draft.pieces() == [:text("@B")]
+}
+
+test "a range from inside a reference that only gets shorter at its end is a backspace" {
+  first: Piece<Int> = :reference("@0", 0)
+  var draft = loaded_draft([first, :text(" "), :reference("@1", 1), :text(" @2")])
+  draft.replace(1, 7, "0 @")
+  expect draft.pieces() == [first, :text(" 2")]
+}
+
 test "only a reference that the change touches widens the range" {
   var neither = greeting(), first = greeting(), second = greeting()
   neither.replace(8, 20, "Lovelace and @B")
