@@ -1,7 +1,8 @@
 # Notes
 
 ## Open questions about the spec
-None.
+- What should accepting a suggestion do if its label doesn't fit the limit? A reference can't show part of a label, and running out of room isn't a refusal. So for now the part that fits goes in as plain text, and mentions nobody.
+- What should loading do if the limit falls inside a reference? For now that's a cut reference like any other: it goes whole under `:remove`, although that loses more of the end, and leaves plain text under `:to_text`.
 
 ## Rules that must always hold
 1. A trigger in the middle of a word, such as the at sign of an email address, opens nothing.
@@ -11,12 +12,14 @@ None.
 5. An edit changes no other text, and no reference that it doesn't touch.
 6. The pieces spell exactly the message that I see.
 7. A call that's refused changes nothing.
-8. Loading a message's pieces gives me the same message back.
+8. Loading a message's pieces gives me the same message back, if it fits the draft's limit.
 9. No call panics.
 10. An edit that writes back just the text that it replaces changes no text and no reference, unless I selected that text.
 11. A reference that's kept shows its own whole label and has its own value. No edit turns plain text that it left alone into a reference.
 12. Undo gives back exactly the message that I had, with each reference's label and value, and redo gives back exactly the one that I undid.
 13. A query that I dismissed stays dismissed through undo and redo.
+14. A draft's text is never longer than its limit, whatever calls I make.
+15. A call whose result fits does just what it does with no limit.
 
 ## Other rules
 - The caller chooses for each draft what becomes of a cut reference, and by default it goes whole.
@@ -52,3 +55,14 @@ None.
 - Through undo and redo, a dismissed trigger stays dismissed if the step left it in place or wrote it back, even if it was dismissed after the step. One that they bring back as plain text is dismissed if it was when it went. They dismiss nothing else, and never a trigger in a reference.
 - What a step wrote back goes by the rule above for edits, in both directions. So after `replace` swaps all of `@ad` for `@bo @ad`, undo keeps a dismissal of the first trigger, and the second goes with its own.
 - Where that rule makes two dismissed triggers of one, taking the step the other way gives just that one back. So dismissals don't spread as a step is undone and redone.
+
+### The length limit
+- A draft may be made with a limit of zero or more bytes of text, and says how many are left, or that it has no limit.
+- What an edit removes makes room first, and that includes all of a reference that goes whole. Then as much of the start of what it adds as fits goes in, in whole code points, and the rest is dropped. That isn't a refusal.
+- What an edit adds is found before anything is dropped, by the rules above, so the text that it repeats before and after its change stays. All of a label is added, and so is all that's typed over the selection.
+- The caret ends where it would have, less any dropped bytes before it.
+- If an edit's change replaces no text and none of it fits, it only moves the caret. So a key that finds no room cuts no reference, ends no row and discards nothing. Text that a change replaces goes even if nothing fits in its place.
+- Steps go by what went in, so a paste that's cut to one code point is a key. But a change that `set_text` only guessed is a key or a backspace only if that guess is at the caret.
+- A dismissed trigger in the text that a cut edit repeats stays dismissed. One inside its change goes by what went in.
+- A label that's cut short is plain text under both `:remove` and `:to_text`. If that's just what was typed, accepting changes nothing.
+- Loading a message that's too long keeps as much of its start as fits, apart from a reference that the limit cuts under `:remove`. An empty label is refused even if it's past the limit.
