@@ -21,6 +21,7 @@ pub type Boundary = rules.Boundary
 pub type Trigger = rules.Trigger
 pub type Query = rules.Query
 pub type StepCount = history.StepCount
+pub type ByteCount = Int where it >= 0
 
 // What becomes of a reference when an edit changes part of it.
 pub type OnCut = remove | to_text
@@ -73,6 +74,7 @@ pub type Piece<Value: Owned> = text(Text) | reference(Text, Value)
 pub type Draft<Value: Owned> {
   triggers: List<Trigger>,
   on_cut: OnCut,
+  max_bytes: ByteCount?,
   pub readonly text: Text = "",
   pub readonly anchor: Size = 0,  // The selection's other end. It's at the caret if there's none.
   pub readonly caret: Size = 0,
@@ -100,11 +102,13 @@ pub type Draft<Value: Owned> {
       and @history.max_steps == old @history.max_steps
   }
 
-// Starts an empty message, whose latest `max_steps` steps can be undone.
+// Starts an empty message, whose latest `max_steps` steps can be undone. With `max_bytes`, the text
+// never gets longer than that: what an edit adds is cut short to fit.
 pub fn Draft.new(
   take triggers: List<Trigger>,
   on_cut: OnCut = :remove,
   max_steps: StepCount = 100,
+  max_bytes: ByteCount? = none,
 ) -> Draft<Value> fails TriggerError {
   claim succeeds == are_valid(old triggers)
   claim if succeeds {
@@ -127,7 +131,13 @@ pub fn Draft.new(
     seen.add(trigger.character)
   }
 
-  Draft { triggers, on_cut, history: History { max_steps } }
+  Draft { triggers, on_cut, max_bytes, history: History { max_steps } }
+}
+
+// Returns how many more bytes the text has room for, or none if the draft has no limit.
+pub fn Draft.bytes_left(self) -> Int? {
+  limit = try @max_bytes
+  limit - @text.size
 }
 
 // Returns the message in order. No piece is empty, and no two text pieces are neighbors.
@@ -432,24 +442,34 @@ fn Draft.set_selection(edit self, anchor: Size, caret: Size) {
   @caret = caret
 }
 
+// Returns as much of the start of `added` as there's room for, once `removed` bytes have gone.
+fn Draft.fitting(self, added: Str, removed: Size) -> Str {
+  from added
+  require removed <= @text.size
+
+  limit = @max_bytes else return added
+  added.first_bytes(limit - (@text.size - removed))
+}
+
 fn Draft.apply_edit(edit self, start: Size, end: Size, inserted: Str) {
   require start <= end and @text.is_boundary(start) and @text.is_boundary(end)
   claim @has_applied(old self, start, end, inserted)
   claim @has_recorded(old self)
-
-  // An edit that changes nothing doesn't cut the reference that it's in.
-  if start == end and inserted.is_empty() {
-    @set_selection(start, start)
-    return
-  }
 
   (first, last) = match @on_cut {
     :to_text => (start, end)
     :remove => (@edge_before(start), @edge_after(end))
   }
 
-  caret = first + inserted.size
-  @splice(Edit { start: first, end: last, written: inserted, reported: (start, end), caret })
+  // An edit that changes nothing doesn't cut the reference that it's in.
+  written = @fitting(inserted, last - first)
+  if start == end and written.is_empty() {
+    @set_selection(start, start)
+    return
+  }
+
+  caret = first + written.size
+  @splice(Edit { start: first, end: last, written, reported: (start, end), caret })
 }
 
 // Like apply_edit, but it keeps the references that the edit only writes back.
