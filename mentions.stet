@@ -358,9 +358,7 @@ pub fn Draft.set_text(edit self, text: Str, caret: Int) fails BadRange {
   } else if changes.at_caret(@text, @selection(), text, caret) is some(change) {
     @apply_edit(change.start, change.end, change.inserted)
   } else {
-    guess = @guess_change(0, @text.size, text)
-    (start, end) = (guess.start, guess.end)
-    @splice(Edit { start, end, written: guess.inserted, reported: (start, end), caret })
+    @apply_guess(text, caret)
   }
 }
 
@@ -472,13 +470,29 @@ fn Draft.apply_edit(edit self, start: Size, end: Size, inserted: Str) {
   @splice(Edit { start: first, end: last, written, reported: (start, end), caret })
 }
 
+// Makes the smallest change that leads to `text`, or as much of it as fits. `caret` is in `text`.
+fn Draft.apply_guess(edit self, text: Str, caret: Size) {
+  require text.is_boundary(caret)
+
+  guess = @guess_change(0, @text.size, text)
+  (start, end) = (guess.start, guess.end)
+  written = @fitting(guess.inserted, end - start)
+  dropped = guess.inserted.size - written.size
+  moved = min(caret, max(start + written.size, caret - dropped))
+  if start == end and written.is_empty() {
+    @set_selection(moved, moved)
+  } else {
+    @splice(Edit { start, end, written, reported: (start, end), caret: moved })
+  }
+}
+
 // Like apply_edit, but it keeps the references that the edit only writes back.
-fn Draft.rewrite(edit self, start: Size, end: Size, written: Str) {
+fn Draft.rewrite(edit self, start: Size, end: Size, text: Str) {
   require start <= end and @text.is_boundary(start) and @text.is_boundary(end)
-  claim @has_rewritten(old self, start, end, written, (old self).guess_change(start, end, written))
+  claim @has_rewritten(old self, start, end, text, (old self).guess_change(start, end, text))
   claim @has_recorded(old self)
 
-  guess = @guess_change(start, end, written)
+  guess = @guess_change(start, end, text)
   (from, to) = (start + guess.start, start + guess.end)
 
   // The range is only widened for a reference that the change touches.
@@ -496,6 +510,14 @@ fn Draft.rewrite(edit self, start: Size, end: Size, written: Str) {
     each.overlaps(first + head, last - tail) == each.overlaps(from, to)
   }
 
+  // Only what the change adds is dropped, and not what's repeated after it.
+  added = @fitting(guess.inserted, (last - first) - (end - start) + (to - from))
+  if from == to and added.is_empty() {
+    @set_selection(end, end)
+    return
+  }
+
+  written = "{@text[start..from]}{added}{@text[to..end]}"
   caret = first + written.size
   @splice(Edit { start: first, end: last, written, reported: (start, end), caret, head, tail })
 }

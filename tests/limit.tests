@@ -115,3 +115,70 @@ test "a paste that's cut to one character is a key, and one that finds no room e
   draft.insert("cde")
   expect draft.text == "abc" and draft.undo() and draft.text == ""
 }
+
+test "a box's whole contents lose only what they added" {
+  var draft = limited(11, [:text("one three")])
+  draft.move_caret(4)
+  draft.set_text("one two three", 8)
+  expect draft.text == "one twthree" and draft.caret == 6
+
+  var full = limited(9, [:text("one three")])
+  full.move_caret(4)
+  full.set_text("one two three", 8)
+  expect full.text == "one three" and full.caret == 4 and not full.can_undo()
+}
+
+test "after a change away from it, the caret goes back by the dropped bytes before it" {
+  (reported, expected) = each((0, 0), (4, 4), (5, 5), (6, 5), (7, 5), (9, 6), (13, 10))
+  var draft = limited(10, [:text("one 1 "), :reference("@Al", 1)])
+  draft.set_text("one twos1 @Al", reported)
+  expect shown(draft) == "one t1 [@Al]1" and draft.caret == expected
+  expect draft.undo() and shown(draft) == "one 1 [@Al]1"
+}
+
+test "a change away from the caret that finds no room only moves the caret" {
+  var draft = limited(5, [:reference("@Al", 1), :text(" x")], each(OnCut.all))
+  draft.set_text("@Axel x", 6)
+  expect shown(draft) == "[@Al]1 x" and draft.caret == 4 and not draft.can_undo()
+}
+
+test "a word that's written again keeps what it repeats" {
+  var draft = limited(8, [:text("say ten")])
+  draft.replace(4, 7, "often")
+  expect draft.text == "say oten" and draft.caret == 8
+}
+
+test "a cut rewrite keeps the references on both sides of its change" {
+  var draft = limited(10, [:reference("@Al", 1), :text(" & "), :reference("@Bo", 2)])
+  draft.replace(0, 9, "@Al and @Bo")
+  expect shown(draft) == "[@Al]1 an [@Bo]2" and draft.caret == 10
+}
+
+test "a rewrite that removes a reference has its room, and keeps what it repeats" {
+  var draft = limited(7, [:reference("@Ada Lo", 1)])
+  draft.replace(1, 4, "Alexandria")
+  expect shown(draft) == "Alexana" and draft.caret == 7
+}
+
+test "a key that comes with a word and finds no room changes nothing" {
+  var draft = limited(7, [:text("Hi "), :reference("@Ada", 1)], each(OnCut.all))
+  draft.replace(0, 1, "h")
+  draft.undo()
+  before = copy draft
+  draft.replace(4, 7, each("Ada,", "Adaa"))
+  expect draft == before
+}
+
+test "a key inside a rewritten label only finds room if the reference goes whole" {
+  (on_cut, expected) = each((OnCut.remove, "Hi Aida"), (OnCut.to_text, "Hi [@Ada]1"))
+  var draft = limited(7, [:text("Hi "), :reference("@Ada", 1)], on_cut)
+  draft.replace(4, 7, "Aida")
+  expect shown(draft) == expected and draft.caret == 7
+}
+
+test "a rewrite that's cut to one character is a key, even if that repeats the last" {
+  var draft = limited(3)
+  type_keys(edit draft, "ab")
+  draft.replace(0, 2, each("abcd", "abcb"))
+  expect draft.text.size == 3 and draft.undo() and draft.text == ""
+}
