@@ -162,7 +162,7 @@ pub fn Draft.pieces<Value: Owned + Copy>(self) -> List<Piece<Value>> {
 }
 
 // Starts over with a saved message, or with none, and puts the caret at its end. It forgets every
-// step.
+// step. A message that's over the limit loses its end, which may cut a reference.
 pub fn Draft.load(edit self, take pieces: List<Piece<Value>>) fails EmptyLabel {
   claim fails == any piece in old pieces { piece is :reference(label, _) and label.is_empty() }
   claim if fails { identical(self, old self) }
@@ -189,12 +189,27 @@ pub fn Draft.load(edit self, take pieces: List<Piece<Value>>) fails EmptyLabel {
     }
   }
 
+  if @max_bytes is some(limit) { cut_end(edit text, edit references, limit, @on_cut) }
   @text = text
   @references = references
   @dismissed.clear()
   @history.clear()
   @caret = @text.size
   @anchor = @caret
+}
+
+// Shortens a message until it fits `limit`.
+fn cut_end<Value: Owned>(
+  edit text: Text,
+  edit references: List<Reference<Value>>,
+  limit: ByteCount,
+  on_cut: OnCut,
+) {
+  var end = text.first_bytes(limit).size
+  whole = references.partition_point(each => each.end() <= end)
+  if on_cut is :remove and references.get(whole) is some(next) { end = min(end, next.start) }
+  references.truncate(whole)
+  text.truncate(end)
 }
 
 // Returns the query that's being typed at the caret. There's none while text is selected.
@@ -223,6 +238,7 @@ pub fn Draft.query(self) -> Query? {
 
 // Replaces the open query, from its trigger to the caret, with a reference, and leaves the caret
 // after it. The label is all that's shown, so start it with the trigger if you want that kept.
+// If the label doesn't fit the limit, the part that does goes in as plain text.
 pub fn Draft.accept(edit self, label: Str, take value: Value) fails NoQuery | EmptyLabel {
   claim fails == ((old self).query() is none or label.is_empty())
   claim if fails { identical(self, old self) }
@@ -240,7 +256,13 @@ pub fn Draft.accept(edit self, label: Str, take value: Value) fails NoQuery | Em
   if label.is_empty() { fail EmptyLabel {} }
 
   (start, end) = (query.start, query.end)
-  @splice(Edit { start, end, written: label, reported: none, caret: start + label.size }, value)
+  written = @fitting(label, end - start)
+  change = Edit { start, end, written, reported: none, caret: start + written.size }
+  if written.size == label.size {
+    @splice(change, value)
+  } else if written != @text[start..end] {
+    @splice(change)  // Part of a label could be someone else's, so it refers to nobody.
+  }
 }
 
 // Closes the open query, if there is one. It stays closed until its trigger is deleted or typed

@@ -1,5 +1,5 @@
 // The length limit, as a program that imports the package sees it.
-import mentions { ByteCount, Draft, OnCut, Piece, Trigger }
+import mentions { ByteCount, Draft, EmptyLabel, OnCut, Piece, Trigger }
 
 const triggers: List<Trigger> = [Trigger { character: '@', max_words: 3 }]
 
@@ -181,4 +181,56 @@ test "a rewrite that's cut to one character is a key, even if that repeats the l
   type_keys(edit draft, "ab")
   draft.replace(0, 2, each("abcd", "abcb"))
   expect draft.text.size == 3 and draft.undo() and draft.text == ""
+}
+
+test "a label that just fits is a reference, since the query makes room for it" {
+  var draft = limited(7, [:text("Hi @a")])
+  draft.accept("@Ada", 7)
+  expect shown(draft) == "Hi [@Ada]7" and draft.bytes_left() == 0
+}
+
+test "a label that's cut short is plain text" {
+  var draft = limited(8, [:text("@a "), :reference("@Bo", 2)], each(OnCut.all))
+  draft.move_caret(2)
+  draft.accept("@Alice", 1)
+  expect shown(draft) == "@Ali [@Bo]2" and draft.caret == 4 and draft.query()?.text == "Ali"
+  expect draft.undo() and shown(draft) == "@a [@Bo]2" and draft.caret == 2
+  expect draft.redo() and shown(draft) == "@Ali [@Bo]2"
+}
+
+test "a label that's cut back to what was typed changes nothing" {
+  var draft = limited(3)
+  type_keys(edit draft, "@Al")
+  before = copy draft
+  draft.accept("@Alice", 1)
+  expect draft == before
+}
+
+test "a loaded message that's too long loses its end" {
+  draft = limited(8, [:reference("@Al", 1), :text(" says hello")])
+  expect shown(draft) == "[@Al]1 says" and draft.caret == 8 and not draft.can_undo()
+  expect limited(6, [:text("a你"), :text("好b")]).text == "a你"
+}
+
+test "a reference that loading cuts goes whole or leaves plain text, and all that follows goes" {
+  (limit, removed, plain) = each(
+    (0, "", ""),
+    (3, "Hi ", "Hi "),
+    (4, "Hi ", "Hi @"),
+    (6, "Hi ", "Hi @Zo"),
+    (7, "Hi ", "Hi @Zo"),
+    (8, "Hi [@Zoë]1", "Hi [@Zoë]1"),
+    (9, "Hi [@Zoë]1", "Hi [@Zoë]1@"),
+    (11, "Hi [@Zoë]1[@Bo]2", "Hi [@Zoë]1[@Bo]2"),
+  )
+
+  pieces: List<Piece<Int>> = [:text("Hi "), :reference("@Zoë", 1), :reference("@Bo", 2), :text("!")]
+  expect shown(limited(limit, pieces, :remove)) == removed
+  expect shown(limited(limit, pieces, :to_text)) == plain
+}
+
+test "an empty label is refused, even past the limit" {
+  var draft = limited(2, [:text("a")])
+  expect draft.load([:text("long"), :reference("", 1)]) fails EmptyLabel {}
+  expect draft.text == "a"
 }
