@@ -541,7 +541,21 @@ fn Draft.rewrite(edit self, start: Size, end: Size, text: Str) {
 
   written = "{@text[start..from]}{added}{@text[to..end]}"
   caret = first + written.size
-  @splice(Edit { start: first, end: last, written, reported: (start, end), caret, head, tail })
+  change = Edit { start: first, end: last, written, reported: (start, end), caret, head, tail }
+  if added.size == guess.inserted.size or @stroke(change) is not none {
+    @splice(change)
+    return
+  }
+
+  // What's left may no longer show that a dismissed trigger was written back, so the repeated text
+  // is left in place.
+  @splice(Edit {
+    start: first + head,
+    end: last - tail,
+    written: written[head..written.size - tail],
+    reported: (start + head, end - tail),
+    caret,
+  })
 }
 
 // These move a position that's inside a reference out to one of its edges.

@@ -234,3 +234,26 @@ test "an empty label is refused, even past the limit" {
   expect draft.load([:text("long"), :reference("", 1)]) fails EmptyLabel {}
   expect draft.text == "a"
 }
+
+test "a dismissed trigger that a cut rewrite repeats stays dismissed, through undo and redo too" {
+  // What goes in has too few triggers, or is too short, to show that it was written back.
+  (limit, typed, written, expected) =
+    each((9, "i @b @a", "I really @B @a", "I real @a"), (2, "(@", "“@", "@"))
+
+  var draft = limited(limit, [:text(typed)])
+  draft.dismiss()
+  draft.replace(0, typed.size, written)
+  expect draft.text == expected and draft.caret == expected.size and draft.query() is none
+  expect draft.undo() and draft.text == typed and draft.query() is none
+  expect draft.redo() and draft.text == expected and draft.query() is none
+}
+
+test "a dismissal lasts through keys that find no room, however they're reported" {
+  var draft = limited(5, [:text("Hi @a")])
+  draft.dismiss()
+  draft.insert("d")
+  draft.replace(3, 5, "@ad")
+  draft.set_text("Hi @ad", 6)
+  draft.set_text("hi @ad", 6)
+  expect draft.text == "hi @a" and draft.query() is none
+}
