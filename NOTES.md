@@ -64,5 +64,5 @@
 - If an edit's change replaces no text and none of it fits, it only moves the caret. So a key that finds no room cuts no reference, ends no row and discards nothing. Text that a change replaces goes even if nothing fits in its place.
 - Steps go by what went in, so a paste that's cut to one code point is a key. But a change that `set_text` only guessed is a key or a backspace only if that guess is at the caret.
 - A dismissed trigger in the text that a cut edit repeats stays dismissed, and one inside its change goes by what went in. But if the edit comes down to a key or a backspace, dismissals go as they do for that.
-- A label that's cut short is plain text under both `:remove` and `:to_text`. If that's just what was typed, accepting changes nothing.
+- A label that's cut short is plain text under both `:remove` and `:to_text`. That's still a step by itself, but if it's just what was typed, accepting changes nothing.
 - Loading a message that's too long keeps as much of its start as fits, apart from a reference that the limit cuts under `:remove`. An empty label is refused even if it's past the limit.

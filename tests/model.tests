@@ -1,6 +1,6 @@
 // Compares a Draft with a slow model, in which each character carries what's known about it, so
 // that there are no offsets to keep up to date.
-import mentions { Draft, OnCut, Piece, Query, Trigger }
+import mentions { ByteCount, Draft, OnCut, Piece, Query, Trigger }
 
 // With so few keys, random steps often make a query, a word or an address.
 table Key | character: Char {
@@ -44,6 +44,7 @@ data Edit { before: State, after: State, pairs: List<(Int, Int)> }
 data Model {
   on_cut: OnCut,
   max_steps: Int,
+  max_bytes: Int? = none,
   cells: List<Cell> = [],
   anchor: Int = 0,
   caret: Int = 0,
@@ -74,12 +75,14 @@ fn Model.is_cut_at(self, position: Int, inserted: [Cell]) -> Bool {
     and not inserted.any(cell => cell.reference == @cells[position].reference)
 }
 
+// `repeated` is how many cells at each end of `inserted` are known to be the old ones.
 fn Model.replace(
   edit self,
-  from: Int,
-  to: Int,
+  take from: Int,
+  take to: Int,
   take inserted: List<Cell>,
   is_acceptance: Bool = false,
+  repeated: (Int, Int) = (0, 0),
 ) {
   before = @state()
   var start = from, end = to, pairs = List<(Int, Int)>()
@@ -90,6 +93,18 @@ fn Model.replace(
     for edit cell in @cells {
       if cut.has(cell.reference) { cell.reference = none }
     }
+  }
+
+  // Those stay where they are, unless they're in a reference that goes whole.
+  caret = start + inserted.size
+  for _ in 0..if start == from { repeated.0 } else { 0 } {
+    @cells[from].reference = inserted.remove(0).reference
+    (start, from) = (start + 1, from + 1)
+  }
+
+  for _ in 0..if end == to { repeated.1 } else { 0 } {
+    (end, to) = (end - 1, to - 1)
+    @cells[to].reference = inserted.remove(inserted.size - 1).reference
   }
 
   // Plain text has written a trigger back if it has that character as far from its start
@@ -113,9 +128,25 @@ fn Model.replace(
   for was in end..@cells.size { pairs.push((was, was + inserted.size - (end - start))) }
 
   @cells = @cells[..start] + inserted + @cells[end..]
-  @caret = start + inserted.size
-  @anchor = @caret
+  (@anchor, @caret) = (caret, caret)
   @record(Edit { before, after: @state(), pairs })
+}
+
+// Makes the edit in a copy, to see what it would do.
+fn Model.trial(self, from: Int, to: Int, inserted: [Cell]) -> Edit {
+  var other = Model { on_cut: @on_cut, max_steps: 0, cells: @cells }
+  other.replace(from, to, copy inserted)
+  Edit { before: @state(), after: other.state(), pairs: [] }
+}
+
+// Drops the last of what's added until the edit fits. Its last `tail` cells are only repeated.
+fn Model.fitting(self, from: Int, to: Int, take cells: List<Cell>, tail: Int = 0) -> List<Cell> {
+  limit = @max_bytes else return cells
+  while text_of(@trial(from, to, cells).after.cells).size > limit {
+    _ = cells.remove(cells.size - tail - 1)
+  }
+
+  cells
 }
 
 fn Model.state(self) -> State { State { cells: @cells, anchor: @anchor, caret: @caret } }
@@ -209,7 +240,7 @@ fn Model.smallest_change(self, from: Int, to: Int, written: [Cell]) -> (Int, Int
 // A keyboard reports that `from..to` is now `written`, which may be mostly what it was.
 fn Model.rewrite(edit self, from: Int, to: Int, take written: List<Cell>) {
   if (from, to) == (min(@anchor, @caret), max(@anchor, @caret)) {
-    @replace(from, to, written)
+    @replace(from, to, @fitting(from, to, written))
     return
   }
 
@@ -230,7 +261,28 @@ fn Model.rewrite(edit self, from: Int, to: Int, take written: List<Cell>) {
     written[at].reference = @cells[was].reference
   }
 
-  @replace(from, to, written)
+  kept = @fitting(from, to, written, to - end)
+  if kept.size == written.size {
+    @replace(from, to, written)
+  } else if text_of(kept) == text_of(@cells[from..to]) {
+    @select(to, to)
+  } else {
+    effect = @trial(from, to, kept)
+    is_key = effect.key() is not none or effect.is_backspace()
+    @replace(from, to, kept, repeated: if is_key { (0, 0) } else { (start - from, to - end) })
+  }
+}
+
+// Part of a label is plain text. That's still a step by itself, even if it looks like a key.
+fn Model.accept(edit self, start: Int, take label: List<Cell>) {
+  part = @fitting(start, @caret, label).map(cell => Cell { character: cell.character })
+  if part.size == label.size {
+    @replace(start, @caret, label, is_acceptance: true)
+  } else if text_of(part) != text_of(@cells[start..@caret]) {
+    @is_in_row = false
+    @replace(start, @caret, part, is_acceptance: true)
+    @is_in_row = false
+  }
 }
 
 // The at sign starts a word, and its query may have two. The hash follows a space, and has one.
@@ -290,7 +342,8 @@ fn replace_in_both(edit draft: Draft<Int>, edit model: Model, start: Int, end: I
 
 fn type_in_both(edit draft: Draft<Int>, edit model: Model, keys: [Key]) {
   draft.insert(text_of(cells_of(keys)))
-  model.replace(min(model.anchor, model.caret), max(model.anchor, model.caret), cells_of(keys))
+  (from, to) = (min(model.anchor, model.caret), max(model.anchor, model.caret))
+  model.replace(from, to, model.fitting(from, to, cells_of(keys)))
 }
 
 fn take_step(edit draft: Draft<Int>, edit model: Model, step: Step, id: Int) {
@@ -330,7 +383,7 @@ fn take_step(edit draft: Draft<Int>, edit model: Model, step: Step, id: Int) {
       label = cells_of([first] + rest.first_items(4), id)
       if model.query_start() is some(start) {
         draft.accept(text_of(label), id)
-        model.replace(start, model.caret, label, is_acceptance: true)
+        model.accept(start, label)
       } else {
         expect draft.accept(text_of(label), id) fails mentions.NoQuery {}
       }
@@ -363,15 +416,21 @@ fn expect_same(draft: Draft<Int>, model: Model) {
   expect draft.text == text_of(model.cells) and draft.pieces() == model.pieces()
   expect draft.anchor == model.offset(model.anchor) and draft.caret == model.offset(model.caret)
   expect draft.query() == model.query()
+  expect draft.bytes_left() == model.max_bytes.map(limit => limit - text_of(model.cells).size)
   expect draft.can_undo() != model.past.is_empty() and draft.can_redo() != model.future.is_empty()
 }
 
 // Takes the steps in a new draft and a new model, which have to agree after each one.
-fn after_steps(on_cut: OnCut, steps: [Step], max_steps: Size = 100) -> (Draft<Int>, Model) {
+fn after_steps(
+  on_cut: OnCut,
+  steps: [Step],
+  max_steps: Size = 100,
+  max_bytes: ByteCount? = none,
+) -> (Draft<Int>, Model) {
   person = Trigger { character: '@', max_words: 2 }
   topic = Trigger { character: '#', boundary: :after_space, closers: "," }
-  var draft = Draft<Int>.new([person, topic], on_cut, max_steps)
-  var model = Model { on_cut, max_steps }
+  var draft = Draft<Int>.new([person, topic], on_cut, max_steps, max_bytes)
+  var model = Model { on_cut, max_steps, max_bytes }
   for id, step in steps {
     take_step(edit draft, edit model, step, id)
     expect_same(draft, model)
@@ -460,6 +519,41 @@ test "every rewrite that drops or repeats part of its range agrees with the mode
         expect_same(draft, model)
         expect_same_queries(edit draft, edit model)
       }
+    }
+  }
+}
+
+// The opening takes 16 bytes, so these limits are soon met.
+type Limit = Int where 0 <= it <= 28
+
+test "a draft with a limit agrees with the model" (on_cut: OnCut, limit: Limit, steps: List<Step>) {
+  var (draft, model) = after_steps(on_cut, opening + steps, max_bytes: limit)
+  for step in [Step.undo, :redo] {
+    for _ in 0..model.past.size + model.future.size {
+      expect_same_queries(edit draft, edit model)
+      take_step(edit draft, edit model, step, 0)
+      expect_same(draft, model)
+    }
+  }
+}
+
+test "every rewrite of a nearly full draft that adds too much agrees with the model" {
+  (first_draft, first_model) = after_steps(each(OnCut.all), namesakes, max_bytes: 18 + each(0, 2))
+  cells = first_model.cells
+  from = each(0..=cells.size)
+  to = each(from..=min(from + 2, cells.size))
+  for start in [0, max(from - 1, 0), from] {
+    for end in [to, min(to + 1, cells.size), cells.size] {
+      var draft = copy first_draft, model = copy first_model
+      written = cells[start..from] + cells_of([:accent, :at, :emoji, :accent]) + cells[to..end]
+      replace_in_both(edit draft, edit model, start, end, written)
+      for step in [Step.undo, :redo] {
+        expect_same(draft, model)
+        expect_same_queries(edit draft, edit model)
+        take_step(edit draft, edit model, step, 0)
+      }
+
+      expect_same(draft, model)
     }
   }
 }
