@@ -96,9 +96,15 @@ pub type Draft<Value: Owned> {
   claim history.lead_from(@history.future.items(), @text.bytes, @references)
   claim @history.is_row_at(@caret)
     and @history.past.size + @history.future.size <= @history.max_steps
+
+  // The text is never over the limit, and no undo or redo could take it there.
+  claim is_within(@max_bytes, @text.size)
+  claim every step in @history.past.items() { is_within(@max_bytes, step.target.size()) }
+  claim every step in @history.future.items() { is_within(@max_bytes, step.target.size()) }
   claim every method {
     identical(@triggers, old @triggers)
       and @on_cut == old @on_cut
+      and @max_bytes == old @max_bytes
       and @history.max_steps == old @history.max_steps
   }
 
@@ -112,7 +118,9 @@ pub fn Draft.new(
 ) -> Draft<Value> fails TriggerError {
   claim succeeds == are_valid(old triggers)
   claim if succeeds {
-    identical(result.triggers, old triggers) and result.on_cut == on_cut
+    identical(result.triggers, old triggers)
+      and result.on_cut == on_cut
+      and result.max_bytes == max_bytes
   }
 
   claim if succeeds { result.text.is_empty() and result.dismissed.is_empty() }
@@ -136,6 +144,9 @@ pub fn Draft.new(
 
 // Returns how many more bytes the text has room for, or none if the draft has no limit.
 pub fn Draft.bytes_left(self) -> Int? {
+  claim (result is none) == (@max_bytes is none)
+  claim if result is some(left) { left >= 0 and @max_bytes == @text.size + left }
+
   limit = try @max_bytes
   limit - @text.size
 }
@@ -166,8 +177,15 @@ pub fn Draft.pieces<Value: Owned + Copy>(self) -> List<Piece<Value>> {
 pub fn Draft.load(edit self, take pieces: List<Piece<Value>>) fails EmptyLabel {
   claim fails == any piece in old pieces { piece is :reference(label, _) and label.is_empty() }
   claim if fails { identical(self, old self) }
-  claim if succeeds {
+  claim if succeeds and @has_room_for(spelled(old pieces).size) {
     @text.bytes == spelled(old pieces) and lists(old pieces, @references)
+  }
+
+  claim if succeeds and @max_bytes is some(limit) {
+    any all: List<Reference<Value>> {
+      lists(old pieces, all)
+        and is_cut_from(spelled(old pieces), all, limit, @on_cut, @text.bytes, @references)
+    }
   }
 
   claim if succeeds {
@@ -189,7 +207,13 @@ pub fn Draft.load(edit self, take pieces: List<Piece<Value>>) fails EmptyLabel {
     }
   }
 
-  if @max_bytes is some(limit) { cut_end(edit text, edit references, limit, @on_cut) }
+  spec all = references
+  prove text.bytes == spelled(old pieces) and lists(old pieces, all) and is_message(text, all)
+  if @max_bytes is some(limit) {
+    cut_end(edit text, edit references, limit, @on_cut)
+    prove is_cut_from(spelled(old pieces), all, limit, @on_cut, text.bytes, references)
+  }
+
   @text = text
   @references = references
   @dismissed.clear()
@@ -199,17 +223,26 @@ pub fn Draft.load(edit self, take pieces: List<Piece<Value>>) fails EmptyLabel {
 }
 
 // Shortens a message until it fits `limit`.
+// allow(slow-guard): loading goes through the references anyway.
 fn cut_end<Value: Owned>(
   edit text: Text,
   edit references: List<Reference<Value>>,
   limit: ByteCount,
   on_cut: OnCut,
 ) {
-  var end = text.first_bytes(limit).size
+  require references.all(each => text.is_boundary(each.start))
+  claim if is_message(old text, old references) {
+    is_cut_from(old text, old references, limit, on_cut, text, references)
+      and is_message(text, references)
+  }
+
+  claim text.size <= limit
+
+  var end = start_within(text, limit).size
   whole = references.partition_point(each => each.end() <= end)
   if on_cut is :remove and references.get(whole) is some(next) { end = min(end, next.start) }
-  references.truncate(whole)
   text.truncate(end)
+  references.truncate(whole)
 }
 
 // Returns the query that's being typed at the caret. There's none while text is selected.
@@ -243,11 +276,21 @@ pub fn Draft.accept(edit self, label: Str, take value: Value) fails NoQuery | Em
   claim fails == ((old self).query() is none or label.is_empty())
   claim if fails { identical(self, old self) }
   claim if succeeds and (old self).query() is some(open) {
-    @has_replaced(old self, open.start, open.end, label)
-      and @has_reference(open.start, label, old value)
-      and @has_kept_others(old self, open.start, open.end)
-      and @references.size == old @references.size + 1
-      and @has_moved_dismissals(old self, open.start, open.end, "", open.start)
+    written = (old self).kept_of(label, open.end - open.start)
+    if written.size == label.size {
+      @has_replaced(old self, open.start, open.end, label)
+        and @has_reference(open.start, label, old value)
+        and @has_kept_others(old self, open.start, open.end)
+        and @references.size == old @references.size + 1
+        and @has_moved_dismissals(old self, open.start, open.end, "", open.start)
+    } else if written == (old @text).bytes[open.start..open.end] {
+      identical(self, old self)
+    } else {
+      @has_replaced(old self, open.start, open.end, written)
+        and @has_kept_others(old self, open.start, open.end)
+        and @has_only_others(old self, open.start, open.end)
+        and @has_moved_dismissals(old self, open.start, open.end, "", open.start)
+    }
   }
 
   claim @has_recorded(old self)
@@ -334,7 +377,10 @@ pub fn Draft.replace(edit self, start: Int, end: Int, inserted: Str) fails BadRa
   claim if succeeds and (start, end) != (old self).selection() {
     if inserted.bytes.starts_with((old @text).bytes[start..end])
         and not (old self).is_inside_reference(end) {
-      @has_replaced(old self, start, end, inserted) and @has_every_reference(old self)
+      @has_every_reference(old self)
+        and if @has_room_for(old @text.size - (end - start) + inserted.size) {
+          @has_replaced(old self, start, end, inserted)
+        }
     }
   }
 
@@ -365,10 +411,8 @@ pub fn Draft.set_text(edit self, text: Str, caret: Int) fails BadRange {
     } else if changes.key_start(old @text, (old self).selection(), text, caret) is some(start) {
       @has_applied(old self, start, old @text.size - (text.size - caret), text.bytes[start..caret])
     } else {
-      @text == text
-        and @caret == caret
-        and @anchor == caret
-        and @has_guessed(old self, (old self).guess_change(0, old @text.size, text))
+      @has_guessed(old self, (old self).guess_change(0, old @text.size, text), caret)
+        and if @has_room_for(text.size) { @text == text and @caret == caret and @anchor == caret }
     }
   }
 
@@ -466,9 +510,17 @@ fn Draft.set_selection(edit self, anchor: Size, caret: Size) {
 fn Draft.fitting(self, added: Str, removed: Size) -> Str {
   from added
   require removed <= @text.size
+  claim result.bytes == @kept_of(added, removed)
 
   limit = @max_bytes else return added
-  added.first_bytes(limit - (@text.size - removed))
+  start_within(added, limit - (@text.size - removed))
+}
+
+fn start_within(text: Str, room: Int) -> Str {
+  from text
+  claim result.bytes == text.bytes[..longest_start(text, room)]
+
+  text.first_bytes(room)
 }
 
 fn Draft.apply_edit(edit self, start: Size, end: Size, inserted: Str) {
@@ -495,6 +547,9 @@ fn Draft.apply_edit(edit self, start: Size, end: Size, inserted: Str) {
 // Makes the smallest change that leads to `text`, or as much of it as fits. `caret` is in `text`.
 fn Draft.apply_guess(edit self, text: Str, caret: Size) {
   require text.is_boundary(caret)
+  claim @has_guessed(old self, (old self).guess_change(0, old @text.size, text), caret)
+  claim if @has_room_for(text.size) { @text == text and @caret == caret and @anchor == caret }
+  claim @has_recorded(old self)
 
   guess = @guess_change(0, @text.size, text)
   (start, end) = (guess.start, guess.end)
@@ -620,6 +675,8 @@ fn Edit.fits(self, text: Str) -> Bool {
 // value, what's written is the label of a reference to it.
 fn Draft.splice(edit self, change: Edit, take value: Value? = none) {
   require change.fits(@text)
+  require @max_bytes is not some(limit)
+    or @text.size - (change.end - change.start) + change.written.size <= limit
   require value is none
     or (change.reported is none
       and not change.written.is_empty()
@@ -1025,14 +1082,64 @@ internal spec fn Draft.began_as(self, first: Draft<Value>) -> Bool {
   oldest.target.shows(first.text.bytes, first.references)
 }
 
+// It's the same as `other` in everything but its limit.
+internal spec fn Draft.is_like(self, other: Draft<Value>) -> Bool {
+  identical(self, Draft { ..other, max_bytes: @max_bytes })
+}
+
 internal spec fn Draft.max_steps(self) -> Int { @history.max_steps }
 
 internal spec fn Draft.past(self) -> [Step<Value>] { @history.past.items() }
 
 internal spec fn Draft.future(self) -> [Step<Value>] { @history.future.items() }
 
-// The edit was made as given, unless it cut a reference that had to go whole. The references that
-// it touched are gone, and all the others remain.
+spec fn is_within(limit: ByteCount?, size: Int) -> Bool { limit is not some(most) or size <= most }
+
+internal spec fn Draft.has_room_for(self, size: Int) -> Bool { is_within(@max_bytes, size) }
+
+// The size of the longest start of `text` that has only whole characters, and fits in `room`.
+spec fn longest_start(text: [u8], room: Int) -> Int {
+  opaque
+
+  decreases max(room, 0)
+  claim 0 <= result <= min(text.size, max(room, 0)) and (result == 0 or text.is_boundary(result))
+  claim every size in 0..=room {
+    if text.is_boundary(size) { size <= result }
+  }
+
+  claim if text.size <= room { result == text.size }
+
+  if room <= 0 { 0 } else if text.is_boundary(room) { room } else { longest_start(text, room - 1) }
+}
+
+// What goes in of `added`, in an edit that removes this many bytes.
+spec fn Draft.kept_of(self, added: [u8], removed: Int) -> [u8] {
+  limit = @max_bytes else return added
+  added[..longest_start(added, limit - (@text.size - removed))]
+}
+
+// The message is as much of the start of a whole one as fits, less a cut reference that had to go.
+spec fn is_cut_from<Value: Owned>(
+  whole: [u8],
+  all: [Reference<Value>],
+  limit: Int,
+  on_cut: OnCut,
+  text: [u8],
+  references: [Reference<Value>],
+) -> Bool {
+  end = longest_start(whole, limit)
+  kept = references.size
+  kept <= all.size
+    and identical(references, all[..kept])
+    and (every index, each in all { (index < kept) == (each.start + each.label.size <= end) })
+    and text
+      == whole[
+        ..if on_cut is :remove and kept < all.size { min(end, all[kept].start) } else { end }
+      ]
+}
+
+// The edit was made as given, as far as it fitted, unless it cut a reference that had to go whole.
+// The references that it touched are gone, and all the others remain.
 spec fn Draft.has_applied(
   self,
   before: Draft<Value>,
@@ -1040,27 +1147,28 @@ spec fn Draft.has_applied(
   end: Int,
   inserted: [u8],
 ) -> Bool {
-  if start == end and inserted.is_empty() { return @has_selected(before, start, start) }
-
   (first, last) = match before.on_cut {
     :to_text => (start, end)
     :remove => (before.widened_start(start), before.widened_end(end))
   }
 
-  @has_replaced(before, first, last, inserted)
+  written = before.kept_of(inserted, last - first)
+  if start == end and written.is_empty() { return @has_selected(before, start, start) }
+
+  @has_replaced(before, first, last, written)
     and @has_kept_others(before, start, end)
     and @has_only_others(before, start, end)
-    and @has_moved_dismissals(before, start, end, inserted, first)
+    and @has_moved_dismissals(before, start, end, written, first)
 }
 
 // `start..end` was written again, and `guess` is the part of it that changed. Only the references
-// that this touches are gone, and the range was only widened for those.
+// that this touches are gone, and the range was only widened for those. Only what it adds is cut.
 spec fn Draft.has_rewritten(
   self,
   before: Draft<Value>,
   start: Int,
   end: Int,
-  written: [u8],
+  text: [u8],
   guess: changes.Change,
 ) -> Bool {
   (from, to) = (start + guess.start, start + guess.end)
@@ -1069,17 +1177,43 @@ spec fn Draft.has_rewritten(
     :remove => (min(start, before.widened_start(from)), max(end, before.widened_end(to)))
   }
 
+  added = before.kept_of(guess.inserted, (last - first) - (end - start) + (to - from))
+  if from == to and added.is_empty() { return @has_selected(before, end, end) }
+
+  is_whole = added.size == guess.inserted.size
+  replaced = before.text.bytes[start..end]
+  written = if is_whole {
+    text
+  } else {
+    before.text.bytes[start..from] + added + before.text.bytes[to..end]
+  }
+
+  // After a cut, what's repeated is left in place, unless the edit comes down to one at the end.
+  head = if first < start { 0 } else { from - start }
+  tail = if last > end { 0 } else { end - to }
+  middle = written[head..written.size - tail]
+  is_as_given = is_whole or written.starts_with(replaced) or replaced.starts_with(written)
   @has_replaced(before, first, last, written)
     and @has_kept_others(before, from, to)
     and @has_only_others(before, from, to)
-    and @has_moved_dismissals(before, start, end, written, first)
+    and ((is_as_given and @has_moved_dismissals(before, start, end, written, first))
+      or (not is_whole
+        and @has_moved_dismissals(before, start + head, end - tail, middle, first + head)))
 }
 
-// A change that's only a guess is never widened.
-spec fn Draft.has_guessed(self, before: Draft<Value>, guess: changes.Change) -> Bool {
-  @has_kept_others(before, guess.start, guess.end)
-    and @has_only_others(before, guess.start, guess.end)
-    and @has_moved_dismissals(before, guess.start, guess.end, guess.inserted, guess.start)
+// A change that's only a guess is never widened. The caret goes back by what was dropped before it.
+spec fn Draft.has_guessed(self, before: Draft<Value>, guess: changes.Change, caret: Int) -> Bool {
+  (start, end) = (guess.start, guess.end)
+  written = before.kept_of(guess.inserted, end - start)
+  moved = caret - max(min(caret - start, guess.inserted.size) - written.size, 0)
+  if start == end and written.is_empty() { return @has_selected(before, moved, moved) }
+
+  @text.bytes == before.text.bytes[..start] + written + before.text.bytes[end..]
+    and @caret == moved
+    and @anchor == moved
+    and @has_kept_others(before, start, end)
+    and @has_only_others(before, start, end)
+    and @has_moved_dismissals(before, start, end, written, start)
 }
 
 // The dismissed triggers are just those of `before` that outlast an edit of `start..end`. It put

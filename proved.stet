@@ -109,8 +109,9 @@ pub fn set_text_after_trigger(edit draft: Draft<Int>, at: Size, head: Size, text
   draft.set_text(text, caret)
 }
 
-// Loading a draft's pieces, into any draft, gives the same message back.
+// Loading a draft's pieces, into any draft that has room for them, gives the same message back.
 pub fn save_then_load(saved: Draft<Int>, edit draft: Draft<Int>) {
+  proved require draft.has_room_for(saved.text.size)
   claim succeeds and draft.text == saved.text and draft.references == saved.references
 
   pieces = saved.pieces()
@@ -226,4 +227,32 @@ pub fn edit_then_undo_all(edit draft: Draft<Int>, actions: [Action]) {
 
     draft.undo()
   }
+}
+
+// However far over the limit a paste is, it takes away none of what was typed, and it only stops
+// when the next character wouldn't fit. If none does, the draft is just as it was.
+pub fn paste_at_end(edit draft: Draft<Int>, pasted: Str) {
+  proved require draft.anchor == draft.text.size and draft.caret == draft.text.size
+  claim draft.text.bytes.starts_with((old draft.text).bytes)
+    and pasted.bytes.starts_with(draft.text.bytes[old draft.text.size..])
+  claim every size in 0..=pasted.size {
+    if pasted.is_boundary(size) and draft.has_room_for(old draft.text.size + size) {
+      draft.text.size >= old draft.text.size + size
+    }
+  }
+
+  claim if draft.text.size == old draft.text.size { draft.is_like(old draft) }
+
+  draft.insert(pasted)
+}
+
+// A call whose result fits gives the same text and selection as it does with no limit.
+pub fn with_and_without_limit(edit draft: Draft<Int>, edit free: Draft<Int>, call: Call) {
+  proved require free.is_like(draft) and free.bytes_left() is none
+  claim if draft.has_room_for(free.text.size) {
+    draft.text == free.text and draft.anchor == free.anchor and draft.caret == free.caret
+  }
+
+  perform(edit draft, call) catch _ {}
+  perform(edit free, call) catch _ {}
 }

@@ -184,6 +184,8 @@ pub spec fn Snapshot.shows(self, text: [u8], references: [Reference<Value>]) -> 
   @text.bytes == text and identical(@references, references)
 }
 
+pub spec fn Snapshot.size(self) -> Int { @text.size }
+
 // The step leads from one whole message to another, and its positions fit them.
 pub spec fn Step.is_sound(self) -> Bool {
   opaque
