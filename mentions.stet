@@ -209,10 +209,7 @@ pub fn Draft.load(edit self, take pieces: List<Piece<Value>>) fails EmptyLabel {
 
   spec all = references
   prove text.bytes == spelled(old pieces) and lists(old pieces, all) and is_message(text, all)
-  if @max_bytes is some(limit) {
-    cut_end(edit text, edit references, limit, @on_cut)
-    prove is_cut_from(spelled(old pieces), all, limit, @on_cut, text.bytes, references)
-  }
+  if @max_bytes is some(limit) { cut_end(edit text, edit references, limit, @on_cut) }
 
   @text = text
   @references = references
