@@ -273,20 +273,14 @@ pub fn Draft.accept(edit self, label: Str, take value: Value) fails NoQuery | Em
   claim fails == ((old self).query() is none or label.is_empty())
   claim if fails { identical(self, old self) }
   claim if succeeds and (old self).query() is some(open) {
-    written = (old self).kept_of(label, open.end - open.start)
-    if written.size == label.size {
+    if @has_room_for(old @text.size - (open.end - open.start) + label.size) {
       @has_replaced(old self, open.start, open.end, label)
         and @has_reference(open.start, label, old value)
         and @has_kept_others(old self, open.start, open.end)
         and @references.size == old @references.size + 1
         and @has_moved_dismissals(old self, open.start, open.end, "", open.start)
-    } else if written == (old @text).bytes[open.start..open.end] {
-      identical(self, old self)
     } else {
-      @has_replaced(old self, open.start, open.end, written)
-        and @has_kept_others(old self, open.start, open.end)
-        and @has_only_others(old self, open.start, open.end)
-        and @has_moved_dismissals(old self, open.start, open.end, "", open.start)
+      @has_cut_label(old self, open.start, open.end, label)
     }
   }
 
@@ -296,12 +290,10 @@ pub fn Draft.accept(edit self, label: Str, take value: Value) fails NoQuery | Em
   if label.is_empty() { fail EmptyLabel {} }
 
   (start, end) = (query.start, query.end)
-  written = @fitting(label, end - start)
-  change = Edit { start, end, written, reported: none, caret: start + written.size }
-  if written.size == label.size {
-    @splice(change, value)
-  } else if written != @text[start..end] {
-    @splice(change)  // Part of a label could be someone else's, so it refers to nobody.
+  if @bytes_left() is some(left) and label.size - (end - start) > left {
+    @cut_label(start, end, label)
+  } else {
+    @splice(Edit { start, end, written: label, reported: none, caret: start + label.size }, value)
   }
 }
 
@@ -513,11 +505,15 @@ fn Draft.fitting(self, added: Str, removed: Size) -> Str {
   start_within(added, limit - (@text.size - removed))
 }
 
-fn start_within(text: Str, room: Int) -> Str {
+// Str's first_bytes gives the same answer, but doesn't claim the longest, so an importer's release
+// couldn't prove this claim of it.
+fn start_within(text: Str, room: ByteCount) -> Str {
   from text
   claim result.bytes == text.bytes[..longest_start(text, room)]
 
-  text.first_bytes(room)
+  var end = min(text.size, room)
+  while not text.is_boundary(end) { end -= 1 }
+  text[..end]
 }
 
 fn Draft.apply_edit(edit self, start: Size, end: Size, inserted: Str) {
@@ -539,6 +535,18 @@ fn Draft.apply_edit(edit self, start: Size, end: Size, inserted: Str) {
 
   caret = first + written.size
   @splice(Edit { start: first, end: last, written, reported: (start, end), caret })
+}
+
+// Puts as much of a label as fits in place of a query. That could be someone else's name, so it's
+// plain text.
+fn Draft.cut_label(edit self, start: Size, end: Size, label: Str) {
+  require start < end and @text.is_boundary(start) and @text.is_boundary(end)
+  claim @has_cut_label(old self, start, end, label)
+  claim @has_recorded(old self)
+
+  written = @fitting(label, end - start)
+  if written == @text[start..end] { return }
+  @splice(Edit { start, end, written, reported: none, caret: start + written.size })
 }
 
 // Makes the smallest change that leads to `text`, or as much of it as fits. `caret` is in `text`.
@@ -1196,6 +1204,17 @@ spec fn Draft.has_rewritten(
     and ((is_as_given and @has_moved_dismissals(before, start, end, written, first))
       or (not is_whole
         and @has_moved_dismissals(before, start + head, end - tail, middle, first + head)))
+}
+
+// What fits of the label is plain text in place of `start..end`, unless that's what was there.
+spec fn Draft.has_cut_label(self, before: Draft<Value>, start: Int, end: Int, label: [u8]) -> Bool {
+  written = before.kept_of(label, end - start)
+  if written == before.text.bytes[start..end] { return identical(self, before) }
+
+  @has_replaced(before, start, end, written)
+    and @has_kept_others(before, start, end)
+    and @has_only_others(before, start, end)
+    and @has_moved_dismissals(before, start, end, "", start)
 }
 
 // A change that's only a guess is never widened. The caret goes back by what was dropped before it.

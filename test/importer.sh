@@ -22,4 +22,9 @@ Hi @Ada @ 1
 1000197 0
 1000002 2
 1000197 0
+333333 1
+O@Bo 333333 1000000
+999999 1
+ @xxxx 0
+999999 1
 END

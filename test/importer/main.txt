@@ -39,4 +39,19 @@ fn main() {
   Console.print("{tickets.text.size} {tickets.references.last()?.value.id else -1}")
   while tickets.redo() {}
   Console.print("{tickets.text.size} {tickets.references.size}")
+
+  // Each way of adding text stops at a limit of 1 MB.
+  var limited = Draft<Ticket>.new([Trigger { character: '@' }], max_bytes: 1_000_000)
+  limited.load(List.filled_by(400_000, id => :reference("@Bo", Ticket { id })))
+  Console.print("{limited.references.size} {limited.bytes_left() else -1}")
+  limited.replace(0, limited.text.size, "{"Oh ".repeat(400_000)}{limited.text}")
+  Console.print("{limited.text[..4]} {limited.references.size} {limited.caret}")
+  limited.set_text("{"é".repeat(600_000)}@Bo", 0)
+  Console.print("{limited.text.size} {limited.references.size}")
+  limited.replace(limited.text.size - 5, limited.text.size, " @")
+  limited.accept("@{"x".repeat(2_000_000)}", Ticket { id: 3 })
+  Console.print("{limited.text.last_bytes(6)} {limited.references.size}")
+  limited.select(0, limited.text.size)
+  limited.insert("好".repeat(2_000_000))
+  Console.print("{limited.text.size} {limited.bytes_left() else -1}")
 }
