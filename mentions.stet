@@ -603,19 +603,29 @@ fn Draft.rewrite(edit self, start: Size, end: Size, text: Str) {
   caret = first + written.size
   change = Edit { start: first, end: last, written, reported: (start, end), caret, head, tail }
   if added.size == guess.inserted.size or @stroke(change) is not none {
+    // These steps aren't needed, but each importer's first release is much slower without them.
+    prove if added.size == guess.inserted.size { written == text }
     @splice(change)
+
+    // It's the edit as given.
+    prove @has_replaced(old self, first, last, written)
+      and @has_kept_others(old self, from, to)
+      and @has_only_others(old self, from, to)
+      and @has_moved_dismissals(old self, start, end, written, first)
     return
   }
 
   // What's left may no longer show that a dismissed trigger was written back, so the repeated text
   // is left in place.
-  @splice(Edit {
-    start: first + head,
-    end: last - tail,
-    written: written[head..written.size - tail],
-    reported: (start + head, end - tail),
-    caret,
-  })
+  middle = written[head..written.size - tail]
+  reported = (start + head, end - tail)
+  @splice(Edit { start: first + head, end: last - tail, written: middle, reported, caret })
+
+  // Only the dismissals can differ from that.
+  prove @has_replaced(old self, first, last, written)
+    and @has_kept_others(old self, from, to)
+    and @has_only_others(old self, from, to)
+    and @has_moved_dismissals(old self, start + head, end - tail, middle, first + head)
 }
 
 // These move a position that's inside a reference out to one of its edges.
