@@ -42,7 +42,8 @@ demo/main.stet is a small program to start from, with two triggers, a list of su
 ## Calls
 | Call | What it does |
 |-|-|
-| `Draft<T>.new(triggers, on_cut, max_steps)` | Starts an empty message. An edit that cuts into a reference removes it whole (`:remove`, the default) or leaves plain text (`:to_text`). It keeps its latest `max_steps` steps, 100 by default, and 0 turns undo off. |
+| `Draft<T>.new(triggers, on_cut, max_steps, max_bytes)` | Starts an empty message. An edit that cuts into a reference removes it whole (`:remove`, the default) or leaves plain text (`:to_text`). It keeps its latest `max_steps` steps, 100 by default, and 0 turns undo off. With `max_bytes`, its text never gets longer than that. |
+| `bytes_left()` | Returns how many more bytes fit, as for a counter, or none if there's no limit. |
 | `insert(text)` | Types at the caret, or over the selection. |
 | `replace(start, end, text)` | Reports any edit, and leaves the caret after it. A reference that it only writes back is kept, unless the range is the selection. |
 | `set_text(text, caret)` | Reports an edit from a box that only gives you its new contents. Report selections too, so that it can tell what was replaced. |
@@ -55,7 +56,31 @@ demo/main.stet is a small program to start from, with two triggers, a list of su
 | `can_undo()`, `can_redo()` | Say so beforehand, as for a button. |
 | `end_step()` | Makes the next key or backspace start a new step, as after a pause. |
 
-Positions are UTF-8 byte offsets, so convert a browser's UTF-16 ones. A position that's outside the text or inside a character fails with `BadRange`. After each edit, show `draft.text` and `draft.caret` in your box, since removing a reference changes more than the user did. `draft.references` has the ranges to highlight.
+Positions are UTF-8 byte offsets, so convert a browser's UTF-16 ones. A position that's outside the text or inside a character fails with `BadRange`. After each edit, show `draft.text` and `draft.caret` in your box, since removing a reference changes more than the user did, and a limit can let in less. `draft.references` has the ranges to highlight.
+
+## A length limit
+Give a draft `max_bytes`, and it stops there, as a text field with a maximum length does.
+
+```stet
+import local/mentions { Draft, Trigger }
+
+test "stop at the limit" {
+  var draft = Draft<Int>.new([Trigger { character: '@' }], max_bytes: 10)
+  draft.insert("Hi @a")
+  draft.accept("@Ada", 7)
+  expect draft.bytes_left() == 3
+
+  draft.insert(" and you")
+  expect draft.text == "Hi @Ada an" and draft.bytes_left() == 0
+}
+```
+
+- **What an edit removes makes room first.** Then as much of the start of what it adds as fits goes in, in whole code points. That isn't a refusal, and a key that finds no room changes nothing.
+- **Text that's only repeated stays,** when a keyboard writes a word again or a box reports its whole contents. With room for one more byte, writing `ten` again as `often` gives `oten`. The change is found as it is with no limit, so with room for two, `the` written again as `the one` gives `the e`.
+- **A label that doesn't fit mentions nobody.** The part that fits goes in as plain text. To offer only those that fit, check that `label.size` is at most `bytes_left()` plus the query's `end - start`.
+- **A loaded message that's too long loses its end.** If the limit falls inside a reference, that goes whole or leaves plain text, as `on_cut` says.
+
+The limit counts the UTF-8 bytes of `draft.text`, labels included, so leave room for any markup that you store with it. NOTES.md has the rules.
 
 ## Undo and redo
 Turn your box's own undo off, since it brings a mention back as plain text. Call `undo()` and `redo()` instead, and then show `draft.text`, with the selection from `draft.anchor` to `draft.caret`. The references come back with their values.
@@ -108,7 +133,7 @@ The proofs are checked here with Int values and the demo's type, and take the `u
 - No query opens after a letter or digit of any alphabet, even with accents or an email address's punctuation in between, as in `zoë@` or `bo_@`. The one exception is a script without spaces, under `:word_start_or_unspaced`.
 - `dismiss` closes the query. It doesn't open again, whatever is typed, deleted, accepted or selected, until an edit's range takes in its trigger or `load` starts over. Even such an edit keeps the dismissal if it writes the trigger back, in place or shifted by a correction, as NOTES.md describes, unless that place is in a reference that it keeps. No edit or caret move dismisses any other query.
 
-**Edits**
+**Edits,** apart from what a limit drops
 - Whatever calls are made, every reference shows its whole label in the text, and no two overlap.
 - `accept` succeeds exactly when a query is open and the label isn't empty. It replaces just the query's range, adds the reference, and keeps all the others.
 - `insert` and `replace` change just the selection or the given range, which under `:remove` is widened to the edges of any reference that it cuts. The references that they touch are gone, and all the others remain with their values. No plain text becomes a reference.
@@ -116,6 +141,13 @@ The proofs are checked here with Int values and the demo's type, and take the `u
 - Writing back the text of a range that isn't the selection changes no text and no reference. Typing more after it loses neither, unless the range ends inside a reference.
 - `set_text` only moves the caret if the text is the same, even if a selection was typed over. It does the same as `replace` when a different text and its caret fit typing over the selection, a plain insertion or a plain deletion. Otherwise it takes the text and the caret as given, and keeps the references and dismissals outside one range, which is as small as any that explains the change. That range never starts inside a reference that's unchanged along with all the text before it.
 - `dismiss`, `select` and `move_caret` leave the text and the references alone.
+
+**The length limit**
+- Whatever calls are made, undo and redo included, the text is never longer than the limit, and `bytes_left` is exactly the difference.
+- An edit whose result fits gives the same text and selection as it does with no limit, and all that's said under Edits holds of it.
+- Any other keeps the longest start of what it adds that fits in whole characters, and all that it repeats. Its caret goes back by the dropped bytes before it, and every reference that its change doesn't touch remains. If that change replaces nothing and nothing fits, it only moves the caret.
+- A label that's cut short never becomes a reference.
+- `load` keeps the longest start that fits, with each reference that's whole in it. Under `:remove` it also drops a reference that the limit cuts.
 
 **Undo and redo**
 - Undo gives back exactly the text, the references with their labels and values, and the selection from just before the step's first edit. Redo gives back those from just after its last. Undoing every step of a session gives the first message, if the draft had room for them all.
@@ -126,20 +158,21 @@ The proofs are checked here with Int values and the demo's type, and take the `u
 
 **Pieces**
 - The pieces spell exactly the text, and the reference pieces are exactly the references, each in its place and with its value. None is empty, and no two text pieces are neighbors.
-- `load` builds just the message that its pieces give, so loading a draft's pieces gives back the same text and references.
+- If there's room, `load` builds just the message that its pieces give, so loading a draft's pieces gives back the same text and references.
 
 **Refusals**
 - A call is refused exactly when it has a bad position, an empty label, no query to accept, or a trigger that's whitespace or repeated. It then leaves the draft as it was.
-- No call panics, unless memory runs out. Your first `stet release` proves this again for your own value type, which takes up to about half a minute.
+- No call panics, unless memory runs out. Your first `stet release` proves this again for your own value type, which takes up to about a minute.
 
 ## What's only tested
 - That the rules suit real text, such as addresses, links, emoji and other scripts. One test tries every letter, digit and mark in Unicode, and checks that no mark is also a letter, a digit or a space.
 - That each script named under Triggers counts as one without spaces. The proofs take that list as given, so a test tries every letter of each.
 - That `set_text` and `replace` take the earliest of several changes that would do, that this is the right one when a word is added or deleted, and that the rule for a trigger that's written back suits a correction that comes with the next key.
+- That a call that fits leaves the rest of the draft, such as its steps, just as it would with no limit, and that a cut rewrite keeps the dismissals in the text that it repeats.
 - Which edits are keys and backspaces, and which of those make one step.
 - That a dismissal that's made after a step lasts when the step is undone, and that undo and redo dismiss nothing else. Both are proved of the range that a step has recorded, but that it's the right range is only tested.
 - That a step holds little of a long message. The memory that a hundred of them take in 1 MB was measured by hand.
 - Which failure a refused call gives, and its message.
 - That a program with value types of its own can add the package and be released, and that a line of 1 MB doesn't stall it (test/importer.sh). The times above were measured by hand.
 
-Random editing, undoing and redoing is also compared with a slow model, in tests/model.tests. Nothing can show that `set_text` guessed the edit that a user really made, since two edits can give the same text, so use `replace` if your box reports ranges, and give it the smallest range that you know.
+Random editing, undoing and redoing, with a limit and without, is also compared with a slow model, in tests/model.tests. Nothing can show that `set_text` guessed the edit that a user really made, since two edits can give the same text, so use `replace` if your box reports ranges, and give it the smallest range that you know.

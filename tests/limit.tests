@@ -148,6 +148,12 @@ test "a word that's written again keeps what it repeats" {
   expect draft.text == "say oten" and draft.caret == 8
 }
 
+test "a rewrite's change is found before anything is dropped" {
+  var draft = limited(5, [:text("the")])
+  draft.replace(0, 3, "the one")
+  expect draft.text == "the e" and draft.caret == 5
+}
+
 test "a cut rewrite keeps the references on both sides of its change" {
   var draft = limited(10, [:reference("@Al", 1), :text(" & "), :reference("@Bo", 2)])
   draft.replace(0, 9, "@Al and @Bo")
