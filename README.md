@@ -127,34 +127,41 @@ Each call takes time in proportion to the message: about 0.01 ms for a key in a 
 ## What's proved
 The proofs are checked here with Int values and the demo's type, and take the `unicode` package's tables as given. Those about several calls are in proved.stet.
 
+An edit's *change* is the one stretch of text that it alters, so if a call alters two places, all that's between them is part of it. `set_text` and `replace` may have to guess the change. The proofs are about that guess, which may not be what the user did.
+
 **Queries**
 - A query is open exactly when the rules under Triggers and in NOTES.md say so, and no selection, dismissal or reference is in its way. The end of triggers.stet states those rules for the proof.
 - Its range starts at a declared trigger, ends at the caret, and holds just that trigger and the query's text.
-- No query opens after a letter or digit of any alphabet, even with accents or an email address's punctuation in between, as in `zoë@` or `bo_@`. The one exception is a script without spaces, under `:word_start_or_unspaced`.
-- `dismiss` closes the query. It doesn't open again, whatever is typed, deleted, accepted or selected, until an edit's range takes in its trigger or `load` starts over. Even such an edit keeps the dismissal if it writes the trigger back, in place or shifted by a correction, as NOTES.md describes, unless that place is in a reference that it keeps. No edit or caret move dismisses any other query.
+- No query opens straight after a letter or digit of any alphabet, or with only accents or an email address's punctuation in between, as in `zoë@` or `bo_@`. The one exception is a script without spaces, under `:word_start_or_unspaced`.
+- `dismiss` closes the query. Whatever is typed, deleted, accepted or selected, it stays closed until an edit's range takes in its trigger, or `load` starts over.
+- An edit that writes a dismissed trigger back keeps it dismissed, unless it replaces the selection or accepts a suggestion. NOTES.md says which triggers of the new text count as written back, and one in a reference never does.
+- No other query is dismissed by an edit or a caret move. But a trigger can be mistaken for one that's written back: if `@b` is dismissed, replacing all of `@a @b` with `hi @a @b` dismisses both.
 
 **Edits,** apart from what a limit drops
 - Whatever calls are made, every reference shows its whole label in the text, and no two overlap.
 - `accept` succeeds exactly when a query is open and the label isn't empty. It replaces just the query's range, adds the reference, and keeps all the others.
 - `insert` and `replace` change just the selection or the given range, which under `:remove` is widened to the edges of any reference that it cuts. The references that they touch are gone, and all the others remain with their values. No plain text becomes a reference.
-- If the range of `replace` isn't the selection, it only touches and cuts what its change does, which is as small as any within the range that explains the new text. But if it starts inside a reference and only shortens the range's text at its end, it just deletes that end.
-- Writing back the text of a range that isn't the selection changes no text and no reference. Typing more after it loses neither, unless the range ends inside a reference.
-- `set_text` only moves the caret if the text is the same, even if a selection was typed over. It does the same as `replace` when a different text and its caret fit typing over the selection, a plain insertion or a plain deletion. Otherwise it takes the text and the caret as given, and keeps the references and dismissals outside one range, which is as small as any that explains the change. That range never starts inside a reference that's unchanged along with all the text before it.
+- If the range of `replace` isn't the selection, its change is the smallest that gives the new text, and only the references that this touches are lost or widen the range. The exception is a range that starts inside a reference and only gets shorter at its end, which just deletes that end.
+- Writing back the text of a range that isn't the selection changes no text and no reference. Writing it back with more after it loses no text and no reference, unless the range ends inside one.
+- Given the same text, `set_text` does nothing but move the caret, even if a selection was typed over. If the new text and caret look like typing over the selection, a plain insertion or a plain deletion, it does just that, as `replace` would.
+- Otherwise `set_text` takes the text and the caret as given, and guesses the smallest change that explains them. References that it touches become plain text, and the references and dismissals outside it remain. The change never starts inside a reference if the text up to that reference's end is unchanged.
 - `dismiss`, `select` and `move_caret` leave the text and the references alone.
 
 **The length limit**
 - Whatever calls are made, undo and redo included, the text is never longer than the limit, and `bytes_left` is exactly the difference.
 - An edit whose result fits gives the same text and selection as it does with no limit, and all that's said under Edits holds of it.
-- Any other keeps the longest start of what it adds that fits in whole characters, and all that it repeats. Its caret goes back by the dropped bytes before it, and every reference that its change doesn't touch remains. If that change replaces nothing and nothing fits, it only moves the caret.
+- An edit that doesn't fit keeps the longest start of what its change adds, in whole code points. The text and the references before and after the change stay, apart from a cut reference that goes whole. Text inside the change can be lost even if it was there before: in a full draft, `pay 1000` reported as `**pay 1000**` gives `**pay 10`.
+- After such an edit, the caret is where it would have been, less the dropped bytes before it. If the change replaces nothing and none of it fits, only the caret moves.
 - A label that's cut short never becomes a reference.
 - `load` keeps the longest start that fits, with each reference that's whole in it. Under `:remove` it also drops a reference that the limit cuts.
 
 **Undo and redo**
-- Undo gives back exactly the text, the references with their labels and values, and the selection from just before the step's first edit. Redo gives back those from just after its last. Undoing every step of a session gives the first message, if the draft had room for them all.
-- Each does something exactly when `can_undo` or `can_redo` says so, and otherwise changes nothing.
+- Undo gives back exactly the text, the references with their labels and values, and the selection from just before the step's first edit. Redo gives back those from just after its last.
+- Undoing every step gives back the first message, if none was forgotten. That's proved for sessions of up to `max_steps` calls.
+- Undo and redo each do something exactly when `can_undo` or `can_redo` says so, and otherwise change nothing.
 - Unless undo is off, an edit makes a step or joins the latest exactly when it changes the text or the references, and it then discards what could be redone. An edit that doesn't, a caret move and a dismissal leave every step alone. Once the caret has moved, or a step has been ended, undone or redone, the next edit joins no step.
 - A draft never holds more than `max_steps` steps, and an edit only drops the oldest when there's no room. `load` forgets them all.
-- Undoing an edit that began a step leaves dismissed every trigger that was before it. Any number of undos and then as many redos, or the other way around, lose no dismissal.
+- If an edit starts a new step and is undone at once, every trigger that was dismissed before the edit is dismissed again. Any number of undos and then as many redos, or the other way around, lose no dismissal.
 
 **Pieces**
 - The pieces spell exactly the text, and the reference pieces are exactly the references, each in its place and with its value. None is empty, and no two text pieces are neighbors.
@@ -163,6 +170,7 @@ The proofs are checked here with Int values and the demo's type, and take the `u
 **Refusals**
 - A call is refused exactly when it has a bad position, an empty label, no query to accept, or a trigger that's whitespace or repeated. It then leaves the draft as it was.
 - No call panics, unless memory runs out. Your first `stet release` proves this again for your own value type, which takes up to about a minute.
+- The types rule out a negative `max_bytes` or `max_steps`, and a `max_words` below 1. Passing one isn't a refusal but a panic in your own code, so check a limit that you calculate.
 
 ## What's only tested
 - That the rules suit real text, such as addresses, links, emoji and other scripts. One test tries every letter, digit and mark in Unicode, and checks that no mark is also a letter, a digit or a space.
@@ -170,7 +178,7 @@ The proofs are checked here with Int values and the demo's type, and take the `u
 - That `set_text` and `replace` take the earliest of several changes that would do, that this is the right one when a word is added or deleted, and that the rule for a trigger that's written back suits a correction that comes with the next key.
 - That a call that fits leaves the rest of the draft, such as its steps, just as it would with no limit, and that a cut rewrite keeps the dismissals in the text that it repeats.
 - Which edits are keys and backspaces, and which of those make one step.
-- That a dismissal that's made after a step lasts when the step is undone, and that undo and redo dismiss nothing else. Both are proved of the range that a step has recorded, but that it's the right range is only tested.
+- That a dismissal that's made after a step lasts when the step is undone, and that undo and redo dismiss nothing else. The proofs of both assume that the step recorded the right range of text.
 - That a step holds little of a long message. The memory that a hundred of them take in 1 MB was measured by hand.
 - Which failure a refused call gives, and its message.
 - That a program with value types of its own can add the package and be released, and that a line of 1 MB doesn't stall it (test/importer.sh). The times above were measured by hand.
