@@ -195,6 +195,16 @@ test "a label that just fits is a reference, since the query makes room for it" 
   expect shown(draft) == "Hi [@Ada]7" and draft.bytes_left() == 0
 }
 
+test "a label that doesn't fit is refused, and its query stays open for one that does" {
+  var draft = limited(7)
+  type_keys(edit draft, "Hi @a")
+  expect draft.accept("@Alice", 1) fails _
+  expect shown(draft) == "Hi @a" and draft.query()?.text == "a"
+  draft.accept("@Ali", 2)
+  expect shown(draft) == "Hi [@Ali]2" and draft.bytes_left() == 0
+  expect draft.undo() and shown(draft) == "Hi @a"
+}
+
 test "a label that's cut short is plain text" {
   var draft = limited(8, [:text("@a "), :reference("@Bo", 2)], each(OnCut.all))
   draft.move_caret(2)
