@@ -272,6 +272,12 @@ pub fn Draft.query(self) -> Query? {
 pub fn Draft.accept(edit self, label: Str, take value: Value) fails NoQuery | EmptyLabel {
   claim fails == ((old self).query() is none or label.is_empty())
   claim if fails { identical(self, old self) }
+
+  // When it succeeds, the message has that reference, with its whole label.
+  claim if succeeds {
+    (old self).query() is some(open) and @has_reference(open.start, label, old value)
+  }
+
   claim if succeeds and (old self).query() is some(open) {
     if @has_room_for(old @text.size - (open.end - open.start) + label.size) {
       @has_replaced(old self, open.start, open.end, label)
