@@ -1,7 +1,6 @@
 # Notes
 
 ## Open questions about the spec
-- What should accepting a suggestion do if its label doesn't fit the limit? A reference can't show part of a label, and running out of room isn't a refusal. So for now the part that fits goes in as plain text, and mentions nobody.
 - What should loading do if the limit falls inside a reference? For now that's a cut reference like any other: it goes whole under `:remove`, although that loses more of the end, and leaves plain text under `:to_text`.
 
 ## Rules that must always hold
@@ -20,6 +19,7 @@
 13. A query that I dismissed stays dismissed through undo and redo.
 14. A draft's text is never longer than its limit, whatever calls I make.
 15. A call whose result fits does just what it does with no limit.
+16. When accepting succeeds, the message has that reference, with its whole label.
 
 ## Other rules
 - The caller chooses for each draft what becomes of a cut reference, and by default it goes whole.
@@ -59,10 +59,10 @@
 ### The length limit
 - A draft may be made with a limit of zero or more bytes of text, and says how many are left, or that it has no limit.
 - What an edit removes makes room first, and that includes all of a reference that goes whole. Then as much of the start of what it adds as fits goes in, in whole code points, and the rest is dropped. That isn't a refusal.
-- What an edit adds is found before anything is dropped, by the rules above, so the text that it repeats before and after its change stays. All of a label is added, and so is all that's typed over the selection.
+- What an edit adds is found before anything is dropped, by the rules above, so the text that it repeats before and after its change stays. All that's typed over the selection is added.
 - The caret ends where it would have, less any dropped bytes before it.
 - If an edit's change replaces no text and none of it fits, it only moves the caret. So a key that finds no room cuts no reference, ends no row and discards nothing. Text that a change replaces goes even if nothing fits in its place.
 - Steps go by what went in, so a paste that's cut to one code point is a key. But a change that `set_text` only guessed is a key or a backspace only if that guess is at the caret.
 - A dismissed trigger in the text that a cut edit repeats stays dismissed, and one inside its change goes by what went in. But if the edit comes down to a key or a backspace, dismissals go as they do for that.
-- A label that's cut short is plain text under both `:remove` and `:to_text`. That's still a step by itself, but if it's just what was typed, accepting changes nothing.
+- Accepting a label that doesn't fit is refused, with a failure of its own, and the query stays open. The query's own bytes count as room.
 - Loading a message that's too long keeps as much of its start as fits, apart from a reference that the limit cuts under `:remove`. An empty label is refused even if it's past the limit.

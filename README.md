@@ -49,7 +49,7 @@ demo/main.stet is a small program to start from, with two triggers, a list of su
 | `set_text(text, caret)` | Reports an edit from a box that only gives you its new contents. Report selections too, so that it can tell what was replaced. |
 | `move_caret(at)`, `select(anchor, caret)` | Report where the caret is. |
 | `query()` | Returns the open query, with its `trigger`, `text`, `start` and `end`, or none. |
-| `accept(label, value)` | Replaces the query, from its trigger to the caret, with a reference. It adds no trigger and no space. |
+| `accept(label, value)` | Replaces the query, from its trigger to the caret, with a reference. It adds no trigger and no space. It fails with `NoQuery`, `EmptyLabel` or `NoRoom`. |
 | `dismiss()` | Closes the query until its trigger is deleted or typed over. |
 | `pieces()`, `load(pieces)` | Return the message as text and references, and start over from such a list. Loading forgets every step. |
 | `undo()`, `redo()` | Take back the latest step, and make it again. Each returns whether it did anything. |
@@ -77,7 +77,7 @@ test "stop at the limit" {
 
 - **What an edit removes makes room first.** Then as much of the start of what it adds as fits goes in, in whole code points. That isn't a refusal, and a key that finds no room changes nothing.
 - **Text that's only repeated stays,** when a keyboard writes a word again or a box reports its whole contents. With room for one more byte, writing `ten` again as `often` gives `oten`. The change is found as it is with no limit, so with room for two, `the` written again as `the one` gives `the e`.
-- **A label that doesn't fit mentions nobody.** The part that fits goes in as plain text. To offer only those that fit, check that `label.size` is at most `bytes_left()` plus the query's `end - start`.
+- **A label that doesn't fit is refused,** with `NoRoom`, and the query stays open. To offer only those that fit, check that `label.size` is at most `bytes_left()` plus the query's `end - start`.
 - **A loaded message that's too long loses its end.** If the limit falls inside a reference, that goes whole or leaves plain text, as `on_cut` says.
 
 The limit counts the UTF-8 bytes of `draft.text`, labels included, so leave room for any markup that you store with it. NOTES.md has the rules.
@@ -139,7 +139,7 @@ An edit's *change* is the one stretch of text that it alters, so if a call alter
 
 **Edits,** apart from what a limit drops
 - Whatever calls are made, every reference shows its whole label in the text, and no two overlap.
-- `accept` succeeds exactly when a query is open and the label isn't empty. It replaces just the query's range, adds the reference, and keeps all the others.
+- `accept` succeeds exactly when a query is open, and the label isn't empty and fits in its place. It replaces just the query's range, adds the reference with its whole label, and keeps all the others.
 - `insert` and `replace` change just the selection or the given range, which under `:remove` is widened to the edges of any reference that it cuts. The references that they touch are gone, and all the others remain with their values. No plain text becomes a reference.
 - If the range of `replace` isn't the selection, its change is the smallest that gives the new text, and only the references that this touches are lost or widen the range. The exception is a range that starts inside a reference and only gets shorter at its end, which just deletes that end.
 - Writing back the text of a range that isn't the selection changes no text and no reference. Writing it back with more after it loses no text and no reference, unless the range ends inside one.
@@ -152,7 +152,6 @@ An edit's *change* is the one stretch of text that it alters, so if a call alter
 - An edit whose result fits gives the same text and selection as it does with no limit, and all that's said under Edits holds of it.
 - An edit that doesn't fit keeps the longest start of what its change adds, in whole code points. The text and the references before and after the change stay, apart from a cut reference that goes whole. Text inside the change can be lost even if it was there before: in a full draft, `pay 1000` reported as `**pay 1000**` gives `**pay 10`.
 - After such an edit, the caret is where it would have been, less the dropped bytes before it. If the change replaces nothing and none of it fits, only the caret moves.
-- A label that's cut short never becomes a reference.
 - `load` keeps the longest start that fits, with each reference that's whole in it. Under `:remove` it also drops a reference that the limit cuts.
 
 **Undo and redo**
@@ -168,7 +167,7 @@ An edit's *change* is the one stretch of text that it alters, so if a call alter
 - If there's room, `load` builds just the message that its pieces give, so loading a draft's pieces gives back the same text and references.
 
 **Refusals**
-- A call is refused exactly when it has a bad position, an empty label, no query to accept, or a trigger that's whitespace or repeated. It then leaves the draft as it was.
+- A call is refused exactly when it has a bad position, an empty label, no query to accept, no room for the label that it accepts, or a trigger that's whitespace or repeated. It then leaves the draft as it was.
 - No call panics, unless memory runs out. Your first `stet release` proves this again for your own value type, which takes up to about a minute.
 - The types rule out a negative `max_bytes` or `max_steps`, and a `max_words` below 1. Passing one isn't a refusal but a panic in your own code, so check a limit that you calculate.
 

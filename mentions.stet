@@ -59,6 +59,13 @@ EmptyLabel is Shown {
   fn text(self) -> Text { "a reference needs a label" }
 }
 
+// A label doesn't fit the limit. Part of one could read as someone else, and would notify nobody.
+pub data NoRoom {}
+
+NoRoom is Shown {
+  fn text(self) -> Text { "the message has no room for that label" }
+}
+
 // An accepted suggestion, which the text shows as `label` at `start`.
 pub data Reference<Value: Owned> { start: Size, label: Text, value: Value }
 
@@ -268,9 +275,12 @@ pub fn Draft.query(self) -> Query? {
 
 // Replaces the open query, from its trigger to the caret, with a reference, and leaves the caret
 // after it. The label is all that's shown, so start it with the trigger if you want that kept.
-// If the label doesn't fit the limit, the part that does goes in as plain text.
-pub fn Draft.accept(edit self, label: Str, take value: Value) fails NoQuery | EmptyLabel {
-  claim fails == ((old self).query() is none or label.is_empty())
+// If the label doesn't fit the limit, it's refused, and the query stays open.
+pub fn Draft.accept(edit self, label: Str, take value: Value) fails NoQuery | EmptyLabel | NoRoom {
+  claim succeeds
+    == ((old self).query() is some(open)
+      and not label.is_empty()
+      and @has_room_for(old @text.size - (open.end - open.start) + label.size))
   claim if fails { identical(self, old self) }
 
   // When it succeeds, the message has that reference, with its whole label.
@@ -279,15 +289,10 @@ pub fn Draft.accept(edit self, label: Str, take value: Value) fails NoQuery | Em
   }
 
   claim if succeeds and (old self).query() is some(open) {
-    if @has_room_for(old @text.size - (open.end - open.start) + label.size) {
-      @has_replaced(old self, open.start, open.end, label)
-        and @has_reference(open.start, label, old value)
-        and @has_kept_others(old self, open.start, open.end)
-        and @references.size == old @references.size + 1
-        and @has_moved_dismissals(old self, open.start, open.end, "", open.start)
-    } else {
-      @has_cut_label(old self, open.start, open.end, label)
-    }
+    @has_replaced(old self, open.start, open.end, label)
+      and @has_kept_others(old self, open.start, open.end)
+      and @references.size == old @references.size + 1
+      and @has_moved_dismissals(old self, open.start, open.end, "", open.start)
   }
 
   claim @has_recorded(old self)
@@ -296,11 +301,9 @@ pub fn Draft.accept(edit self, label: Str, take value: Value) fails NoQuery | Em
   if label.is_empty() { fail EmptyLabel {} }
 
   (start, end) = (query.start, query.end)
-  if @bytes_left() is some(left) and label.size - (end - start) > left {
-    @cut_label(start, end, label)
-  } else {
-    @splice(Edit { start, end, written: label, reported: none, caret: start + label.size }, value)
-  }
+  if @bytes_left() is some(left) and label.size - (end - start) > left { fail NoRoom {} }
+
+  @splice(Edit { start, end, written: label, reported: none, caret: start + label.size }, value)
 }
 
 // Closes the open query, if there is one. It stays closed until its trigger is deleted or typed
@@ -541,18 +544,6 @@ fn Draft.apply_edit(edit self, start: Size, end: Size, inserted: Str) {
 
   caret = first + written.size
   @splice(Edit { start: first, end: last, written, reported: (start, end), caret })
-}
-
-// Puts as much of a label as fits in place of a query. That could be someone else's name, so it's
-// plain text.
-fn Draft.cut_label(edit self, start: Size, end: Size, label: Str) {
-  require start < end and @text.is_boundary(start) and @text.is_boundary(end)
-  claim @has_cut_label(old self, start, end, label)
-  claim @has_recorded(old self)
-
-  written = @fitting(label, end - start)
-  if written == @text[start..end] { return }
-  @splice(Edit { start, end, written, reported: none, caret: start + written.size })
 }
 
 // Makes the smallest change that leads to `text`, or as much of it as fits. `caret` is in `text`.
@@ -1220,17 +1211,6 @@ spec fn Draft.has_rewritten(
     and ((is_as_given and @has_moved_dismissals(before, start, end, written, first))
       or (not is_whole
         and @has_moved_dismissals(before, start + head, end - tail, middle, first + head)))
-}
-
-// What fits of the label is plain text in place of `start..end`, unless that's what was there.
-spec fn Draft.has_cut_label(self, before: Draft<Value>, start: Int, end: Int, label: [u8]) -> Bool {
-  written = before.kept_of(label, end - start)
-  if written == before.text.bytes[start..end] { return identical(self, before) }
-
-  @has_replaced(before, start, end, written)
-    and @has_kept_others(before, start, end)
-    and @has_only_others(before, start, end)
-    and @has_moved_dismissals(before, start, end, "", start)
 }
 
 // A change that's only a guess is never widened. The caret goes back by what was dropped before it.

@@ -25,6 +25,7 @@ test "a refusal says what was wrong" {
   expect "{BadRange { start: 2, end: 1 }}" == "2..1 isn't a range of whole characters in the text"
   expect "{NoQuery {}}" == "no query is open"
   expect "{EmptyLabel {}}" == "a reference needs a label"
+  expect "{NoRoom {}}" == "the message has no room for that label"
 }
 
 test "the query follows typing and deleting" {
@@ -628,7 +629,9 @@ fn perform(edit draft: Draft<Int>, call: Call) {
       draft.set_text(new, position(new, caret))
     }
     :select(anchor, caret) => draft.select(position(text, anchor), position(text, caret))
-    :accept(name) => if draft.query() is not none { draft.accept("@{text_of(name)}", 3) }
+    :accept(name) => if draft.query() is not none {
+      draft.accept("@{text_of(name)}", 3) catch NoRoom {} {}
+    }
     :load(plain, name) =>
       draft.load([:text(text_of(plain)), :reference("@{text_of(name)}", 4), :text(" @")])
     :dismiss => draft.dismiss()

@@ -25,6 +25,7 @@ Hi @Ada @ 1
 333333 1
 O@Bo 333333 1000000
 999999 1
- @xxxx 0
+the message has no room for that label
+ @xxxx 1
 999999 1
 END

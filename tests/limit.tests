@@ -1,5 +1,5 @@
 // The length limit, as a program that imports the package sees it.
-import mentions { ByteCount, Draft, EmptyLabel, OnCut, Piece, Trigger }
+import mentions { ByteCount, Draft, EmptyLabel, NoRoom, OnCut, Piece, Trigger }
 
 const triggers: List<Trigger> = [Trigger { character: '@', max_words: 3 }]
 
@@ -198,27 +198,28 @@ test "a label that just fits is a reference, since the query makes room for it" 
 test "a label that doesn't fit is refused, and its query stays open for one that does" {
   var draft = limited(7)
   type_keys(edit draft, "Hi @a")
-  expect draft.accept("@Alice", 1) fails _
+  expect draft.accept("@Alice", 1) fails NoRoom {}
   expect shown(draft) == "Hi @a" and draft.query()?.text == "a"
   draft.accept("@Ali", 2)
   expect shown(draft) == "Hi [@Ali]2" and draft.bytes_left() == 0
   expect draft.undo() and shown(draft) == "Hi @a"
 }
 
-test "a label that's cut short is plain text" {
+test "a label that's one byte too long changes nothing, and discards nothing" {
   var draft = limited(8, [:text("@a "), :reference("@Bo", 2)], each(OnCut.all))
   draft.move_caret(2)
-  draft.accept("@Alice", 1)
-  expect shown(draft) == "@Ali [@Bo]2" and draft.caret == 4 and draft.query()?.text == "Ali"
-  expect draft.undo() and shown(draft) == "@a [@Bo]2" and draft.caret == 2
-  expect draft.redo() and shown(draft) == "@Ali [@Bo]2"
+  type_keys(edit draft, "l")
+  draft.undo()
+  before = copy draft
+  expect draft.accept(each("@Alic", "@Zoë"), 1) fails NoRoom {}
+  expect draft == before
 }
 
-test "a label that's cut back to what was typed changes nothing" {
+test "a label that doesn't fit is refused, even if its start is just what was typed" {
   var draft = limited(3)
   type_keys(edit draft, "@Al")
   before = copy draft
-  draft.accept("@Alice", 1)
+  expect draft.accept("@Alice", 1) fails NoRoom {}
   expect draft == before
 }
 

@@ -139,13 +139,14 @@ fn Model.trial(self, from: Int, to: Int, inserted: [Cell]) -> Edit {
   Edit { before: @state(), after: other.state(), pairs: [] }
 }
 
+fn Model.fits(self, from: Int, to: Int, cells: [Cell]) -> Bool {
+  limit = @max_bytes else return true
+  text_of(@trial(from, to, cells).after.cells).size <= limit
+}
+
 // Drops the last of what's added until the edit fits. Its last `tail` cells are only repeated.
 fn Model.fitting(self, from: Int, to: Int, take cells: List<Cell>, tail: Int = 0) -> List<Cell> {
-  limit = @max_bytes else return cells
-  while text_of(@trial(from, to, cells).after.cells).size > limit {
-    _ = cells.remove(cells.size - tail - 1)
-  }
-
+  while not @fits(from, to, cells) { _ = cells.remove(cells.size - tail - 1) }
   cells
 }
 
@@ -273,18 +274,6 @@ fn Model.rewrite(edit self, from: Int, to: Int, take written: List<Cell>) {
   }
 }
 
-// Part of a label is plain text. That's still a step by itself, even if it looks like a key.
-fn Model.accept(edit self, start: Int, take label: List<Cell>) {
-  part = @fitting(start, @caret, label).map(cell => Cell { character: cell.character })
-  if part.size == label.size {
-    @replace(start, @caret, label, is_acceptance: true)
-  } else if text_of(part) != text_of(@cells[start..@caret]) {
-    @is_in_row = false
-    @replace(start, @caret, part, is_acceptance: true)
-    @is_in_row = false
-  }
-}
-
 // The at sign starts a word, and its query may have two. The hash follows a space, and has one.
 fn Model.is_opener(self, position: Int) -> Bool {
   before = text_of(@cells[..position])
@@ -381,11 +370,13 @@ fn take_step(edit draft: Draft<Int>, edit model: Model, step: Step, id: Int) {
     }
     :accept(first, rest) => {
       label = cells_of([first] + rest.first_items(4), id)
-      if model.query_start() is some(start) {
-        draft.accept(text_of(label), id)
-        model.accept(start, label)
-      } else {
-        expect draft.accept(text_of(label), id) fails mentions.NoQuery {}
+      match model.query_start() {
+        some(start) if model.fits(start, model.caret, label) => {
+          draft.accept(text_of(label), id)
+          model.replace(start, model.caret, label, is_acceptance: true)
+        }
+        some(_) => expect draft.accept(text_of(label), id) fails mentions.NoRoom {}
+        none => expect draft.accept(text_of(label), id) fails mentions.NoQuery {}
       }
     }
     :press(pick, key) => {

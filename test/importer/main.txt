@@ -49,7 +49,8 @@ fn main() {
   limited.set_text("{"é".repeat(600_000)}@Bo", 0)
   Console.print("{limited.text.size} {limited.references.size}")
   limited.replace(limited.text.size - 5, limited.text.size, " @")
-  limited.accept("@{"x".repeat(2_000_000)}", Ticket { id: 3 })
+  limited.accept("@{"x".repeat(2_000_000)}", Ticket { id: 3 }) catch e { Console.print("{e}") }
+  limited.accept("@xxxx", Ticket { id: 4 })
   Console.print("{limited.text.last_bytes(6)} {limited.references.size}")
   limited.select(0, limited.text.size)
   limited.insert("好".repeat(2_000_000))
