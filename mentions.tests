@@ -518,6 +518,22 @@ test "a key that repeats a label's last letter is typed and deleted outside it" 
   expect draft.text == "" and draft.pieces() == []
 }
 
+test "a backspace and a key go at the end, even if a reference before them reads the same" {
+  smile: Piece<Int> = :reference("😀", 1)
+  var draft = loaded_draft([smile, :text("😀")])
+  draft.replace(0, 8, "😀")
+  expect draft.pieces() == [smile] and draft.caret == 4
+  draft.replace(0, 4, "😀😀")
+  expect draft.pieces() == [smile, :text("😀")] and draft.caret == 8
+}
+
+test "a range that only shrinks at its end loses that end, unless that starts inside a reference" {
+  (first, kept) = each(("@Al", 1), ("@Alice", 2))
+  var draft = loaded_draft([:reference(first, 1), :text(" "), :reference("@Al", 2)])
+  draft.replace(0, draft.text.size, "@Al")
+  expect draft.pieces() == [:reference("@Al", kept)]
+}
+
 test "a whole label that's written back one character shorter is plain" {
   var draft = loaded_draft([bo])
   draft.replace(0, 3, "@B")

@@ -148,6 +148,13 @@ test "a word that's written again keeps what it repeats" {
   expect draft.text == "say oten" and draft.caret == 8
 }
 
+test "a completion that's cut short is the start of the completed word" {
+  (typed, completed, expected) = each(("acce", "acceptance", "accep"), ("the", "the one", "the o"))
+  var draft = limited(5, [:text(typed)])
+  draft.replace(0, typed.size, completed)
+  expect draft.text == expected and draft.caret == 5
+}
+
 test "a rewrite's change is found before anything is dropped" {
   var draft = limited(5, [:text("the")])
   draft.replace(0, 3, "the one")
