@@ -382,6 +382,23 @@ pub fn Draft.replace(edit self, start: Int, end: Int, inserted: Str) fails BadRa
     }
   }
 
+  // A completion leaves the start of the completed word, as far as there's room.
+  claim if succeeds and inserted.bytes.starts_with((old @text).bytes[start..end])
+      and (start, end) != (old self).selection()
+      and not (old self).is_inside_reference(end) {
+    @has_replaced(old self, start, end, (old self).kept_of(inserted, end - start))
+  }
+
+  // If the text only grows or shrinks at its end, just the references at that end can be lost.
+  claim if succeeds and (start, end) != (old self).selection() {
+    replaced = (old @text).bytes[start..end]
+    from = start + min(replaced.size, inserted.size)
+    if (inserted.bytes.starts_with(replaced) or replaced.starts_with(inserted.bytes))
+        and not (old self).is_inside_reference(from) {
+      @has_kept_others(old self, from, end) and @has_only_others(old self, from, end)
+    }
+  }
+
   claim @has_recorded(old self)
 
   check_range(@text, start, end)

@@ -1,6 +1,6 @@
 // What a user didn't touch stays as it was, however their box reports an edit. These tests know
 // what the user did, and share no rule with the package about how to tell.
-import mentions { Draft, OnCut, Trigger }
+import mentions { Draft, OnCut, Piece, Trigger }
 
 // Text that has no trigger, in characters of each size.
 table Plain | character: Char {
@@ -172,6 +172,44 @@ test "a backspace does the same however much the keyboard writes back from insid
       var draft = copy before
       draft.replace(start, caret, before.text[start..last])
       expect draft == deleted
+    }
+  }
+}
+
+// With so few characters and no digits, words and labels often read the same as their neighbors.
+data Twin { is_reference: Bool, is_long: Bool, key: Plain }
+
+fn draft_of_twins(twins: [Twin], on_cut: OnCut, room: u8?) -> Draft<Int> {
+  var pieces = List<Piece<Int>>(), size = 0
+  for id, twin in twins.first_items(4) {
+    text = "{twin.key.character}".repeat(if twin.is_long { 2 } else { 1 })
+    pieces.push(if twin.is_reference { :reference(text, id) } else { :text(text) })
+    size += text.size
+  }
+
+  max_bytes = room.map(pick => size + Int(pick % 8))
+  var draft = Draft<Int>.new([Trigger { character: '@' }], on_cut, max_bytes: max_bytes)
+  draft.load(pieces)
+  draft
+}
+
+test "typing or deleting at the caret does the same however much is written back with it" (
+  on_cut: OnCut,
+  twins: List<Twin>,
+  room: u8?,
+  keys: List<Plain>,
+) {
+  before = draft_of_twins(twins, on_cut, room)
+  caret = before.caret
+  for from in positions(before, 0, caret) {
+    if is_inside_reference(before, from) { continue }
+    typed = if from == caret { text_of(keys) } else { "" }
+    var expected = copy before
+    expected.replace(from, caret, typed)
+    for start in positions(before, 0, from) {
+      var draft = copy before
+      draft.replace(start, caret, "{before.text[start..from]}{typed}")
+      expect draft.pieces() == expected.pieces() and draft.caret == expected.caret
     }
   }
 }
