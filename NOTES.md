@@ -20,6 +20,7 @@
 14. A draft's text is never longer than its limit, whatever calls I make.
 15. A call whose result fits does just what it does with no limit.
 16. When accepting succeeds, the message has that reference, with its whole label.
+17. A completion that's cut short is the start of the completed word.
 
 ## Other rules
 - The caller chooses for each draft what becomes of a cut reference, and by default it goes whole.
@@ -36,12 +37,12 @@
 - Typing over the selection keeps no reference in it, even if that's the same text.
 - When the range of `replace` isn't exactly the selection, then under both `:remove` and `:to_text`:
   1. If the range starts inside a reference, and the new text is just the start of the range's old text, it's a backspace. It does exactly what deleting the rest of the range does.
-  2. Otherwise its change is the smallest single one within the range that turns the old text into the new, and ties go as they do for `set_text`. A reference that this doesn't touch is kept, with its value, and the range isn't widened for it.
+  2. Otherwise its change is the smallest single one within the range that turns the old text into the new. If the text only grows or only shrinks at its end, the change is at that end, unless it would then start inside a reference. Other ties go as they do for `set_text`. A reference that this doesn't touch is kept, with its value, and the range isn't widened for it.
   3. A reference that the change touches goes by the range as given: it's cut if an end of the range is inside it, and replaced with plain text if the range covers it. The caret ends after the new text, and dismissals go by the range as given too.
 - An edit that writes a dismissed trigger back, as autocorrect does, keeps it dismissed, unless it replaces the selection or accepts a suggestion. It's written back if it's as many bytes from the edit's start as before, or if the edit is more than one key and has it after as many of that character as before. If those are two different triggers, both stay dismissed. A trigger in a reference that the edit keeps is never dismissed.
 - An edit that both shifts a dismissed trigger and changes how many come before it may reopen it. If `replace` swaps all of `@ad` for `@bo @ad`, the dismissal stays on the first.
 - If `set_text` is given a change that no key or paste at the caret explains, it keeps the text as given, and takes the edit to be the smallest single range that explains it. There, references become plain text, and a dismissal is forgotten unless its trigger is written back.
-- If several such ranges would do, it takes the earliest, unless that starts inside a reference and a later one doesn't. So of two mentions in a row that read the same, it's the first that was added or deleted.
+- If several such ranges would do, `set_text` takes the earliest, unless that starts inside a reference and a later one doesn't. So of two mentions in a row that read the same, it's the first that was added or deleted.
 - A trigger can't be declared twice, and a reference's label can't be empty.
 
 ### Undo and redo

@@ -76,7 +76,7 @@ test "stop at the limit" {
 ```
 
 - **What an edit removes makes room first.** Then as much of the start of what it adds as fits goes in, in whole code points. That isn't a refusal, and a key that finds no room changes nothing.
-- **Text that's only repeated stays,** when a keyboard writes a word again or a box reports its whole contents. With room for one more byte, writing `ten` again as `often` gives `oten`. The change is found as it is with no limit, so with room for two, `the` written again as `the one` gives `the e`.
+- **Text that's only repeated stays,** when a keyboard writes a word again or a box reports its whole contents. With room for one more byte, writing `ten` again as `often` gives `oten`. With room for two, `the` written again as `the one` gives `the o`.
 - **A label that doesn't fit is refused,** with `NoRoom`, and the query stays open. To offer only those that fit, check that `label.size` is at most `bytes_left()` plus the query's `end - start`.
 - **A loaded message that's too long loses its end.** If the limit falls inside a reference, that goes whole or leaves plain text, as `on_cut` says.
 
@@ -95,6 +95,7 @@ A step holds only the text and the references that it replaced, so a removed ref
 A phone keyboard reports each key by writing the whole last word again, and you can pass that to `replace` as it comes. If `Hi @Ada Lovelace` ends with a reference, `replace(8, 16, "Lovelace,")` keeps it and adds a comma, and `replace(8, 16, "Lovelac")` is a backspace. NOTES.md has the rules.
 
 - **Report each change by itself.** A reference between two changes that come in one call of `replace` or `set_text` is lost, since its label could now mean someone else.
+- **Report a deletion by its own range, unless it's at the end.** If a range's text only grows or only shrinks at its end, the change is taken to be there, unless it would then start inside a reference. So with two people called Al, `@Al @Al` written again as `@Al` keeps the first. To delete the first of two namesakes, report `replace(0, 4, "")`.
 - **Report selections.** Typing over the selection keeps no reference in it, but a paste over one that wasn't reported can look like a label that's written back.
 - An edit that both shifts a dismissed trigger and changes how many come before it may reopen its query, as when all of `@ad` is replaced by `@bo @ad`. Undo and redo read that edit the same way.
 - If a keyboard rewrites a whole label one character shorter, that leaves plain text. On a reference `@Bo`, `replace(0, 3, "@B")` gives plain `@B`, where a backspace would remove it whole.
@@ -142,6 +143,7 @@ An edit's *change* is the one stretch of text that it alters, so if a call alter
 - `accept` succeeds exactly when a query is open, and the label isn't empty and fits in its place. It replaces just the query's range, adds the reference with its whole label, and keeps all the others.
 - `insert` and `replace` change just the selection or the given range, which under `:remove` is widened to the edges of any reference that it cuts. The references that they touch are gone, and all the others remain with their values. No plain text becomes a reference.
 - If the range of `replace` isn't the selection, its change is the smallest that gives the new text, and only the references that this touches are lost or widen the range. The exception is a range that starts inside a reference and only gets shorter at its end, which just deletes that end.
+- If the text of such a range only grows or only shrinks at its end, and that change doesn't start inside a reference, just the references in what it deletes are lost. The others keep their own values, even if they read the same.
 - Writing back the text of a range that isn't the selection changes no text and no reference. Writing it back with more after it loses no text and no reference, unless the range ends inside one.
 - Given the same text, `set_text` does nothing but move the caret, even if a selection was typed over. If the new text and caret look like typing over the selection, a plain insertion or a plain deletion, it does just that, as `replace` would.
 - Otherwise `set_text` takes the text and the caret as given, and guesses the smallest change that explains them. References that it touches become plain text, and the references and dismissals outside it remain. The change never starts inside a reference if the text up to that reference's end is unchanged.
@@ -151,6 +153,7 @@ An edit's *change* is the one stretch of text that it alters, so if a call alter
 - Whatever calls are made, undo and redo included, the text is never longer than the limit, and `bytes_left` is exactly the difference.
 - An edit whose result fits gives the same text and selection as it does with no limit, and all that's said under Edits holds of it.
 - An edit that doesn't fit keeps the longest start of what its change adds, in whole code points. The text and the references before and after the change stay, apart from a cut reference that goes whole. Text inside the change can be lost even if it was there before: in a full draft, `pay 1000` reported as `**pay 1000**` gives `**pay 10`.
+- A completion that's cut short is the longest start of the completed word that fits, if its range doesn't end inside a reference.
 - After such an edit, the caret is where it would have been, less the dropped bytes before it. If the change replaces nothing and none of it fits, only the caret moves.
 - `load` keeps the longest start that fits, with each reference that's whole in it. Under `:remove` it also drops a reference that the limit cuts.
 
@@ -174,7 +177,7 @@ An edit's *change* is the one stretch of text that it alters, so if a call alter
 ## What's only tested
 - That the rules suit real text, such as addresses, links, emoji and other scripts. One test tries every letter, digit and mark in Unicode, and checks that no mark is also a letter, a digit or a space.
 - That each script named under Triggers counts as one without spaces. The proofs take that list as given, so a test tries every letter of each.
-- That `set_text` and `replace` take the earliest of several changes that would do, that this is the right one when a word is added or deleted, and that the rule for a trigger that's written back suits a correction that comes with the next key.
+- That `set_text` and `replace` otherwise take the earliest of several changes that would do, that this is the right one when a word is added or deleted, and that the rule for a trigger that's written back suits a correction that comes with the next key.
 - That a call that fits leaves the rest of the draft, such as its steps, just as it would with no limit, and that a cut rewrite keeps the dismissals in the text that it repeats.
 - Which edits are keys and backspaces, and which of those make one step.
 - That a dismissal that's made after a step lasts when the step is undone, and that undo and redo dismiss nothing else. The proofs of both assume that the step recorded the right range of text.

@@ -27,6 +27,24 @@ pub fn at_caret(before: Str, selection: (Size, Size), after: Str, caret: Size) -
   Change { start, end, inserted: after[start..caret] }
 }
 
+// Explains the difference as text that was added or deleted at the end, if it can be.
+pub fn at_end(before: Str, after: Str) -> Change? {
+  from after
+  claim (result is not none) == (after.starts_with(before) or before.starts_with(after))
+  claim if result is some(change) {
+    change.turns(before, after)
+      and change.start == min(before.size, after.size)
+      and change.end == before.size
+  }
+
+  if after.strip_prefix(before) is some(added) {
+    return Change { start: before.size, end: before.size, inserted: added }
+  }
+
+  if not before.starts_with(after) { return none }
+  Change { start: after.size, end: before.size, inserted: "" }
+}
+
 // Returns the smallest single change that turns `before` into `after`. Where several would, it's
 // the earliest that leaves the first `head` bytes alone, which the two texts have to share.
 pub fn smallest(before: Str, after: Str, head: Size) -> Change {

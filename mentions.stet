@@ -361,7 +361,7 @@ pub fn Draft.replace(edit self, start: Int, end: Int, inserted: Str) fails BadRa
     } else if (old self).is_inside_reference(start) and replaced.starts_with(inserted.bytes) {
       @has_applied(old self, start + inserted.size, end, "")
     } else {
-      @has_rewritten(old self, start, end, inserted, (old self).guess_change(start, end, inserted))
+      @has_rewritten(old self, start, end, inserted, (old self).range_change(start, end, inserted))
     }
   }
 
@@ -383,7 +383,8 @@ pub fn Draft.replace(edit self, start: Int, end: Int, inserted: Str) fails BadRa
   }
 
   // A completion leaves the start of the completed word, as far as there's room.
-  claim if succeeds and inserted.bytes.starts_with((old @text).bytes[start..end])
+  claim if succeeds
+      and inserted.bytes.starts_with((old @text).bytes[start..end])
       and (start, end) != (old self).selection()
       and not (old self).is_inside_reference(end) {
     @has_replaced(old self, start, end, (old self).kept_of(inserted, end - start))
@@ -511,6 +512,21 @@ internal fn Draft.guess_change(self, start: Size, end: Size, written: Str) -> ch
   }
 }
 
+// The same, for a range that a keyboard wrote again. It types and deletes at the range's end, so
+// that reading comes first, unless it would start inside a reference.
+fn Draft.range_change(self, start: Size, end: Size, written: Str) -> changes.Change {
+  from written
+  require start <= end and @text.is_boundary(start) and @text.is_boundary(end)
+  claim result.turns(@text[start..end], written) and result.is_smallest(@text[start..end], written)
+
+  if changes.at_end(@text[start..end], written) is some(change)
+      and @edge_before(start + change.start) == start + change.start {
+    return change
+  }
+
+  @guess_change(start, end, written)
+}
+
 internal fn Draft.selection(self) -> (Size, Size) { (min(@anchor, @caret), max(@anchor, @caret)) }
 
 fn Draft.set_selection(edit self, anchor: Size, caret: Size) {
@@ -585,10 +601,10 @@ fn Draft.apply_guess(edit self, text: Str, caret: Size) {
 // Like apply_edit, but it keeps the references that the edit only writes back.
 fn Draft.rewrite(edit self, start: Size, end: Size, text: Str) {
   require start <= end and @text.is_boundary(start) and @text.is_boundary(end)
-  claim @has_rewritten(old self, start, end, text, (old self).guess_change(start, end, text))
+  claim @has_rewritten(old self, start, end, text, (old self).range_change(start, end, text))
   claim @has_recorded(old self)
 
-  guess = @guess_change(start, end, text)
+  guess = @range_change(start, end, text)
   (from, to) = (start + guess.start, start + guess.end)
 
   // The range is only widened for a reference that the change touches.

@@ -570,10 +570,11 @@ test "a reference between two changes in one call becomes plain text" {
   expect draft.pieces() == [:text("Oh @Ada Lovelace; "), bo, :text("!")]
 }
 
-test "a plain copy of a label doesn't take the place of a deleted reference" {
+test "deleting the first of two that read the same has to be reported by its own range" {
+  (end, written, left) = each((4, "", Piece<Int>.text("@Bo")), (7, "@Bo", bo))
   var draft = loaded_draft([bo, :text(" @Bo")])
-  draft.replace(0, 7, "@Bo")
-  expect draft.pieces() == [:text("@Bo")]
+  draft.replace(0, end, written)
+  expect draft.pieces() == [left]
 }
 
 test "a reference that's kept doesn't inherit a dismissal from the trigger whose place it takes" {

@@ -155,12 +155,6 @@ test "a completion that's cut short is the start of the completed word" {
   expect draft.text == expected and draft.caret == 5
 }
 
-test "a rewrite's change is found before anything is dropped" {
-  var draft = limited(5, [:text("the")])
-  draft.replace(0, 3, "the one")
-  expect draft.text == "the e" and draft.caret == 5
-}
-
 test "a cut rewrite keeps the references on both sides of its change" {
   var draft = limited(10, [:reference("@Al", 1), :text(" & "), :reference("@Bo", 2)])
   draft.replace(0, 9, "@Al and @Bo")

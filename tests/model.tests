@@ -234,6 +234,11 @@ fn Model.smallest_change(self, from: Int, to: Int, written: [Cell]) -> (Int, Int
     }
   }
 
+  // If the text only grows or only shrinks at its end, the change is there, but not in a reference.
+  (replaced, shared) = (text_of(@cells[from..to]), min(to - from, written.size))
+  is_at_end = text.starts_with(replaced) or replaced.starts_with(text)
+  if is_at_end and not @is_inside_reference(from + shared) { return (from + shared, to) }
+
   ranges.min_by(((start, end)) => (end - start, @is_inside_reference(start), start))
     else panic("changing the whole range would do")
 }

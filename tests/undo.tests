@@ -394,8 +394,10 @@ test "a key that cuts a reference is a step by itself" {
 }
 
 test "a key that's read as coming before a reference is a step by itself" {
-  var draft = loaded([:reference("😀", 1)])
+  var draft = loaded([:reference("😀😀", 1)])
+  draft.move_caret(4)
   draft.replace(0, 4, "😀😀")
-  type_keys(edit draft, "!")
-  expect every_undo(edit draft) == ["😀[😀]1", "[😀]1"]
+  draft.replace(4, 8, "😀😀")
+  expect shown(draft) == "😀😀[😀😀]1"
+  expect every_undo(edit draft) == ["😀[😀😀]1", "[😀😀]1"]
 }

@@ -125,11 +125,15 @@ test "a word that's added or deleted in a longer rewrite changes no other" (
 
       var draft = copy before
       draft.replace(start, end, written)
-      if is_inside_reference(before, start) and before.text[start..end].starts_with(written) {
-        // That's just how a backspace is reported, so it has to be taken for one.
-        var deleted = copy before
-        deleted.replace(start + written.size, end, "")
+
+      // A range that only shrinks at its end is just how a backspace is reported.
+      is_shrunk = written.size < end - start and before.text[start..end].starts_with(written)
+      var deleted = copy before
+      if is_shrunk { deleted.replace(start + written.size, end, "") }
+      if is_shrunk and is_inside_reference(before, start) {
         expect draft == deleted
+      } else if is_shrunk and not is_inside_reference(before, start + written.size) {
+        expect draft.pieces() == deleted.pieces() and draft.caret == deleted.caret
       } else {
         expect draft.pieces() == expected.pieces() and draft.caret == start + written.size
       }
