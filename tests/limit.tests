@@ -142,6 +142,49 @@ test "a change away from the caret that finds no room only moves the caret" {
   expect shown(draft) == "[@Al]1 x" and draft.caret == 4 and not draft.can_undo()
 }
 
+test "whole contents that aren't typing go in whole, or change nothing" {
+  before = limited(each(8, 10, 11), [:text("pay 1000")])
+  var draft = copy before
+  draft.set_text("**pay 1000**", 12)
+  expect draft.text == "pay 1000" and draft.caret == 8 and not draft.can_undo()
+  expect draft == before
+
+  var roomy = limited(12, [:text("pay 1000")])
+  roomy.set_text("**pay 1000**", 12)
+  expect roomy.text == "**pay 1000**" and roomy.caret == 12
+}
+
+test "what's typed over the selection is cut short, however it's reported" {
+  var draft = limited(8, [:text("pay 1000")])
+  draft.select(4, 8)
+  match each(0..3) {
+    0 => draft.insert("200000")
+    1 => draft.replace(4, 8, "200000")
+    else => draft.set_text("pay 200000", 10)
+  }
+
+  expect draft.text == "pay 2000" and draft.caret == 8
+}
+
+test "a correction that doesn't fit leaves the text, the selection and the steps" {
+  var draft = limited(8, [:text("say ten")])
+  type_keys(edit draft, "!")
+  draft.undo()
+  anchor = each(2, 0)
+  draft.select(anchor, 2)
+  draft.replace(4, 7, "often")
+  expect draft.text == "say ten" and (draft.anchor, draft.caret) == (anchor, 2)
+  expect draft.redo() and draft.text == "say ten!"
+}
+
+test "a correction that doesn't fit deletes no letter, and ends no row" {
+  var draft = limited(4)
+  type_keys(edit draft, "cafe")
+  before = copy draft
+  draft.replace(0, 4, "caf\u{e9}")
+  expect draft.text == "cafe" and draft == before
+}
+
 test "a word that's written again keeps what it repeats" {
   var draft = limited(8, [:text("say ten")])
   draft.replace(4, 7, "often")
