@@ -246,13 +246,30 @@ pub fn paste_at_end(edit draft: Draft<Int>, pasted: Str) {
   draft.insert(pasted)
 }
 
-// A call whose result fits gives the same text and selection as it does with no limit.
+// A call whose result fits gives the same text and selection as it does with no limit. Any other
+// changes nothing at all, unless it's typing.
 pub fn with_and_without_limit(edit draft: Draft<Int>, edit free: Draft<Int>, call: Call) {
   proved require free.is_like(draft) and free.bytes_left() is none
   claim if draft.has_room_for(free.text.size) {
     draft.text == free.text and draft.anchor == free.anchor and draft.caret == free.caret
   }
 
+  claim if not draft.has_room_for(free.text.size) and not could_be_typing(old draft, call) {
+    identical(draft, old draft)
+  }
+
   perform(edit draft, call) catch _ {}
   perform(edit free, call) catch _ {}
+}
+
+// The call replaces the selection, or only adds text where it leaves the caret.
+spec fn could_be_typing(draft: Draft<Int>, call: Call) -> Bool {
+  match call {
+    :insert(_) => true
+    :replace(start, end, text) => (start, end) == draft.selection()
+      or (0 <= start <= end <= draft.text.size
+        and text.bytes.starts_with(draft.text.bytes[start..end]))
+    :set_text(text, caret) => changes.key_start(draft.text, draft.selection(), text, caret) is not none
+    :move_caret(_) | :select(_, _) | :dismiss | :accept(_, _) => false
+  }
 }

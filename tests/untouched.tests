@@ -217,3 +217,32 @@ test "typing or deleting at the caret does the same however much is written back
     }
   }
 }
+
+fn is_subsequence(part: Str, whole: Str) -> Bool {
+  var rest = whole
+  for character in part.chars { rest = rest.cut_text("{character}").1 else return false }
+  true
+}
+
+test "an edit that doesn't fit deletes nothing that I didn't select" (
+  twins: List<Twin>,
+  room: u8,
+  picks: [u8; 3],
+  keys: List<Plain>,
+  is_reported_as_text: Bool,
+) {
+  before = draft_of_twins(twins, :to_text, room)
+  places = positions(before, 0, before.text.size)
+  range = picks[..2].map(pick => places[Int(pick) % places.size]).sorted()
+  (start, end, written) = (range[0], range[1], text_of(keys))
+  text = "{before.text[..start]}{written}{before.text[end..]}"
+
+  var draft = copy before
+  if is_reported_as_text {
+    draft.set_text(text, text.first_bytes(picks[2]).size)
+  } else {
+    draft.replace(start, end, written)
+  }
+
+  expect draft.text == text or is_subsequence(before.text, draft.text)
+}
