@@ -21,6 +21,7 @@
 15. A call whose result fits does just what it does with no limit.
 16. When accepting succeeds, the message has that reference, with its whole label.
 17. A completion that's cut short is the start of the completed word.
+18. A correction goes in whole or changes nothing.
 
 ## Other rules
 - The caller chooses for each draft what becomes of a cut reference, and by default it goes whole.
@@ -59,11 +60,12 @@
 
 ### The length limit
 - A draft may be made with a limit of zero or more bytes of text, and says how many are left, or that it has no limit.
-- What an edit removes makes room first, and that includes all of a reference that goes whole. Then as much of the start of what it adds as fits goes in, in whole code points, and the rest is dropped. That isn't a refusal.
-- What an edit adds is found before anything is dropped, by the rules above, so the text that it repeats before and after its change stays. All that's typed over the selection is added.
-- The caret ends where it would have, less any dropped bytes before it.
-- If an edit's change replaces no text and none of it fits, it only moves the caret. So a key that finds no room cuts no reference, ends no row and discards nothing. Text that a change replaces goes even if nothing fits in its place.
-- Steps go by what went in, so a paste that's cut to one code point is a key. But a change that `set_text` only guessed is a key or a backspace only if that guess is at the caret.
-- A dismissed trigger in the text that a cut edit repeats stays dismissed, and one inside its change goes by what went in. But if the edit comes down to a key or a backspace, dismissals go as they do for that.
+- What an edit removes makes room first, and that includes all of a reference that goes whole.
+- Only typing is cut short. That's an insertion, an edit that replaces the selection, a replaced range whose change only adds at its end, or whole contents that look like typing over the selection or a plain insertion. Whole contents only look like that if they leave the caret just after what they add.
+- Any other edit is a correction. If its result wouldn't fit, nothing changes, not even the caret, the selection or the steps. That isn't a refusal.
+- An edit's change is found before anything is dropped, by the rules above. So a range that grows at its end inside a reference is a correction if its change is found earlier.
+- Of typing, as much of the start of what it adds as fits goes in, in whole code points, and the caret ends after that. The rest is dropped, which isn't a refusal either. All that's typed over the selection counts as added.
+- If typing replaces no text and none of it fits, it only moves the caret. So a key that finds no room cuts no reference, ends no row and discards nothing. A selection that's typed over goes even if nothing fits in its place.
+- Steps and dismissals go by what went in, so a paste that's cut to one code point is a key.
 - Accepting a label that doesn't fit is refused, with a failure of its own, and the query stays open. The query's own bytes count as room.
 - Loading a message that's too long keeps as much of its start as fits, apart from a reference that the limit cuts under `:remove`. An empty label is refused even if it's past the limit.

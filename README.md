@@ -56,7 +56,7 @@ demo/main.stet is a small program to start from, with two triggers, a list of su
 | `can_undo()`, `can_redo()` | Say so beforehand, as for a button. |
 | `end_step()` | Makes the next key or backspace start a new step, as after a pause. |
 
-Positions are UTF-8 byte offsets, so convert a browser's UTF-16 ones. A position that's outside the text or inside a character fails with `BadRange`. After each edit, show `draft.text` and `draft.caret` in your box, since removing a reference changes more than the user did, and a limit can let in less. `draft.references` has the ranges to highlight.
+Positions are UTF-8 byte offsets, so convert a browser's UTF-16 ones. A position that's outside the text or inside a character fails with `BadRange`. After each edit, show `draft.text` in your box, with the selection from `draft.anchor` to `draft.caret`, since removing a reference changes more than the user did, and a limit can let in less, or nothing. `draft.references` has the ranges to highlight.
 
 ## A length limit
 Give a draft `max_bytes`, and it stops there, as a text field with a maximum length does.
@@ -75,8 +75,9 @@ test "stop at the limit" {
 }
 ```
 
-- **What an edit removes makes room first.** Then as much of the start of what it adds as fits goes in, in whole code points. That isn't a refusal, and a key that finds no room changes nothing.
-- **Text that's only repeated stays,** when a keyboard writes a word again or a box reports its whole contents. With room for one more byte, writing `ten` again as `often` gives `oten`. With room for two, `the` written again as `the one` gives `the o`.
+- **Typing is cut short.** What it removes makes room first, and then as much of the start of what it adds as fits goes in, in whole code points. That isn't a refusal, and a key that finds no room changes nothing.
+- **A paste or a completion is typing too.** That's an insertion, an edit that replaces the selection, a replaced range whose change only adds at its end, or whole contents that look like typing over the selection or a plain insertion, with the caret after it. With room for two more bytes, `the` written again as `the one` gives `the o`.
+- **Any other edit goes in whole or not at all.** If it wouldn't fit, nothing changes, not even the caret, the selection or the steps. That isn't a refusal either. With room for one more byte, `ten` written again as `often` stays `ten`.
 - **A label that doesn't fit is refused,** with `NoRoom`, and the query stays open. To offer only those that fit, check that `label.size` is at most `bytes_left()` plus the query's `end - start`.
 - **A loaded message that's too long loses its end.** If the limit falls inside a reference, that goes whole or leaves plain text, as `on_cut` says.
 
@@ -152,9 +153,9 @@ An edit's *change* is the one stretch of text that it alters, so if a call alter
 **The length limit**
 - Whatever calls are made, undo and redo included, the text is never longer than the limit, and `bytes_left` is exactly the difference.
 - An edit whose result fits gives the same text and selection as it does with no limit, and all that's said under Edits holds of it.
-- An edit that doesn't fit keeps the longest start of what its change adds, in whole code points. The text and the references before and after the change stay, apart from a cut reference that goes whole. Text inside the change can be lost even if it was there before: in a full draft, `pay 1000` reported as `**pay 1000**` gives `**pay 10`.
+- An edit that doesn't fit leaves the whole draft as it was, unless it's typing.
+- Typing that doesn't fit keeps the longest start of what it adds, in whole code points, and leaves the caret after that. The text and the references before and after its change stay, apart from a reference that it cuts. If it replaces nothing and none of it fits, only the caret moves.
 - A completion that's cut short is the longest start of the completed word that fits, if its range doesn't end inside a reference.
-- After such an edit, the caret is where it would have been, less the dropped bytes before it. If the change replaces nothing and none of it fits, only the caret moves.
 - `load` keeps the longest start that fits, with each reference that's whole in it. Under `:remove` it also drops a reference that the limit cuts.
 
 **Undo and redo**
@@ -178,7 +179,7 @@ An edit's *change* is the one stretch of text that it alters, so if a call alter
 - That the rules suit real text, such as addresses, links, emoji and other scripts. One test tries every letter, digit and mark in Unicode, and checks that no mark is also a letter, a digit or a space.
 - That each script named under Triggers counts as one without spaces. The proofs take that list as given, so a test tries every letter of each.
 - That `set_text` and `replace` otherwise take the earliest of several changes that would do, that this is the right one when a word is added or deleted, and that the rule for a trigger that's written back suits a correction that comes with the next key.
-- That a call that fits leaves the rest of the draft, such as its steps, just as it would with no limit, and that a cut rewrite keeps the dismissals in the text that it repeats.
+- That a call that fits leaves the rest of the draft, such as its steps, just as it would with no limit.
 - Which edits are keys and backspaces, and which of those make one step.
 - That a dismissal that's made after a step lasts when the step is undone, and that undo and redo dismiss nothing else. The proofs of both assume that the step recorded the right range of text.
 - That a step holds little of a long message. The memory that a hundred of them take in 1 MB was measured by hand.

@@ -116,7 +116,7 @@ pub type Draft<Value: Owned> {
   }
 
 // Starts an empty message, whose latest `max_steps` steps can be undone. With `max_bytes`, the text
-// never gets longer than that: what an edit adds is cut short to fit.
+// never gets longer than that: typing is cut short, and any other edit goes in whole or not at all.
 pub fn Draft.new(
   take triggers: List<Trigger>,
   on_cut: OnCut = :remove,
@@ -348,6 +348,7 @@ pub fn Draft.insert(edit self, inserted: Str) {
 // that removes a reference that it cut, more has changed than you asked for, so show `text` again.
 // Phone keyboards write a whole word again to change part of it. So unless the range is the
 // selection, a reference is kept if the smallest change that explains the new text leaves it alone.
+// If that change doesn't fit the limit, nothing changes, unless it only adds at the range's end.
 pub fn Draft.replace(edit self, start: Int, end: Int, inserted: Str) fails BadRange {
   claim fails
     == not (start <= end and (old @text).is_boundary(start) and (old @text).is_boundary(end))
@@ -418,6 +419,7 @@ pub fn Draft.replace(edit self, start: Int, end: Int, inserted: Str) fails BadRa
 // Reports an edit by the text and caret that it led to. If it looks like a key or a paste, this is
 // the same as `replace`. For anything else, such as a spelling fix away from the caret, the edit is
 // only a guess, so the text is kept as given, and references in the changed range become plain.
+// If such an edit doesn't fit the limit, nothing changes.
 pub fn Draft.set_text(edit self, text: Str, caret: Int) fails BadRange {
   claim fails == not text.is_boundary(caret)
   claim if fails { identical(self, old self) }
@@ -427,8 +429,7 @@ pub fn Draft.set_text(edit self, text: Str, caret: Int) fails BadRange {
     } else if changes.key_start(old @text, (old self).selection(), text, caret) is some(start) {
       @has_applied(old self, start, old @text.size - (text.size - caret), text.bytes[start..caret])
     } else {
-      @has_guessed(old self, (old self).guess_change(0, old @text.size, text), caret)
-        and if @has_room_for(text.size) { @text == text and @caret == caret and @anchor == caret }
+      @has_guessed(old self, text, caret, (old self).guess_change(0, old @text.size, text))
     }
   }
 
@@ -579,23 +580,16 @@ fn Draft.apply_edit(edit self, start: Size, end: Size, inserted: Str) {
   @splice(Edit { start: first, end: last, written, reported: (start, end), caret })
 }
 
-// Makes the smallest change that leads to `text`, or as much of it as fits. `caret` is in `text`.
+// Makes the smallest change that leads to `text`, if that fits. `caret` is in `text`.
 fn Draft.apply_guess(edit self, text: Str, caret: Size) {
   require text.is_boundary(caret)
-  claim @has_guessed(old self, (old self).guess_change(0, old @text.size, text), caret)
-  claim if @has_room_for(text.size) { @text == text and @caret == caret and @anchor == caret }
+  claim @has_guessed(old self, text, caret, (old self).guess_change(0, old @text.size, text))
   claim @has_recorded(old self)
 
-  guess = @guess_change(0, @text.size, text)
-  (start, end) = (guess.start, guess.end)
-  written = @fitting(guess.inserted, end - start)
-  dropped = guess.inserted.size - written.size
-  moved = min(caret, max(start + written.size, caret - dropped))
-  if start == end and written.is_empty() {
-    @set_selection(moved, moved)
-  } else {
-    @splice(Edit { start, end, written, reported: (start, end), caret: moved })
-  }
+  if @max_bytes is some(limit) and text.size > limit { return }
+
+  changes.Change { start, end, inserted } = @guess_change(0, @text.size, text)
+  @splice(Edit { start, end, written: inserted, reported: (start, end), caret })
 }
 
 // Like apply_edit, but it keeps the references that the edit only writes back.
@@ -622,40 +616,18 @@ fn Draft.rewrite(edit self, start: Size, end: Size, text: Str) {
     each.overlaps(first + head, last - tail) == each.overlaps(from, to)
   }
 
-  // Only what the change adds is dropped, and not what's repeated after it.
-  added = @fitting(guess.inserted, (last - first) - (end - start) + (to - from))
-  if from == to and added.is_empty() {
-    @set_selection(end, end)
-    return
+  // Only a change that adds at the end is typing. Cutting any other would spoil what was there.
+  written = @fitting(text, last - first)
+  if written.size < text.size {
+    if from < end { return }
+    if written.size == end - start {
+      @set_selection(end, end)
+      return
+    }
   }
 
-  written = "{@text[start..from]}{added}{@text[to..end]}"
   caret = first + written.size
-  change = Edit { start: first, end: last, written, reported: (start, end), caret, head, tail }
-  if added.size == guess.inserted.size or @stroke(change) is not none {
-    // These steps aren't needed, but each importer's first release is much slower without them.
-    prove if added.size == guess.inserted.size { written == text }
-    @splice(change)
-
-    // It's the edit as given.
-    prove @has_replaced(old self, first, last, written)
-      and @has_kept_others(old self, from, to)
-      and @has_only_others(old self, from, to)
-      and @has_moved_dismissals(old self, start, end, written, first)
-    return
-  }
-
-  // What's left may no longer show that a dismissed trigger was written back, so the repeated text
-  // is left in place.
-  middle = written[head..written.size - tail]
-  reported = (start + head, end - tail)
-  @splice(Edit { start: first + head, end: last - tail, written: middle, reported, caret })
-
-  // Only the dismissals can differ from that.
-  prove @has_replaced(old self, first, last, written)
-    and @has_kept_others(old self, from, to)
-    and @has_only_others(old self, from, to)
-    and @has_moved_dismissals(old self, start + head, end - tail, middle, first + head)
+  @splice(Edit { start: first, end: last, written, reported: (start, end), caret, head, tail })
 }
 
 // These move a position that's inside a reference out to one of its edges.
@@ -1207,7 +1179,8 @@ spec fn Draft.has_applied(
 }
 
 // `start..end` was written again, and `guess` is the part of it that changed. Only the references
-// that this touches are gone, and the range was only widened for those. Only what it adds is cut.
+// that this touches are gone, and the range was only widened for those. If it doesn't fit, it's
+// cut short if it only adds at the end, and otherwise changes nothing.
 spec fn Draft.has_rewritten(
   self,
   before: Draft<Value>,
@@ -1222,43 +1195,34 @@ spec fn Draft.has_rewritten(
     :remove => (min(start, before.widened_start(from)), max(end, before.widened_end(to)))
   }
 
-  added = before.kept_of(guess.inserted, (last - first) - (end - start) + (to - from))
-  if from == to and added.is_empty() { return @has_selected(before, end, end) }
-
-  is_whole = added.size == guess.inserted.size
-  replaced = before.text.bytes[start..end]
-  written = if is_whole {
-    text
-  } else {
-    before.text.bytes[start..from] + added + before.text.bytes[to..end]
+  written = before.kept_of(text, last - first)
+  if written.size < text.size {
+    if from < end { return identical(self, before) }
+    if written.size == end - start { return @has_selected(before, end, end) }
   }
 
-  // After a cut, what's repeated is left in place, unless the edit comes down to one at the end.
-  head = if first < start { 0 } else { from - start }
-  tail = if last > end { 0 } else { end - to }
-  middle = written[head..written.size - tail]
-  is_as_given = is_whole or written.starts_with(replaced) or replaced.starts_with(written)
   @has_replaced(before, first, last, written)
     and @has_kept_others(before, from, to)
     and @has_only_others(before, from, to)
-    and ((is_as_given and @has_moved_dismissals(before, start, end, written, first))
-      or (not is_whole
-        and @has_moved_dismissals(before, start + head, end - tail, middle, first + head)))
+    and @has_moved_dismissals(before, start, end, written, first)
 }
 
-// A change that's only a guess is never widened. The caret goes back by what was dropped before it.
-spec fn Draft.has_guessed(self, before: Draft<Value>, guess: changes.Change, caret: Int) -> Bool {
-  (start, end) = (guess.start, guess.end)
-  written = before.kept_of(guess.inserted, end - start)
-  moved = caret - max(min(caret - start, guess.inserted.size) - written.size, 0)
-  if start == end and written.is_empty() { return @has_selected(before, moved, moved) }
+// A change that's only a guess is never widened, and goes in whole or not at all.
+spec fn Draft.has_guessed(
+  self,
+  before: Draft<Value>,
+  text: [u8],
+  caret: Int,
+  guess: changes.Change,
+) -> Bool {
+  if not before.has_room_for(text.size) { return identical(self, before) }
 
-  @text.bytes == before.text.bytes[..start] + written + before.text.bytes[end..]
-    and @caret == moved
-    and @anchor == moved
-    and @has_kept_others(before, start, end)
-    and @has_only_others(before, start, end)
-    and @has_moved_dismissals(before, start, end, written, start)
+  @text.bytes == text
+    and @caret == caret
+    and @anchor == caret
+    and @has_kept_others(before, guess.start, guess.end)
+    and @has_only_others(before, guess.start, guess.end)
+    and @has_moved_dismissals(before, guess.start, guess.end, guess.inserted, guess.start)
 }
 
 // The dismissed triggers are just those of `before` that outlast an edit of `start..end`. It put

@@ -269,7 +269,8 @@ spec fn could_be_typing(draft: Draft<Int>, call: Call) -> Bool {
     :replace(start, end, text) => (start, end) == draft.selection()
       or (0 <= start <= end <= draft.text.size
         and text.bytes.starts_with(draft.text.bytes[start..end]))
-    :set_text(text, caret) => changes.key_start(draft.text, draft.selection(), text, caret) is not none
+    :set_text(text, caret) =>
+      changes.key_start(draft.text, draft.selection(), text, caret) is not none
     :move_caret(_) | :select(_, _) | :dismiss | :accept(_, _) => false
   }
 }

@@ -23,7 +23,9 @@ Hi @Ada @ 1
 1000002 2
 1000197 0
 333333 1
-O@Bo 333333 1000000
+@Bo@ 333333 999999
+@Bo! 333333 1000000
+333331
 999999 1
 the message has no room for that label
  @xxxx 1

@@ -128,18 +128,20 @@ test "a box's whole contents lose only what they added" {
   expect full.text == "one three" and full.caret == 4 and not full.can_undo()
 }
 
-test "after a change away from it, the caret goes back by the dropped bytes before it" {
-  (reported, expected) = each((0, 0), (4, 4), (5, 5), (6, 5), (7, 5), (9, 6), (13, 10))
-  var draft = limited(10, [:text("one 1 "), :reference("@Al", 1)])
-  draft.set_text("one twos1 @Al", reported)
-  expect shown(draft) == "one t1 [@Al]1" and draft.caret == expected
+test "whole contents that add text are only typing if the caret is after it" {
+  before = limited(10, [:text("one 1 "), :reference("@Al", 1)])
+  var draft = copy before
+  draft.set_text("one twos1 @Al", each(0, 4, 5, 6, 7, 9, 13))
+  expect draft == before
+  draft.set_text("one twos1 @Al", 8)
+  expect shown(draft) == "one t1 [@Al]1" and draft.caret == 5
   expect draft.undo() and shown(draft) == "one 1 [@Al]1"
 }
 
-test "a change away from the caret that finds no room only moves the caret" {
+test "a change away from the caret that finds no room cuts no reference, and leaves the caret" {
   var draft = limited(5, [:reference("@Al", 1), :text(" x")], each(OnCut.all))
   draft.set_text("@Axel x", 6)
-  expect shown(draft) == "[@Al]1 x" and draft.caret == 4 and not draft.can_undo()
+  expect shown(draft) == "[@Al]1 x" and draft.caret == 5 and not draft.can_undo()
 }
 
 test "whole contents that aren't typing go in whole, or change nothing" {
@@ -185,10 +187,11 @@ test "a correction that doesn't fit deletes no letter, and ends no row" {
   expect draft.text == "cafe" and draft == before
 }
 
-test "a word that's written again keeps what it repeats" {
-  var draft = limited(8, [:text("say ten")])
+test "a word that grows anywhere but at its end goes in whole, or not at all" {
+  (limit, expected) = each((8, "say ten"), (9, "say often"))
+  var draft = limited(limit, [:text("say ten")])
   draft.replace(4, 7, "often")
-  expect draft.text == "say oten" and draft.caret == 8
+  expect draft.text == expected and draft.caret == expected.size
 }
 
 test "a completion that's cut short is the start of the completed word" {
@@ -198,16 +201,25 @@ test "a completion that's cut short is the start of the completed word" {
   expect draft.text == expected and draft.caret == 5
 }
 
-test "a cut rewrite keeps the references on both sides of its change" {
-  var draft = limited(10, [:reference("@Al", 1), :text(" & "), :reference("@Bo", 2)])
-  draft.replace(0, 9, "@Al and @Bo")
-  expect shown(draft) == "[@Al]1 an [@Bo]2" and draft.caret == 10
+test "a completion that ends inside a reference is only cut short if its change is at that end" {
+  (written, expected) = each(("Anxyz", "@Anxn"), ("Annnn", "[@Ann]1"))
+  var draft = limited(5, [:reference("@Ann", 1)], :to_text)
+  draft.replace(1, 3, written)
+  expect shown(draft) == expected and draft.caret == 4
 }
 
-test "a rewrite that removes a reference has its room, and keeps what it repeats" {
+test "a correction keeps the references on both sides of its change, whether or not it fits" {
+  (limit, expected) = each((10, "[@Al]1 & [@Bo]2"), (11, "[@Al]1 and [@Bo]2"))
+  var draft = limited(limit, [:reference("@Al", 1), :text(" & "), :reference("@Bo", 2)])
+  draft.replace(0, 9, "@Al and @Bo")
+  expect shown(draft) == expected and draft.caret == draft.text.size
+}
+
+test "a correction that removes a reference has its room, and leaves it if that's too little" {
+  (written, expected) = each(("Alexana", "Alexana"), ("Alexandria", "[@Ada Lo]1"))
   var draft = limited(7, [:reference("@Ada Lo", 1)])
-  draft.replace(1, 4, "Alexandria")
-  expect shown(draft) == "Alexana" and draft.caret == 7
+  draft.replace(1, 4, written)
+  expect shown(draft) == expected and draft.caret == 7
 }
 
 test "a key that comes with a word and finds no room changes nothing" {
@@ -296,17 +308,19 @@ test "an empty label is refused, even past the limit" {
   expect draft.text == "a"
 }
 
-test "a dismissed trigger that a cut rewrite repeats stays dismissed, through undo and redo too" {
-  // What goes in has too few triggers, or is too short, to show that it was written back.
-  (limit, typed, written, expected) =
-    each((9, "i @b @a", "I really @B @a", "I real @a"), (2, "(@", "“@", "@"))
+test "a dismissal lasts through a rewrite that doesn't fit, and through undo and redo" {
+  (limit, typed, written, expected) = each(
+    (9, "i @b @a", "i @b @adrian @c", "i @b @adr"),
+    (9, "i @b @a", "I really @B @a", "i @b @a"),
+    (2, "(@", "“@", "(@"),
+  )
 
   var draft = limited(limit, [:text(typed)])
   draft.dismiss()
   draft.replace(0, typed.size, written)
   expect draft.text == expected and draft.caret == expected.size and draft.query() is none
-  expect draft.undo() and draft.text == typed and draft.query() is none
-  expect draft.redo() and draft.text == expected and draft.query() is none
+  expect draft.undo() == (expected != typed) and draft.text == typed and draft.query() is none
+  expect draft.redo() == (expected != typed) and draft.text == expected and draft.query() is none
 }
 
 test "a dismissal lasts through keys that find no room, however they're reported" {
@@ -316,5 +330,5 @@ test "a dismissal lasts through keys that find no room, however they're reported
   draft.replace(3, 5, "@ad")
   draft.set_text("Hi @ad", 6)
   draft.set_text("hi @ad", 6)
-  expect draft.text == "hi @a" and draft.query() is none
+  expect draft.text == "Hi @a" and draft.query() is none
 }

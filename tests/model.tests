@@ -75,14 +75,12 @@ fn Model.is_cut_at(self, position: Int, inserted: [Cell]) -> Bool {
     and not inserted.any(cell => cell.reference == @cells[position].reference)
 }
 
-// `repeated` is how many cells at each end of `inserted` are known to be the old ones.
 fn Model.replace(
   edit self,
-  take from: Int,
-  take to: Int,
+  from: Int,
+  to: Int,
   take inserted: List<Cell>,
   is_acceptance: Bool = false,
-  repeated: (Int, Int) = (0, 0),
 ) {
   before = @state()
   var start = from, end = to, pairs = List<(Int, Int)>()
@@ -93,18 +91,6 @@ fn Model.replace(
     for edit cell in @cells {
       if cut.has(cell.reference) { cell.reference = none }
     }
-  }
-
-  // Those stay where they are, unless they're in a reference that goes whole.
-  caret = start + inserted.size
-  for _ in 0..if start == from { repeated.0 } else { 0 } {
-    @cells[from].reference = inserted.remove(0).reference
-    (start, from) = (start + 1, from + 1)
-  }
-
-  for _ in 0..if end == to { repeated.1 } else { 0 } {
-    (end, to) = (end - 1, to - 1)
-    @cells[to].reference = inserted.remove(inserted.size - 1).reference
   }
 
   // Plain text has written a trigger back if it has that character as far from its start
@@ -128,25 +114,22 @@ fn Model.replace(
   for was in end..@cells.size { pairs.push((was, was + inserted.size - (end - start))) }
 
   @cells = @cells[..start] + inserted + @cells[end..]
-  (@anchor, @caret) = (caret, caret)
+  @caret = start + inserted.size
+  @anchor = @caret
   @record(Edit { before, after: @state(), pairs })
 }
 
-// Makes the edit in a copy, to see what it would do.
-fn Model.trial(self, from: Int, to: Int, inserted: [Cell]) -> Edit {
-  var other = Model { on_cut: @on_cut, max_steps: 0, cells: @cells }
-  other.replace(from, to, copy inserted)
-  Edit { before: @state(), after: other.state(), pairs: [] }
-}
-
+// Makes the edit in a copy, to see how long the text would be.
 fn Model.fits(self, from: Int, to: Int, cells: [Cell]) -> Bool {
   limit = @max_bytes else return true
-  text_of(@trial(from, to, cells).after.cells).size <= limit
+  var other = Model { on_cut: @on_cut, max_steps: 0, cells: @cells }
+  other.replace(from, to, copy cells)
+  text_of(other.cells).size <= limit
 }
 
-// Drops the last of what's added until the edit fits. Its last `tail` cells are only repeated.
-fn Model.fitting(self, from: Int, to: Int, take cells: List<Cell>, tail: Int = 0) -> List<Cell> {
-  while not @fits(from, to, cells) { _ = cells.remove(cells.size - tail - 1) }
+// Drops the last of what's typed until the edit fits.
+fn Model.fitting(self, from: Int, to: Int, take cells: List<Cell>) -> List<Cell> {
+  while not @fits(from, to, cells) { _ = cells.pop() }
   cells
 }
 
@@ -267,15 +250,12 @@ fn Model.rewrite(edit self, from: Int, to: Int, take written: List<Cell>) {
     written[at].reference = @cells[was].reference
   }
 
-  kept = @fitting(from, to, written, to - end)
-  if kept.size == written.size {
+  // A change that only adds at the end is typing. Any other goes in whole or not at all.
+  if @fits(from, to, written) {
     @replace(from, to, written)
-  } else if text_of(kept) == text_of(@cells[from..to]) {
-    @select(to, to)
-  } else {
-    effect = @trial(from, to, kept)
-    is_key = effect.key() is not none or effect.is_backspace()
-    @replace(from, to, kept, repeated: if is_key { (0, 0) } else { (start - from, to - end) })
+  } else if start == to {
+    kept = @fitting(from, to, written)
+    if kept.size == to - from { @select(to, to) } else { @replace(from, to, kept) }
   }
 }
 

@@ -40,13 +40,18 @@ fn main() {
   while tickets.redo() {}
   Console.print("{tickets.text.size} {tickets.references.size}")
 
-  // Each way of adding text stops at a limit of 1 MB.
+  // At a limit of 1 MB, a correction that's too long changes nothing, and typing is cut short.
   var limited = Draft<Ticket>.new([Trigger { character: '@' }], max_bytes: 1_000_000)
   limited.load(List.filled_by(400_000, id => :reference("@Bo", Ticket { id })))
   Console.print("{limited.references.size} {limited.bytes_left() else -1}")
   limited.replace(0, limited.text.size, "{"Oh ".repeat(400_000)}{limited.text}")
-  Console.print("{limited.text[..4]} {limited.references.size} {limited.caret}")
   limited.set_text("{"é".repeat(600_000)}@Bo", 0)
+  Console.print("{limited.text[..4]} {limited.references.size} {limited.caret}")
+  limited.replace(0, limited.text.size, "{limited.text}!{limited.text}")
+  Console.print("{limited.text.last_bytes(4)} {limited.references.size} {limited.caret}")
+  limited.replace(0, limited.text.size, "@Bo".repeat(333_332))
+  Console.print("{limited.references.last()?.value.id else -1}")
+  limited.set_text("{"é".repeat(499_998)}@Bo", 0)
   Console.print("{limited.text.size} {limited.references.size}")
   limited.replace(limited.text.size - 5, limited.text.size, " @")
   limited.accept("@{"x".repeat(2_000_000)}", Ticket { id: 3 }) catch e { Console.print("{e}") }
