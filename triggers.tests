@@ -45,6 +45,20 @@ test "an email address or a link opens nothing" {
   expect typed("example.com/#top") is none
 }
 
+test "a zero-width space doesn't end a word of a script that has spaces" {
+  text = each("ada\u{200b}@example.com", "ada.\u{200b}\u{200b}@ex", "r2\u{200b}@ex")
+  trigger = Trigger { character: '@', boundary: each(Boundary.all), max_words: 3 }
+  expect query_at_end([trigger], text) is none
+}
+
+test "anywhere else, a zero-width space counts as a space before a trigger" {
+  before = each("สวัสดี", "hi ", "hi,", "សួស្តី", "ada你好.", "")
+  boundary = each(Boundary.after_space, :word_start, :word_start_or_unspaced)
+  trigger = Trigger { character: '@', boundary, max_words: 3 }
+  expect query_at_end([trigger], "{before}\u{200b}@ad")?.text == "ad"
+  expect not opens(:line_start, "{before}\u{200b}")
+}
+
 test "a slash opens in a link's scheme, unless it has to follow a space" {
   expect query_at_end([Trigger { character: '/' }], "see https://")?.start == 10
   expect query_at_end([Trigger { character: '/', boundary: :after_space }], "see https://") is none
