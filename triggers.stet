@@ -351,12 +351,13 @@ spec fn Context.describes(self, text: [u8], at: Int) -> Bool {
 
 // The harm that the boundary rules must prevent, in words that share no list with them. The trigger
 // at `at` comes after a letter or a digit, with only accents and an address's punctuation between.
+// If its script has spaces, there may be invisible characters too.
 pub spec fn is_inside_word(triggers: [Trigger], text: [u8], at: Int) -> Bool {
   any letter in 0..at {
     char_at(text, letter) is some(character)
       and (unicode.is_letter(character) or unicode.is_digit(character))
       and not (has_no_spaces(character) and allows_unspaced(triggers, text, at))
-      and every between in letter + 1..at { is_part_of_word(text, between) }
+      and every between in letter + 1..at { is_part_of_word(text, between, character) }
   }
 }
 
@@ -371,17 +372,24 @@ spec fn allows_unspaced(triggers: [Trigger], text: [u8], at: Int) -> Bool {
   }
 }
 
-// No mark is also a letter, a digit or a space. The prover can't compare tables of this size, so
-// triggers.tests tries every character.
+// No mark or invisible character is also a letter, a digit or a space. The prover can't compare
+// tables of this size, so triggers.tests tries every character.
 spec fn is_accent(character: Char) -> Bool {
   unicode.category(character) is :nonspacing_mark | :spacing_mark | :enclosing_mark
     and not (unicode.is_letter(character) or unicode.is_digit(character) or character.is_space())
 }
 
-// The punctuation is RFC 5322's atext, and the dot.
-spec fn is_part_of_word(text: [u8], at: Int) -> Bool {
+spec fn is_invisible(character: Char) -> Bool {
+  unicode.category(character) is :format
+    and not (unicode.is_letter(character) or unicode.is_digit(character) or character.is_space())
+}
+
+// What's at `at` goes on with the word of `letter`. The punctuation is RFC 5322's atext, and the
+// dot.
+spec fn is_part_of_word(text: [u8], at: Int, letter: Char) -> Bool {
   character = char_at(text, at) else return true
   is_accent(character)
+    or (is_invisible(character) and not has_no_spaces(letter))
     or character is '!' | '#' | '$' | '%' | '&' | '\'' | '*' | '+' | '-' | '/' | '=' | '?' | '^'
       | '_' | '`' | '{' | '|' | '}' | '~' | '.'
 }

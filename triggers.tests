@@ -33,6 +33,17 @@ test "every letter and digit is part of a word, and every mark goes with what it
   }
 }
 
+test "no invisible character ends a word of a script that has spaces" {
+  for code in 0..0x11_0000 {
+    character = Char.of(u32(code)) else continue
+    if unicode.category(character) is not :format { continue }
+    expect not (unicode.is_letter(character) or unicode.is_digit(character) or character.is_space())
+    for word in ["ada", "иван", "민수", "r2", "zoe\u{308}", "ada.", "你好ada"] {
+      expect Boundary.all.all(boundary => not opens(boundary, "{word}{character}"))
+    }
+  }
+}
+
 test "of printable ASCII, only what an address can't end in lets a new word start" {
   starters =
     List.filled_by(95, code => Char(u8(code + 32))).filter(each => opens(:word_start, "a{each}"))

@@ -6,13 +6,14 @@ proof fn words_open_nothing(triggers: [Trigger], text: [u8], at: Int) {
   claim if opener_at(triggers, text, at) is not none { not is_inside_word(triggers, text, at) }
 
   prove every letter in 0..at {
-    if kind_at(text, letter) is some(:letter) | some(:unspaced_letter)
-        and (every between in letter + 1..at { is_part_of_word(text, between) }) {
+    if char_at(text, letter) is some(character)
+        and kind_of(character) is :letter | :unspaced_letter
+        and (every between in letter + 1..at { is_part_of_word(text, between, character) }) {
       kind_before_joiners(text, at) == kind_at(text, letter)
         and kind_before(text, at) is some(:letter) | some(:unspaced_letter) | some(:joiner)
     }
   } by {
-    word_reaches(text, letter, at)
+    if char_at(text, letter) is some(character) { word_reaches(text, letter, character, at) }
   }
 
   prove every letter in 0..at {
@@ -25,15 +26,16 @@ proof fn words_open_nothing(triggers: [Trigger], text: [u8], at: Int) {
   }
 }
 
-proof fn word_reaches(text: [u8], letter: Int, at: Int) {
-  require 0 <= letter < at, kind_at(text, letter) is some(:letter) | some(:unspaced_letter)
-  require every between in letter + 1..at { is_part_of_word(text, between) }
+proof fn word_reaches(text: [u8], letter: Int, first: Char, at: Int) {
+  require 0 <= letter < at, char_at(text, letter) == first
+  require kind_of(first) is :letter | :unspaced_letter
+  require every between in letter + 1..at { is_part_of_word(text, between, first) }
   decreases at
   claim kind_before_joiners(text, at) == kind_at(text, letter)
   claim kind_before(text, at) is some(:letter) | some(:unspaced_letter) | some(:joiner)
 
   if letter + 1 < at {
-    word_reaches(text, letter, at - 1)
+    word_reaches(text, letter, first, at - 1)
     if char_at(text, at - 1) is some(character) { tables_agree(character) }
   }
 }
