@@ -28,6 +28,7 @@
 - A query's own characters run from its trigger to the caret. So accepting at `@An|na` leaves `na`, and accepting at `@|world` doesn't eat `world`.
 - A trigger after a letter of a script without spaces opens only under `:word_start_or_unspaced`.
 - The punctuation that's part of a word is the ASCII that an email address may have, and ’. So `thanks!@ada` opens nothing, but a trigger opens after `ada＿`, `col·`, a Hebrew geresh or a Unicode hyphen.
+- A zero-width space (U+200B) doesn't end a word whose last letter or digit is of a script that has spaces. There it's ignored, as other invisible characters are. Elsewhere it counts as a space before a trigger, as Khmer and Thai need. The digits 0 to 9 count as a script that has spaces, even in a Thai word.
 - Links aren't detected. Under `:word_start`, `#` opens in `wiki/Ada_(language)#History`, and `/` opens in `https://`.
 - Only the last trigger before the caret that's at its boundary counts. When its query is closed or dismissed, an earlier one doesn't take over.
 - Of a run of one trigger, only the first can open, so `@@a` is a query for `@a`.

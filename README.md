@@ -122,6 +122,8 @@ Each boundary also allows what the ones above it do.
 
 None opens in `bo@example.com`, `bo_@example.com` or `example.com/@ada`. A line break, two spaces in a row or a space straight after the trigger closes a query.
 
+A zero-width space (U+200B) doesn't end a word whose last letter or digit is of a script that has spaces, so an address with one before its at sign opens nothing. Elsewhere it counts as a space before a trigger, as Khmer and Thai need.
+
 Links aren't detected, so under `:word_start` a `/` trigger opens in `https://`. `:after_space` avoids that.
 
 Each call takes time in proportion to the message: about 0.01 ms for a key in a comment of 2 KB, and up to about 10 ms in a single line of 1 MB. An edit reads its own text and the references again for each dismissed trigger that it replaces, and undoing or redoing it reads that text again likewise.
@@ -134,7 +136,7 @@ An edit's *change* is the one stretch of text that it alters, so if a call alter
 **Queries**
 - A query is open exactly when the rules under Triggers and in NOTES.md say so, and no selection, dismissal or reference is in its way. The end of triggers.stet states those rules for the proof.
 - Its range starts at a declared trigger, ends at the caret, and holds just that trigger and the query's text.
-- No query opens straight after a letter or digit of any alphabet, or with only accents or an email address's punctuation in between, as in `zoë@` or `bo_@`. The one exception is a script without spaces, under `:word_start_or_unspaced`.
+- No query opens straight after a letter or digit of any alphabet, or with only accents or an email address's punctuation in between, as in `zoë@` or `bo_@`. The one exception is a script without spaces, under `:word_start_or_unspaced`. After a script that has spaces, that holds with invisible characters in between too, meaning Unicode's format characters, such as a zero-width space.
 - `dismiss` closes the query. Whatever is typed, deleted, accepted or selected, it stays closed until an edit's range takes in its trigger, or `load` starts over.
 - An edit that writes a dismissed trigger back keeps it dismissed, unless it replaces the selection or accepts a suggestion. NOTES.md says which triggers of the new text count as written back, and one in a reference never does.
 - No other query is dismissed by an edit or a caret move. But a trigger can be mistaken for one that's written back: if `@b` is dismissed, replacing all of `@a @b` with `hi @a @b` dismisses both.
@@ -176,7 +178,7 @@ An edit's *change* is the one stretch of text that it alters, so if a call alter
 - The types rule out a negative `max_bytes` or `max_steps`, and a `max_words` below 1. Passing one isn't a refusal but a panic in your own code, so check a limit that you calculate.
 
 ## What's only tested
-- That the rules suit real text, such as addresses, links, emoji and other scripts. One test tries every letter, digit and mark in Unicode, and checks that no mark is also a letter, a digit or a space.
+- That the rules suit real text, such as addresses, links, emoji and other scripts. Tests try every letter, digit, mark and format character in Unicode, and check that no mark or format character is also a letter, a digit or a space.
 - That each script named under Triggers counts as one without spaces. The proofs take that list as given, so a test tries every letter of each.
 - That `set_text` and `replace` otherwise take the earliest of several changes that would do, that this is the right one when a word is added or deleted, and that the rule for a trigger that's written back suits a correction that comes with the next key.
 - That a call that fits leaves the rest of the draft, such as its steps, just as it would with no limit.

@@ -152,6 +152,7 @@ fn Context.after(self, character: Char) -> Context {
     :unspaced_letter => :unspaced_word
     :line_break => :line_start
     :space => :space
+    :zero_width_space => if self is :word { :word } else { :space }
     :attached => self
     :joiner => if self is :word | :unspaced_word { self } else { :punctuation }
     :other => :punctuation
@@ -168,7 +169,10 @@ fn Context.after(self, character: Char) -> Context {
   }
 
   if is_line_break(character) { return :line_start }
-  if character.is_space() or character == zero_width_space { return :space }
+  if character.is_space() { return :space }
+
+  // Khmer and Thai end a word with this. In a script that has spaces, it's just invisible.
+  if character == zero_width_space and self is not :word { return :space }
   if is_mark(character) or unicode.category(character) is :format { return self }
   :punctuation
 }
@@ -228,7 +232,15 @@ pub spec fn Query.is_spelled_in(self, text: [u8]) -> Bool {
 }
 
 // What a character means for a trigger that comes after it.
-spec type Kind = letter | unspaced_letter | line_break | space | attached | joiner | other
+spec type Kind =
+  | letter
+  | unspaced_letter
+  | line_break
+  | space
+  | zero_width_space
+  | attached
+  | joiner
+  | other
 
 spec fn kind_of(character: Char) -> Kind {
   if character is 'a'..='z' | 'A'..='Z' | '0'..='9' { return :letter }
@@ -250,7 +262,8 @@ spec fn kind_of(character: Char) -> Kind {
   }
 
   if character is '\n'..='\r' | '\u{85}' | '\u{2028}' | '\u{2029}' { return :line_break }
-  if character.is_space() or character == '\u{200b}' { return :space }
+  if character.is_space() { return :space }
+  if character == '\u{200b}' { return :zero_width_space }
   if unicode.category(character) is :nonspacing_mark | :spacing_mark | :enclosing_mark | :format {
     return :attached
   }
@@ -267,11 +280,17 @@ spec fn char_before(text: [u8], at: Int) -> Char? {
     else char_at(text, at - 4)
 }
 
-// The kind of the last character before `at` that isn't attached to another.
+// The kind of the last character before `at` that isn't attached to another. A zero-width space is
+// attached to a word of a script that has spaces, and anywhere else it's a space.
 spec fn kind_before(text: [u8], at: Int) -> Kind? {
   if at <= 0 { return none }
   match kind_at(text, at - 1) {
     none | some(:attached) => kind_before(text, at - 1)
+    some(:zero_width_space) => if kind_before_joiners(text, at - 1) is some(:letter) {
+      kind_before(text, at - 1)
+    } else {
+      :space
+    }
     some(kind) => kind
   }
 }
@@ -281,6 +300,11 @@ spec fn kind_before_joiners(text: [u8], at: Int) -> Kind? {
   if at <= 0 { return none }
   match kind_at(text, at - 1) {
     none | some(:attached) | some(:joiner) => kind_before_joiners(text, at - 1)
+    some(:zero_width_space) => if kind_before_joiners(text, at - 1) is some(:letter) {
+      :letter
+    } else {
+      :space
+    }
     some(kind) => kind
   }
 }

@@ -17,7 +17,18 @@ test "a query runs from its trigger to the end, and is measured in bytes" {
 }
 
 test "a trigger in the middle of a word opens nothing" {
-  before = each("ada", "ada7", "zoë", "zoe\u{308}", "иван", "राम\u{940}", "민수", "x²", "a\u{ad}")
+  before = each(
+    "ada",
+    "ada7",
+    "zoë",
+    "zoe\u{308}",
+    "иван",
+    "राम\u{940}",
+    "민수",
+    "x²",
+    "a\u{ad}",
+    "a\u{200b}",
+  )
   expect not opens(each(Boundary.all), before)
 }
 
@@ -82,7 +93,7 @@ test "a trigger in a word doesn't let the next one open" {
 }
 
 test "a word may start after punctuation, an emoji or any space" {
-  before = each("(", "\"", "**", "hi,", "cc:", "hi—", "你好，", "hi😀", "❤\u{fe0f}", "a\u{200b}")
+  before = each("(", "\"", "**", "hi,", "cc:", "hi—", "你好，", "hi😀", "❤\u{fe0f}", "😀\u{200b}")
   expect opens(:word_start, before)
   expect opens(:after_space, each("a\t", "a\u{a0}", "a\u{3000}", "a \u{200f}"))
 }

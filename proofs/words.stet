@@ -46,4 +46,7 @@ proof fn tables_agree(character: Char) {
   }
 
   claim if is_accent(character) { kind_of(character) is :attached | :joiner }
+  claim if is_invisible(character) {
+    kind_of(character) is :attached | :joiner | :zero_width_space
+  }
 }
