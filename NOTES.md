@@ -1,7 +1,7 @@
 # Notes
 
 ## Open questions about the spec
-- What should loading do if the limit falls inside a reference? For now that's a cut reference like any other: it goes whole under `:remove`, although that loses more of the end, and leaves plain text under `:to_text`.
+None.
 
 ## Rules that must always hold
 1. A trigger in the middle of a word, such as the at sign of an email address, opens nothing.
@@ -69,4 +69,4 @@
 - If typing replaces no text and none of it fits, it only moves the caret. So a key that finds no room cuts no reference, ends no row and discards nothing. A selection that's typed over goes even if nothing fits in its place.
 - Steps and dismissals go by what went in, so a paste that's cut to one code point is a key.
 - Accepting a label that doesn't fit is refused, with a failure of its own, and the query stays open. The query's own bytes count as room.
-- Loading a message that's too long keeps as much of its start as fits, apart from a reference that the limit cuts under `:remove`. An empty label is refused even if it's past the limit.
+- Loading a message that's too long keeps as much of its start as fits. A reference that the limit cuts goes by the draft's setting: whole under `:remove`, and to plain text under `:to_text`. An empty label is refused even if it's past the limit.

@@ -102,6 +102,11 @@ A phone keyboard reports each key by writing the whole last word again, and you 
 - If a keyboard rewrites a whole label one character shorter, that leaves plain text. On a reference `@Bo`, `replace(0, 3, "@B")` gives plain `@B`, where a backspace would remove it whole.
 - A rewritten range that starts inside a reference and only gets shorter at its end is read as a backspace, even if something earlier was deleted. If `@0` and `@1` are references in `@0 @1 @2`, `replace(1, 7, "0 @")` gives `@0 2`.
 
+## Limits of references
+- **A mention that's cut and pasted is plain text.** It reads the same, but notifies nobody.
+- **Quoting or styling a selection can look like typing over it, so report each added mark by itself.** If all of `@Al and @Bo` is selected, `set_text("> @Al and @Bo", 13)` leaves only plain text, and at the limit it loses its end. `replace(0, 0, "> ")` keeps the references.
+- **Letters that are typed straight after a reference leave it a reference.** Typing `ice` after `@Al` reads as `@Alice` but notifies Al, so you may want to add a space after accepting.
+
 ## Triggers
 | Field | Default | Meaning |
 |-|-|-|

@@ -587,6 +587,30 @@ test "a reference that's kept doesn't inherit a dismissal from the trigger whose
   expect draft.query()?.text == "B"
 }
 
+test "a mention that's cut and pasted is plain text" {
+  var draft = loaded_draft([bo, :text(" hi ")])
+  draft.replace(0, 3, "")
+  draft.move_caret(4)
+  draft.insert("@Bo")
+  expect draft.pieces() == [:text(" hi @Bo")]
+}
+
+test "quoting a selection only keeps its references if the mark is reported by itself" {
+  var whole = loaded_draft([:reference("@Al", 1), :text(" and "), bo])
+  whole.select(0, 11)
+  var marked = copy whole
+  whole.set_text("> @Al and @Bo", 13)
+  expect whole.pieces() == [:text("> @Al and @Bo")]
+  marked.replace(0, 0, "> ")
+  expect marked.pieces() == [:text("> "), :reference("@Al", 1), :text(" and "), bo]
+}
+
+test "letters that are typed straight after a reference leave it a reference" {
+  var draft = loaded_draft([:reference("@Al", 1)])
+  for key in ["i", "c", "e"] { draft.insert(key) }
+  expect draft.pieces() == [:reference("@Al", 1), :text("ice")]
+}
+
 test "a small step holds little of a long message, however it's reported" {
   var draft = loaded_draft(List.filled_by(2000, at => if at % 2 == 0 { bo } else { :text(" hi ") }))
   (size, text) = (draft.text.size, copy draft.text)

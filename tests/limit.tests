@@ -302,6 +302,11 @@ test "a reference that loading cuts goes whole or leaves plain text, and all tha
   expect shown(limited(limit, pieces, :to_text)) == plain
 }
 
+test "a load that's cut inside a reference goes by the draft's setting" {
+  (on_cut, expected) = each((OnCut.remove, "Hi "), (OnCut.to_text, "Hi @Al"))
+  expect shown(limited(6, [:text("Hi "), :reference("@Alice", 1)], on_cut)) == expected
+}
+
 test "an empty label is refused, even past the limit" {
   var draft = limited(2, [:text("a")])
   expect draft.load([:text("long"), :reference("", 1)]) fails EmptyLabel {}
