@@ -1,34 +1,9 @@
 // The length limit, as a program that imports the package sees it.
-import mentions { ByteCount, Draft, EmptyLabel, NoRoom, OnCut, Piece, Trigger }
-
-const triggers: List<Trigger> = [Trigger { character: '@', max_words: 3 }]
-
-fn limited(
-  max_bytes: ByteCount,
-  pieces: List<Piece<Int>> = [],
-  on_cut: OnCut = :remove,
-) -> Draft<Int> {
-  var draft = Draft<Int>.new(triggers, on_cut, max_bytes: max_bytes)
-  draft.load(pieces)
-  draft
-}
-
-fn type_keys(edit draft: Draft<Int>, keys: Str) {
-  for key in keys.chars { draft.insert("{key}") }
-}
-
-// The message, with each reference in brackets and followed by its value.
-fn shown(draft: Draft<Int>) -> Text {
-  draft.pieces()
-    .map(piece => match piece {
-      :text(text) => text
-      :reference(label, value) => "[{label}]{value}"
-    })
-    .join("")
-}
+import mentions { Draft, EmptyLabel, NoRoom, OnCut, Piece }
+import ./helpers { loaded, shown, triggers, type_keys }
 
 test "typing stops at the limit, and a key that finds no room discards nothing" {
-  var draft = limited(8)
+  var draft = loaded([], max_bytes: 8)
   type_keys(edit draft, "Hi there!")
   expect draft.text == "Hi there" and draft.caret == 8 and draft.bytes_left() == 0
   draft.replace(7, 8, "")
@@ -39,7 +14,7 @@ test "typing stops at the limit, and a key that finds no room discards nothing" 
 }
 
 test "a paste is cut short, and its step has what went in" {
-  var draft = limited(10, [:text("ab yz")])
+  var draft = loaded([:text("ab yz")], max_bytes: 10)
   draft.move_caret(3)
   draft.insert("cdefghij")
   expect draft.text == "ab cdefgyz" and draft.caret == 8
@@ -48,7 +23,7 @@ test "a paste is cut short, and its step has what went in" {
 }
 
 test "only whole characters go in" {
-  var draft = limited(6)
+  var draft = loaded([], max_bytes: 6)
   draft.insert("a你好b")
   expect draft.text == "a你" and draft.caret == 4 and draft.bytes_left() == 2
   before = copy draft
@@ -59,21 +34,21 @@ test "only whole characters go in" {
 }
 
 test "a selection makes room for what's pasted over it" {
-  var draft = limited(13, [:reference("@Al", 1), :text(" hello you")])
+  var draft = loaded([:reference("@Al", 1), :text(" hello you")], max_bytes: 13)
   draft.select(4, 9)
   draft.insert("goodbye")
   expect shown(draft) == "[@Al]1 goodb you" and draft.caret == 9
 }
 
 test "a selection goes even if nothing fits in its place" {
-  var draft = limited(3, [:text("abc")])
+  var draft = loaded([:text("abc")], max_bytes: 3)
   draft.select(1, 2)
   draft.insert("好")
   expect draft.text == "ac" and (draft.anchor, draft.caret) == (1, 1)
 }
 
 test "a paste that's cut short can leave a query open" {
-  var draft = limited(10)
+  var draft = loaded([], max_bytes: 10)
   type_keys(edit draft, "Hi @a")
   draft.accept("@Ada", 7)
   expect draft.bytes_left() == 3
@@ -82,7 +57,7 @@ test "a paste that's cut short can leave a query open" {
 }
 
 test "a limit of 0 lets nothing in" {
-  var draft = limited(0)
+  var draft = loaded([], max_bytes: 0)
   type_keys(edit draft, "@a")
   expect draft.text == "" and draft.query() is none and draft.bytes_left() == 0
   expect not draft.can_undo()
@@ -95,14 +70,14 @@ test "a draft with no limit says so, and takes a paste of 1 MB whole" {
 }
 
 test "a reference that goes whole makes room for what cuts it" {
-  var draft = limited(6, [:reference("@Ada", 1), :text(" x")])
+  var draft = loaded([:reference("@Ada", 1), :text(" x")], max_bytes: 6)
   draft.move_caret(2)
   draft.insert("hello")
   expect shown(draft) == "hell x" and draft.caret == 4
 }
 
 test "a key that finds no room doesn't cut the reference that it's in" {
-  var draft = limited(3, [:reference("@Al", 1)], each(OnCut.all))
+  var draft = loaded([:reference("@Al", 1)], each(OnCut.all), max_bytes: 3)
   draft.move_caret(2)
   before = copy draft
   draft.insert("😀")
@@ -110,26 +85,26 @@ test "a key that finds no room doesn't cut the reference that it's in" {
 }
 
 test "a paste that's cut to one character is a key, and one that finds no room ends no row" {
-  var draft = limited(3)
+  var draft = loaded([], max_bytes: 3)
   type_keys(edit draft, "a好😀b")
   draft.insert("cde")
   expect draft.text == "abc" and draft.undo() and draft.text == ""
 }
 
 test "a box's whole contents lose only what they added" {
-  var draft = limited(11, [:text("one three")])
+  var draft = loaded([:text("one three")], max_bytes: 11)
   draft.move_caret(4)
   draft.set_text("one two three", 8)
   expect draft.text == "one twthree" and draft.caret == 6
 
-  var full = limited(9, [:text("one three")])
+  var full = loaded([:text("one three")], max_bytes: 9)
   full.move_caret(4)
   full.set_text("one two three", 8)
   expect full.text == "one three" and full.caret == 4 and not full.can_undo()
 }
 
 test "whole contents that add text are only typing if the caret is after it" {
-  before = limited(10, [:text("one 1 "), :reference("@Al", 1)])
+  before = loaded([:text("one 1 "), :reference("@Al", 1)], max_bytes: 10)
   var draft = copy before
   draft.set_text("one twos1 @Al", each(0, 4, 5, 6, 7, 9, 13))
   expect draft == before
@@ -139,25 +114,25 @@ test "whole contents that add text are only typing if the caret is after it" {
 }
 
 test "a change away from the caret that finds no room cuts no reference, and leaves the caret" {
-  var draft = limited(5, [:reference("@Al", 1), :text(" x")], each(OnCut.all))
+  var draft = loaded([:reference("@Al", 1), :text(" x")], each(OnCut.all), max_bytes: 5)
   draft.set_text("@Axel x", 6)
   expect shown(draft) == "[@Al]1 x" and draft.caret == 5 and not draft.can_undo()
 }
 
 test "whole contents that aren't typing go in whole, or change nothing" {
-  before = limited(each(8, 10, 11), [:text("pay 1000")])
+  before = loaded([:text("pay 1000")], max_bytes: each(8, 10, 11))
   var draft = copy before
   draft.set_text("**pay 1000**", 12)
   expect draft.text == "pay 1000" and draft.caret == 8 and not draft.can_undo()
   expect draft == before
 
-  var roomy = limited(12, [:text("pay 1000")])
+  var roomy = loaded([:text("pay 1000")], max_bytes: 12)
   roomy.set_text("**pay 1000**", 12)
   expect roomy.text == "**pay 1000**" and roomy.caret == 12
 }
 
 test "what's typed over the selection is cut short, however it's reported" {
-  var draft = limited(8, [:text("pay 1000")])
+  var draft = loaded([:text("pay 1000")], max_bytes: 8)
   draft.select(4, 8)
   match each(0..3) {
     0 => draft.insert("200000")
@@ -169,7 +144,7 @@ test "what's typed over the selection is cut short, however it's reported" {
 }
 
 test "a correction that doesn't fit leaves the text, the selection and the steps" {
-  var draft = limited(8, [:text("say ten")])
+  var draft = loaded([:text("say ten")], max_bytes: 8)
   type_keys(edit draft, "!")
   draft.undo()
   anchor = each(2, 0)
@@ -180,7 +155,7 @@ test "a correction that doesn't fit leaves the text, the selection and the steps
 }
 
 test "a correction that doesn't fit deletes no letter, and ends no row" {
-  var draft = limited(4)
+  var draft = loaded([], max_bytes: 4)
   type_keys(edit draft, "cafe")
   before = copy draft
   draft.replace(0, 4, "caf\u{e9}")
@@ -189,41 +164,41 @@ test "a correction that doesn't fit deletes no letter, and ends no row" {
 
 test "a word that grows anywhere but at its end goes in whole, or not at all" {
   (limit, expected) = each((8, "say ten"), (9, "say often"))
-  var draft = limited(limit, [:text("say ten")])
+  var draft = loaded([:text("say ten")], max_bytes: limit)
   draft.replace(4, 7, "often")
   expect draft.text == expected and draft.caret == expected.size
 }
 
 test "a completion that's cut short is the start of the completed word" {
   (typed, completed, expected) = each(("acce", "acceptance", "accep"), ("the", "the one", "the o"))
-  var draft = limited(5, [:text(typed)])
+  var draft = loaded([:text(typed)], max_bytes: 5)
   draft.replace(0, typed.size, completed)
   expect draft.text == expected and draft.caret == 5
 }
 
 test "a completion that ends inside a reference is only cut short if its change is at that end" {
   (written, expected) = each(("Anxyz", "@Anxn"), ("Annnn", "[@Ann]1"))
-  var draft = limited(5, [:reference("@Ann", 1)], :to_text)
+  var draft = loaded([:reference("@Ann", 1)], :to_text, max_bytes: 5)
   draft.replace(1, 3, written)
   expect shown(draft) == expected and draft.caret == 4
 }
 
 test "a correction keeps the references on both sides of its change, whether or not it fits" {
   (limit, expected) = each((10, "[@Al]1 & [@Bo]2"), (11, "[@Al]1 and [@Bo]2"))
-  var draft = limited(limit, [:reference("@Al", 1), :text(" & "), :reference("@Bo", 2)])
+  var draft = loaded([:reference("@Al", 1), :text(" & "), :reference("@Bo", 2)], max_bytes: limit)
   draft.replace(0, 9, "@Al and @Bo")
   expect shown(draft) == expected and draft.caret == draft.text.size
 }
 
 test "a correction that removes a reference has its room, and leaves it if that's too little" {
   (written, expected) = each(("Alexana", "Alexana"), ("Alexandria", "[@Ada Lo]1"))
-  var draft = limited(7, [:reference("@Ada Lo", 1)])
+  var draft = loaded([:reference("@Ada Lo", 1)], max_bytes: 7)
   draft.replace(1, 4, written)
   expect shown(draft) == expected and draft.caret == 7
 }
 
 test "a key that comes with a word and finds no room changes nothing" {
-  var draft = limited(7, [:text("Hi "), :reference("@Ada", 1)], each(OnCut.all))
+  var draft = loaded([:text("Hi "), :reference("@Ada", 1)], each(OnCut.all), max_bytes: 7)
   draft.replace(0, 1, "h")
   draft.undo()
   before = copy draft
@@ -233,26 +208,26 @@ test "a key that comes with a word and finds no room changes nothing" {
 
 test "a key inside a rewritten label only finds room if the reference goes whole" {
   (on_cut, expected) = each((OnCut.remove, "Hi Aida"), (OnCut.to_text, "Hi [@Ada]1"))
-  var draft = limited(7, [:text("Hi "), :reference("@Ada", 1)], on_cut)
+  var draft = loaded([:text("Hi "), :reference("@Ada", 1)], on_cut, max_bytes: 7)
   draft.replace(4, 7, "Aida")
   expect shown(draft) == expected and draft.caret == 7
 }
 
 test "a rewrite that's cut to one character is a key, even if that repeats the last" {
-  var draft = limited(3)
+  var draft = loaded([], max_bytes: 3)
   type_keys(edit draft, "ab")
   draft.replace(0, 2, each("abcd", "abcb"))
   expect draft.text.size == 3 and draft.undo() and draft.text == ""
 }
 
 test "a label that just fits is a reference, since the query makes room for it" {
-  var draft = limited(7, [:text("Hi @a")])
+  var draft = loaded([:text("Hi @a")], max_bytes: 7)
   draft.accept("@Ada", 7)
   expect shown(draft) == "Hi [@Ada]7" and draft.bytes_left() == 0
 }
 
 test "a label that doesn't fit is refused, and its query stays open for one that does" {
-  var draft = limited(7)
+  var draft = loaded([], max_bytes: 7)
   type_keys(edit draft, "Hi @a")
   expect draft.accept("@Alice", 1) fails NoRoom {}
   expect shown(draft) == "Hi @a" and draft.query()?.text == "a"
@@ -262,7 +237,7 @@ test "a label that doesn't fit is refused, and its query stays open for one that
 }
 
 test "a label that's one byte too long changes nothing, and discards nothing" {
-  var draft = limited(8, [:text("@a "), :reference("@Bo", 2)], each(OnCut.all))
+  var draft = loaded([:text("@a "), :reference("@Bo", 2)], each(OnCut.all), max_bytes: 8)
   draft.move_caret(2)
   type_keys(edit draft, "l")
   draft.undo()
@@ -272,7 +247,7 @@ test "a label that's one byte too long changes nothing, and discards nothing" {
 }
 
 test "a label that doesn't fit is refused, even if its start is just what was typed" {
-  var draft = limited(3)
+  var draft = loaded([], max_bytes: 3)
   type_keys(edit draft, "@Al")
   before = copy draft
   expect draft.accept("@Alice", 1) fails NoRoom {}
@@ -280,9 +255,9 @@ test "a label that doesn't fit is refused, even if its start is just what was ty
 }
 
 test "a loaded message that's too long loses its end" {
-  draft = limited(8, [:reference("@Al", 1), :text(" says hello")])
+  draft = loaded([:reference("@Al", 1), :text(" says hello")], max_bytes: 8)
   expect shown(draft) == "[@Al]1 says" and draft.caret == 8 and not draft.can_undo()
-  expect limited(6, [:text("a你"), :text("好b")]).text == "a你"
+  expect loaded([:text("a你"), :text("好b")], max_bytes: 6).text == "a你"
 }
 
 test "a reference that loading cuts goes whole or leaves plain text, and all that follows goes" {
@@ -298,17 +273,17 @@ test "a reference that loading cuts goes whole or leaves plain text, and all tha
   )
 
   pieces: List<Piece<Int>> = [:text("Hi "), :reference("@Zoë", 1), :reference("@Bo", 2), :text("!")]
-  expect shown(limited(limit, pieces, :remove)) == removed
-  expect shown(limited(limit, pieces, :to_text)) == plain
+  expect shown(loaded(pieces, :remove, max_bytes: limit)) == removed
+  expect shown(loaded(pieces, :to_text, max_bytes: limit)) == plain
 }
 
 test "a load that's cut inside a reference goes by the draft's setting" {
   (on_cut, expected) = each((OnCut.remove, "Hi "), (OnCut.to_text, "Hi @Al"))
-  expect shown(limited(6, [:text("Hi "), :reference("@Alice", 1)], on_cut)) == expected
+  expect shown(loaded([:text("Hi "), :reference("@Alice", 1)], on_cut, max_bytes: 6)) == expected
 }
 
 test "an empty label is refused, even past the limit" {
-  var draft = limited(2, [:text("a")])
+  var draft = loaded([:text("a")], max_bytes: 2)
   expect draft.load([:text("long"), :reference("", 1)]) fails EmptyLabel {}
   expect draft.text == "a"
 }
@@ -320,7 +295,7 @@ test "a dismissal lasts through a rewrite that doesn't fit, and through undo and
     (2, "(@", "“@", "(@"),
   )
 
-  var draft = limited(limit, [:text(typed)])
+  var draft = loaded([:text(typed)], max_bytes: limit)
   draft.dismiss()
   draft.replace(0, typed.size, written)
   expect draft.text == expected and draft.caret == expected.size and draft.query() is none
@@ -329,7 +304,7 @@ test "a dismissal lasts through a rewrite that doesn't fit, and through undo and
 }
 
 test "a dismissal lasts through keys that find no room, however they're reported" {
-  var draft = limited(5, [:text("Hi @a")])
+  var draft = loaded([:text("Hi @a")], max_bytes: 5)
   draft.dismiss()
   draft.insert("d")
   draft.replace(3, 5, "@ad")

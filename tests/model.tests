@@ -1,6 +1,7 @@
 // Compares a Draft with a slow model, in which each character carries what's known about it, so
 // that there are no offsets to keep up to date.
 import mentions { ByteCount, Draft, OnCut, Piece, Query, Trigger }
+import ./helpers { open_queries }
 
 // With so few keys, random steps often make a query, a word or an address.
 table Key | character: Char {
@@ -580,18 +581,8 @@ test "any new text is kept as given, if cuts leave plain text" (
   expect draft.references.all(each => draft.text.slice(each.start, each.end()) == each.label)
 }
 
-fn queries(draft: Draft<Int>) -> List<Query?> {
-  var moved = copy draft, found = List<Query?>()
-  for at in 0..=draft.text.size {
-    moved.move_caret(at) catch _ { continue }
-    found.push(moved.query())
-  }
-
-  found
-}
-
 fn expect_to_look_alike(draft: Draft<Int>, other: Draft<Int>) {
-  expect draft.pieces() == other.pieces() and queries(draft) == queries(other)
+  expect draft.pieces() == other.pieces() and open_queries(draft) == open_queries(other)
   expect draft.anchor == other.anchor and draft.caret == other.caret
 }
 

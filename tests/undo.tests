@@ -1,33 +1,12 @@
 // Undo and redo, as a program that imports the package sees them.
-import mentions { BadRange, Draft, NoQuery, OnCut, Piece, Trigger }
-
-const triggers: List<Trigger> = [Trigger { character: '@', max_words: 3 }]
-
-fn loaded(pieces: List<Piece<Int>>, on_cut: OnCut = :remove) -> Draft<Int> {
-  var draft = Draft<Int>.new(triggers, on_cut)
-  draft.load(pieces)
-  draft
-}
-
-fn type_keys(edit draft: Draft<Int>, keys: Str) {
-  for key in keys.chars { draft.insert("{key}") }
-}
+import mentions { BadRange, Draft, NoQuery, OnCut }
+import ./helpers { loaded, open_starts, shown, triggers, type_keys }
 
 fn backspace(edit draft: Draft<Int>, times: Int = 1) {
   for _ in 0..times {
     last = draft.text[..draft.caret].chars.last() else panic("there's nothing to delete")
     draft.replace(draft.caret - last.utf8_size(), draft.caret, "")
   }
-}
-
-// The message, with each reference in brackets and followed by its value.
-fn shown(draft: Draft<Int>) -> Text {
-  draft.pieces()
-    .map(piece => match piece {
-      :text(text) => text
-      :reference(label, value) => "[{label}]{value}"
-    })
-    .join("")
 }
 
 fn undone(edit draft: Draft<Int>) -> Text {
@@ -144,18 +123,6 @@ test "a dismissal moves with a trigger that the step left in place" {
   expect draft.query() is none
 }
 
-// Where a query opens if the caret is put just after each at sign.
-fn open_triggers(draft: Draft<Int>) -> List<Int> {
-  var moved = copy draft, open = List<Int>()
-  for at, byte in draft.text.bytes {
-    if byte != '@' { continue }
-    moved.move_caret(at + 1)
-    if moved.query()?.start == at { open.push(at) }
-  }
-
-  open
-}
-
 test "a dismissal under a reference that undo brings back returns with redo, and no other edit" {
   var draft = loaded([:reference("@Ada", 1)], :to_text)
   backspace(edit draft)
@@ -173,11 +140,11 @@ test "a deleted trigger comes back dismissed only if it was" {
   draft.dismiss()
   draft.replace(0, 5, "")
   draft.insert("@c @d")
-  expect open_triggers(draft) == [0, 3]
+  expect open_starts(draft) == [0, 3]
   draft.undo()
-  expect undone(edit draft) == "@a @b" and open_triggers(draft) == [0]
+  expect undone(edit draft) == "@a @b" and open_starts(draft) == [0]
   draft.redo()
-  expect redone(edit draft) == "@c @d" and open_triggers(draft) == [0, 3]
+  expect redone(edit draft) == "@c @d" and open_starts(draft) == [0, 3]
 }
 
 test "a query that's dismissed after its acceptance was undone stays so, though it's redone" {
@@ -217,9 +184,9 @@ test "dismissing a trigger that was typed over another doesn't dismiss that one"
   }
 
   draft.dismiss()
-  expect undone(edit draft) == "Hi @ad" and open_triggers(draft) == [3]
+  expect undone(edit draft) == "Hi @ad" and open_starts(draft) == [3]
   draft.redo()
-  expect open_triggers(draft).is_empty()
+  expect open_starts(draft).is_empty()
 }
 
 test "a dismissal that a correction makes two of doesn't spread" {
@@ -227,8 +194,8 @@ test "a dismissal that a correction makes two of doesn't spread" {
   draft.dismiss()
   draft.replace(0, 8, "Oh @a @b @c")
   for _ in 0..3 {
-    expect open_triggers(draft) == [3]
-    expect undone(edit draft) == "@a @b @c" and open_triggers(draft) == [0, 3]
+    expect open_starts(draft) == [3]
+    expect undone(edit draft) == "@a @b @c" and open_starts(draft) == [0, 3]
     draft.redo()
   }
 }

@@ -1,6 +1,7 @@
 // What a user didn't touch stays as it was, however their box reports an edit. These tests know
 // what the user did, and share no rule with the package about how to tell.
 import mentions { Draft, OnCut, Piece, Trigger }
+import ./helpers { open_starts }
 
 // Text that has no trigger, in characters of each size.
 table Plain | character: Char {
@@ -13,12 +14,6 @@ table Plain | character: Char {
 
 fn text_of(keys: [Plain]) -> Text {
   Text.from_chars(keys.first_items(3).map(key => key.character))
-}
-
-fn is_open_at(draft: Draft<Int>, start: Int) -> Bool {
-  var moved = copy draft
-  moved.move_caret(start + 1)
-  moved.query()?.start == start
 }
 
 // The text before a query, as it was typed and as the keyboard corrects it.
@@ -39,7 +34,7 @@ test "a dismissal lasts through any correction that comes with the next key" (
   (typed, trigger) = (draft.text.size, text.size - 2)
   text.add(each("a", "é", " ", "@"))
   if is_reported_as_text { draft.set_text(text, text.size) } else { draft.replace(0, typed, text) }
-  expect draft.text == text and not is_open_at(draft, trigger)
+  expect draft.text == text and not open_starts(draft).has(trigger)
 }
 
 type Role = plain | reference | dismissed
