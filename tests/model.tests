@@ -3,7 +3,7 @@
 import mentions { ByteCount, Draft, OnCut, Piece, Query, Trigger }
 import ./helpers { open_queries }
 
-// With so few keys, random steps often make a query, a word or an address.
+// With so few keys, random actions often make a query, a word or an address.
 table Key | character: Char {
   at      | '@'
   hash    | '#'
@@ -16,8 +16,8 @@ table Key | character: Char {
   emoji   | '😀'
 }
 
-// A number picks one of the positions between characters.
-type Step =
+// Something that a user does. A number picks one of the positions between characters.
+type Action =
   | type_keys(List<Key>)
   | start_query(Key)
   | backspace
@@ -321,8 +321,8 @@ fn type_in_both(edit draft: Draft<Int>, edit model: Model, keys: [Key]) {
   model.replace(from, to, model.fitting(from, to, cells_of(keys)))
 }
 
-fn take_step(edit draft: Draft<Int>, edit model: Model, step: Step, id: Int) {
-  match step {
+fn act_in_both(edit draft: Draft<Int>, edit model: Model, action: Action, id: Int) {
+  match action {
     :type_keys(keys) => type_in_both(edit draft, edit model, keys.first_items(4))
     :start_query(key) => type_in_both(edit draft, edit model, [:space, :at, key])
     :backspace => replace_in_both(edit draft, edit model, max(model.caret - 1, 0), model.caret, [])
@@ -397,10 +397,10 @@ fn expect_same(draft: Draft<Int>, model: Model) {
   expect draft.can_undo() != model.past.is_empty() and draft.can_redo() != model.future.is_empty()
 }
 
-// Takes the steps in a new draft and a new model, which have to agree after each one.
-fn after_steps(
+// Takes the actions in a new draft and a new model, which have to agree after each one.
+fn after_actions(
   on_cut: OnCut,
-  steps: [Step],
+  actions: [Action],
   max_steps: Size = 100,
   max_bytes: ByteCount? = none,
 ) -> (Draft<Int>, Model) {
@@ -408,16 +408,16 @@ fn after_steps(
   topic = Trigger { character: '#', boundary: :after_space, closers: "," }
   var draft = Draft<Int>.new([person, topic], on_cut, max_steps, max_bytes)
   var model = Model { on_cut, max_steps, max_bytes }
-  for id, step in steps {
-    take_step(edit draft, edit model, step, id)
+  for id, action in actions {
+    act_in_both(edit draft, edit model, action, id)
     expect_same(draft, model)
   }
 
   (draft, model)
 }
 
-// Gives random steps two references and a dismissed query to work on.
-const opening: List<Step> = [
+// Gives random actions two references and a dismissed query to work on.
+const opening: List<Action> = [
   :start_query(:letter),
   :accept(:at, [:accent, :space, :letter]),
   :start_query(:accent),
@@ -435,8 +435,13 @@ fn expect_same_queries(edit draft: Draft<Int>, edit model: Model) {
   }
 }
 
-test "a draft agrees with the model" (on_cut: OnCut, is_empty_at_first: Bool, steps: List<Step>) {
-  var (draft, model) = after_steps(on_cut, if is_empty_at_first { steps } else { opening + steps })
+test "a draft agrees with the model" (
+  on_cut: OnCut,
+  is_empty_at_first: Bool,
+  actions: List<Action>,
+) {
+  var (draft, model) =
+    after_actions(on_cut, if is_empty_at_first { actions } else { opening + actions })
   expect_same_queries(edit draft, edit model)
 }
 
@@ -444,22 +449,22 @@ test "a draft agrees with the model" (on_cut: OnCut, is_empty_at_first: Bool, st
 fn dismiss_some(edit draft: Draft<Int>, edit model: Model, picks: u8) {
   for position in 0..model.cells.size {
     if model.cells[position].character != '@' or (picks >> (position % 8)) & 1 == 0 { continue }
-    take_step(edit draft, edit model, :move_caret(u8.wrap(position + 1)), 0)
-    take_step(edit draft, edit model, :dismiss, 0)
+    act_in_both(edit draft, edit model, :move_caret(u8.wrap(position + 1)), 0)
+    act_in_both(edit draft, edit model, :dismiss, 0)
   }
 }
 
 test "undoing and redoing every step agrees with the model" (
   on_cut: OnCut,
-  steps: List<Step>,
+  actions: List<Action>,
   dismissals: List<u8>,
 ) {
-  var (draft, model) = after_steps(on_cut, opening + steps.first_items(20), each(3, 100))
+  var (draft, model) = after_actions(on_cut, opening + actions.first_items(20), each(3, 100))
   var turn = 0
-  for step in [Step.undo, :redo, :undo] {
+  for action in [Action.undo, :redo, :undo] {
     for _ in 0..model.past.size + model.future.size {
       dismiss_some(edit draft, edit model, dismissals.get(turn) else 0)
-      take_step(edit draft, edit model, step, 0)
+      act_in_both(edit draft, edit model, action, 0)
       expect_same(draft, model)
       expect_same_queries(edit draft, edit model)
       turn += 1
@@ -468,7 +473,7 @@ test "undoing and redoing every step agrees with the model" (
 }
 
 // In " [@éé]é [@éé] @é", whose last query is dismissed, most changes have several readings.
-const namesakes: List<Step> = [
+const namesakes: List<Action> = [
   :start_query(:letter),
   :accept(:at, [:accent, :accent]),
   :type_keys([:accent]),
@@ -479,7 +484,7 @@ const namesakes: List<Step> = [
 ]
 
 test "every rewrite that drops or repeats part of its range agrees with the model" {
-  (first_draft, first_model) = after_steps(each(OnCut.all), namesakes)
+  (first_draft, first_model) = after_actions(each(OnCut.all), namesakes)
   cells = first_model.cells
   start = each(0..=cells.size)
   end = each(start..=cells.size)
@@ -491,8 +496,8 @@ test "every rewrite that drops or repeats part of its range agrees with the mode
       expect draft.pieces() == model.pieces() and draft.caret == model.offset(model.caret)
       expect_same_queries(edit draft, edit model)
       dismiss_some(edit draft, edit model, 255)
-      for step in [Step.undo, :redo] {
-        take_step(edit draft, edit model, step, 0)
+      for action in [Action.undo, :redo] {
+        act_in_both(edit draft, edit model, action, 0)
         expect_same(draft, model)
         expect_same_queries(edit draft, edit model)
       }
@@ -503,19 +508,23 @@ test "every rewrite that drops or repeats part of its range agrees with the mode
 // The opening takes 16 bytes, so these limits are soon met.
 type Limit = Int where 0 <= it <= 28
 
-test "a draft with a limit agrees with the model" (on_cut: OnCut, limit: Limit, steps: List<Step>) {
-  var (draft, model) = after_steps(on_cut, opening + steps, max_bytes: limit)
-  for step in [Step.undo, :redo] {
+test "a draft with a limit agrees with the model" (
+  on_cut: OnCut,
+  limit: Limit,
+  actions: List<Action>,
+) {
+  var (draft, model) = after_actions(on_cut, opening + actions, max_bytes: limit)
+  for action in [Action.undo, :redo] {
     for _ in 0..model.past.size + model.future.size {
       expect_same_queries(edit draft, edit model)
-      take_step(edit draft, edit model, step, 0)
+      act_in_both(edit draft, edit model, action, 0)
       expect_same(draft, model)
     }
   }
 }
 
 test "every rewrite of a nearly full draft that adds too much agrees with the model" {
-  (first_draft, first_model) = after_steps(each(OnCut.all), namesakes, max_bytes: 18 + each(0, 2))
+  (first_draft, first_model) = after_actions(each(OnCut.all), namesakes, max_bytes: 18 + each(0, 2))
   cells = first_model.cells
   from = each(0..=cells.size)
   to = each(from..=min(from + 2, cells.size))
@@ -524,10 +533,10 @@ test "every rewrite of a nearly full draft that adds too much agrees with the mo
       var draft = copy first_draft, model = copy first_model
       written = cells[start..from] + cells_of([:accent, :at, :emoji, :accent]) + cells[to..end]
       replace_in_both(edit draft, edit model, start, end, written)
-      for step in [Step.undo, :redo] {
+      for action in [Action.undo, :redo] {
         expect_same(draft, model)
         expect_same_queries(edit draft, edit model)
-        take_step(edit draft, edit model, step, 0)
+        act_in_both(edit draft, edit model, action, 0)
       }
 
       expect_same(draft, model)
@@ -537,10 +546,10 @@ test "every rewrite of a nearly full draft that adds too much agrees with the mo
 
 test "typing gives the same draft by its new text" (
   on_cut: OnCut,
-  steps: List<Step>,
+  actions: List<Action>,
   keys: List<Key>,
 ) {
-  var (draft, model) = after_steps(on_cut, opening + steps)
+  var (draft, model) = after_actions(on_cut, opening + actions)
   (start, end) = (min(model.anchor, model.caret), max(model.anchor, model.caret))
   head = text_of(model.cells[..start] + cells_of(keys))
   text = head + text_of(model.cells[end..])
@@ -554,11 +563,11 @@ test "typing gives the same draft by its new text" (
 
 test "deleting gives the same draft by its new text" (
   on_cut: OnCut,
-  steps: List<Step>,
+  actions: List<Action>,
   a: u8,
   b: u8,
 ) {
-  var (draft, model) = after_steps(on_cut, opening + steps + [:move_caret(a)])
+  var (draft, model) = after_actions(on_cut, opening + actions + [:move_caret(a)])
   (start, end) = (min(model.caret, model.position(b)), max(model.caret, model.position(b)))
 
   var reported = copy draft
@@ -568,12 +577,12 @@ test "deleting gives the same draft by its new text" (
 }
 
 test "any new text is kept as given, if cuts leave plain text" (
-  steps: List<Step>,
+  actions: List<Action>,
   head: List<Key>,
   tail: List<Key>,
   pick: u8,
 ) {
-  var (draft, model) = after_steps(:to_text, opening + steps)
+  var (draft, model) = after_actions(:to_text, opening + actions)
   cells = cells_of(head) + model.cells[model.position(pick)..] + cells_of(tail)
   caret = text_of(cells[..Int(pick) % (cells.size + 1)]).size
   draft.set_text(text_of(cells), caret)
@@ -589,12 +598,12 @@ fn expect_to_look_alike(draft: Draft<Int>, other: Draft<Int>) {
 // This needs no model, and shares no rule with the package about what an edit did.
 test "undo and redo give back all that I saw, whatever new text was reported" (
   on_cut: OnCut,
-  steps: List<Step>,
+  actions: List<Action>,
   picks: [u8; 3],
   head: List<Key>,
   middle: List<Key>,
 ) {
-  (before, model) = after_steps(on_cut, opening + steps + [:end_step])
+  (before, model) = after_actions(on_cut, opening + actions + [:end_step])
   places = picks[..2].map(pick => model.position(pick)).sorted()
   cells = cells_of(head.first_items(1))
     + model.cells[..places[0]]
