@@ -577,6 +577,22 @@ test "deleting the first of two that read the same has to be reported by its own
   expect draft.pieces() == [left]
 }
 
+test "a deletion that isn't at the end is of the first of two namesakes, however it's reported" {
+  var draft = loaded_draft([:reference("@Al", 1), :text(" "), :reference("@Al", 2), :text(" x")])
+  if each(true, false) { draft.set_text("@Al x", 5) } else { draft.replace(0, 9, "@Al x") }
+  expect draft.pieces() == [:reference("@Al", 2), :text(" x")]
+}
+
+test "a range that ends inside a reference and shrinks loses that end, unlike a deletion by itself" {
+  pieces: List<Piece<Int>> = [:text("@0 "), :reference("@1", 1)]
+  var draft = loaded_draft(pieces)
+  draft.replace(0, 4, "@")
+  expect draft.pieces() == [:text("@")] and draft.caret == 1
+  expect draft.undo() and draft.pieces() == pieces
+  draft.replace(0, 3, "")
+  expect draft.pieces() == [:reference("@1", 1)] and draft.caret == 0
+}
+
 test "a reference that's kept doesn't inherit a dismissal from the trigger whose place it takes" {
   var draft = loaded_draft([:text("@a "), bo], :to_text)
   draft.move_caret(2)

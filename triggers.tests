@@ -81,6 +81,19 @@ test "anywhere else, a zero-width space counts as a space before a trigger" {
   expect not opens(:line_start, "{before}\u{200b}")
 }
 
+test "a zero-width space is part of a query, and only a Thai digit lets one end a Thai word" {
+  one_word = [Trigger { character: '@' }]
+  expect query_at_end(one_word, "@a\u{200b}b")?.text == "a\u{200b}b"
+  expect query_at_end(one_word, "สวัสดี1\u{200b}@ad") is none
+  expect query_at_end(one_word, "สวัสดี\u{e51}\u{200b}@ad")?.text == "ad"
+}
+
+test "only an address's punctuation goes on with a word, and links aren't detected" {
+  expect typed("thanks!@ada") is none
+  expect typed(each("ada\u{ff3f}@bo", "col\u{b7}@bo")) == "bo"
+  expect typed("wiki/Ada_(language)#History") == "History"
+}
+
 test "a slash opens in a link's scheme, unless it has to follow a space" {
   expect query_at_end([Trigger { character: '/' }], "see https://")?.start == 10
   expect query_at_end([Trigger { character: '/', boundary: :after_space }], "see https://") is none

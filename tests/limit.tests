@@ -213,11 +213,13 @@ test "a key inside a rewritten label only finds room if the reference goes whole
   expect shown(draft) == expected and draft.caret == 7
 }
 
-test "a rewrite that's cut to one character is a key, even if that repeats the last" {
+test "a completion that's cut to one character is a key, even if that repeats the last" {
+  (completed, expected) = each(("abcd", "abc"), ("abcb", "abc"), ("abbc", "abb"), ("abbb", "abb"))
   var draft = loaded([], max_bytes: 3)
   type_keys(edit draft, "ab")
-  draft.replace(0, 2, each("abcd", "abcb"))
-  expect draft.text.size == 3 and draft.undo() and draft.text == ""
+  draft.replace(0, 2, completed)
+  expect draft.text == expected and draft.caret == 3
+  expect draft.undo() and draft.text == ""
 }
 
 test "a label that just fits is a reference, since the query makes room for it" {
@@ -252,6 +254,36 @@ test "a label that doesn't fit is refused, even if its start is just what was ty
   before = copy draft
   expect draft.accept("@Alice", 1) fails NoRoom {}
   expect draft == before
+}
+
+test "only the query makes room for a label, and not the rest of its word" {
+  var draft = loaded([:text("@Anna")], max_bytes: 5)
+  draft.move_caret(3)
+  expect draft.accept("@Ann", 1) fails NoRoom {}
+  expect draft.query()?.text == "An"
+  draft.accept("@Bo", 2)
+  expect shown(draft) == "[@Bo]2na" and draft.caret == 3 and draft.bytes_left() == 0
+}
+
+test "a label that's shorter than its query makes room, which undo takes back" {
+  var draft = loaded([], max_bytes: 8)
+  type_keys(edit draft, "Hi @alic")
+  draft.accept("@Al", 1)
+  expect shown(draft) == "Hi [@Al]1" and draft.bytes_left() == 2
+  type_keys(edit draft, "!!!")
+  expect shown(draft) == "Hi [@Al]1!!"
+  expect draft.undo() and shown(draft) == "Hi [@Al]1"
+  expect draft.undo() and shown(draft) == "Hi @alic"
+  expect draft.bytes_left() == 0 and draft.query()?.text == "alic"
+}
+
+test "a label that's refused ends no row" {
+  var draft = loaded([], max_bytes: 6)
+  type_keys(edit draft, "@a")
+  expect draft.accept("@Alexandra", 1) fails NoRoom {}
+  type_keys(edit draft, "l")
+  expect draft.text == "@al"
+  expect draft.undo() and draft.text == "" and not draft.can_undo()
 }
 
 test "a loaded message that's too long loses its end" {

@@ -248,6 +248,16 @@ test "backspaces in a row make one step, but one that removes a reference is by 
   expect undone(edit draft) == "Hi [@Ada Lovelace]7 ok" and draft.caret == 19
 }
 
+test "each key that deletes forward is a step by itself" {
+  var draft = loaded([:text("ab"), :reference("@Al", 1), :text("c")])
+  draft.move_caret(0)
+  for _ in 0..3 { draft.replace(0, 1, "") }
+  expect shown(draft) == "c"
+  for expected in ["[@Al]1c", "b[@Al]1c", "ab[@Al]1c"] {
+    expect undone(edit draft) == expected and draft.caret == 0
+  }
+}
+
 test "keys make one step however they're reported" {
   var draft = loaded([:reference("@Ann", 7)])
   draft.replace(1, 4, "Anna")
