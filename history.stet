@@ -1,6 +1,6 @@
 // The steps that a draft can undo and redo.
 
-import ./mentions { Reference }
+import ./messages { Reference }
 import ./steps { Step }
 
 pub type StepCount = Int where it >= 0

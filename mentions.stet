@@ -12,6 +12,7 @@ must not panic
 
 import ./changes
 import ./history { History, Stroke }
+import ./messages { are_in_order, is_covered, is_message }
 import ./patches { Patch }
 import ./steps { Route, Side, Snapshot, Step }
 import ./triggers as rules
@@ -20,6 +21,7 @@ pub type WordCount = rules.WordCount
 pub type Boundary = rules.Boundary
 pub type Trigger = rules.Trigger
 pub type Query = rules.Query
+pub type Reference<Value: Owned> = messages.Reference<Value>
 pub type StepCount = history.StepCount
 pub type ByteCount = Int where it >= 0
 
@@ -65,14 +67,6 @@ pub data NoRoom {}
 NoRoom is Shown {
   fn text(self) -> Text { "the message has no room for that label" }
 }
-
-// An accepted suggestion, which the text shows as `label` at `start`.
-pub data Reference<Value: Owned> { start: Size, label: Text, value: Value }
-
-pub fn Reference.end(self) -> Int { @start + @label.size }
-
-// Whether the range has some of the reference in it, or is a position strictly inside it.
-fn Reference.overlaps(self, start: Size, end: Size) -> Bool { @start < end and start < @end() }
 
 // A part of the message. A reference has its label and its value.
 pub type Piece<Value: Owned> = text(Text) | reference(Text, Value)
@@ -886,15 +880,6 @@ internal fn without_covered<Value: Owned>(
   positions.filter(at => not (start <= at < end and is_covered(at, references)))
 }
 
-internal fn is_covered<Value: Owned>(at: Size, references: [Reference<Value>]) -> Bool {
-  claim if are_in_order(references) {
-    result == any each in references { each.covers(at) }
-  }
-
-  next = references.partition_point(each => each.end() <= at)
-  next < references.size and references[next].start <= at
-}
-
 // Where the dismissed triggers will be after that splice.
 fn Draft.moved_dismissals(
   self,
@@ -951,26 +936,6 @@ fn check_range(text: Str, start: Int, end: Int) fails BadRange {
 }
 
 // The claims above are written in terms of these definitions, which are never compiled.
-
-internal spec fn Reference.is_shown_in(self, text: [u8]) -> Bool {
-  @label.size > 0
-    and @start + @label.size <= text.size
-    and text[@start..@start + @label.size] == @label.bytes
-}
-
-internal spec fn Reference.covers(self, at: Int) -> Bool { @start <= at < @start + @label.size }
-
-spec fn are_in_order<Value: Owned>(references: [Reference<Value>]) -> Bool {
-  every later in 0..references.size {
-    every earlier in 0..later {
-      references[earlier].start + references[earlier].label.size <= references[later].start
-    }
-  }
-}
-
-internal spec fn is_message<Value: Owned>(text: [u8], references: [Reference<Value>]) -> Bool {
-  are_in_order(references) and every each in references { each.is_shown_in(text) }
-}
 
 // Each position is in the text, and outside the references.
 internal spec fn are_plain<Value: Owned>(

@@ -1,6 +1,6 @@
 // Changes a message's text and references in a way that can be taken back.
 
-import ./mentions { Reference }
+import ./messages { Reference }
 
 // Puts `text` in place of `start..end`, and `references` in place of the items `first..last` of the
 // message's list. Their positions are those that they'll have afterward.
@@ -147,14 +147,14 @@ pub proof fn keeps_message<Value: Owned>(
   new_text: [u8],
   new_references: [Reference<Value>],
 ) {
-  require mentions.is_message(text, references), patch.takes_overlapping(references)
+  require messages.is_message(text, references), patch.takes_overlapping(references)
   require patch.turns_text(text, new_text), patch.turns_references(references, new_references)
   require patch.references.size <= 1
   require every each in patch.references {
     each.start == patch.start and each.label == patch.text and each.label.size > 0
   }
 
-  claim mentions.is_message(new_text, new_references)
+  claim messages.is_message(new_text, new_references)
 }
 
 pub proof fn keeps_others<Value: Owned>(

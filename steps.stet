@@ -1,7 +1,8 @@
 // A step that can be undone or redone. Taking one gives the step that leads back.
 
 import ./changes
-import ./mentions { Reference, is_covered }
+import ./mentions
+import ./messages { Reference, is_covered }
 import ./patches { Patch }
 
 pub data Step<Value: Owned> {
@@ -65,7 +66,7 @@ pub fn Step.follow(
   spec is_next = old @is_sound() and (old @source).shows(old text, old references)
 
   claim if is_next { (old @target).shows(text, references) and result.is_sound() }
-  claim if is_next { mentions.is_message(text, references) }
+  claim if is_next { messages.is_message(text, references) }
   claim if is_next and mentions.are_plain(old dismissed, old text, old references) {
     mentions.are_plain(dismissed, text, references)
   }
@@ -190,8 +191,8 @@ pub spec fn Snapshot.size(self) -> Int { @text.size }
 pub spec fn Step.is_sound(self) -> Bool {
   opaque
 
-  mentions.is_message(@source.text.bytes, @source.references)
-    and mentions.is_message(@target.text.bytes, @target.references)
+  messages.is_message(@source.text.bytes, @source.references)
+    and messages.is_message(@target.text.bytes, @target.references)
     and @patch.fits(@source.text.bytes, @source.references)
     and @patch.turns_text(@source.text.bytes, @target.text.bytes)
     and @patch.turns_references(@source.references, @target.references)
