@@ -11,6 +11,7 @@ pub module
 must not panic
 
 import ./changes
+import ./edits { Edit }
 import ./history { History, Stroke }
 import ./messages { are_in_order, is_covered, is_message }
 import ./patches { Patch }
@@ -99,9 +100,9 @@ pub type Draft<Value: Owned> {
     and @history.past.size + @history.future.size <= @history.max_steps
 
   // The text is never over the limit, and no undo or redo could take it there.
-  claim is_within(@max_bytes, @text.size)
-  claim every step in @history.past.items() { is_within(@max_bytes, step.target.size()) }
-  claim every step in @history.future.items() { is_within(@max_bytes, step.target.size()) }
+  claim is_within_limit(@max_bytes, @text.size)
+  claim every step in @history.past.items() { is_within_limit(@max_bytes, step.target.size()) }
+  claim every step in @history.future.items() { is_within_limit(@max_bytes, step.target.size()) }
   claim every method {
     identical(@triggers, old @triggers)
       and @on_cut == old @on_cut
@@ -639,53 +640,10 @@ fn Draft.edge_after(self, at: Size) -> Size {
   @references.first_where(reference => reference.overlaps(at, at))?.end() else at
 }
 
-// An edit that puts `written` in place of `start..end`, and leaves the caret at `caret`.
-data Edit {
-  start: Size,
-  end: Size,
-  written: Str,
-
-  // The range that the user edited, before it was widened to a reference, or none if they accepted
-  // a suggestion.
-  reported: (Size, Size)?,
-  caret: Size,
-
-  // This much at each end of `written` was there already, and its references are kept.
-  head: Size = 0,
-  tail: Size = 0,
-}
-  where head + tail <= min(end - start, written.size)
-    and written.is_boundary(head)
-    and written.is_boundary(written.size - tail)
-
-fn Edit.is_within(self, text: Str) -> Bool {
-  (from, to) = @reported else (@start, @end)
-  @start <= from <= to <= @end
-    and text.is_boundary(@start)
-    and text.is_boundary(@end)
-    and text.is_boundary(@start + @head)
-    and text.is_boundary(@end - @tail)
-}
-
-// Its head and its tail are in the text, and its caret will be between characters.
-fn Edit.fits(self, text: Str) -> Bool {
-  stop = @start + @written.size
-  @is_within(text)
-    and text.bytes[@start..@start + @head] == @written.bytes[..@head]
-    and text.bytes[@end - @tail..@end] == @written.bytes[@written.size - @tail..]
-    and if @caret < @start {
-      text.is_boundary(@caret)
-    } else if @caret <= stop {
-      @written.is_boundary(@caret - @start)
-    } else {
-      text.is_boundary(@end + (@caret - stop))
-    }
-}
-
 // Every edit goes through here. What's left of a reference that it cuts is plain text. If there's a
 // value, what's written is the label of a reference to it.
 fn Draft.splice(edit self, change: Edit, take value: Value? = none) {
-  require change.fits(@text)
+  require change.is_valid_for(@text)
   require @max_bytes is not some(limit)
     or @text.size - (change.end - change.start) + change.written.size <= limit
   require value is none
@@ -722,7 +680,7 @@ fn Draft.splice(edit self, change: Edit, take value: Value? = none) {
   Edit { start, end, written, reported, caret, .. } = change
   dismissed = @moved_dismissals(start, end, written, reported)
   stroke = @stroke(change)
-  effect = if stroke is none { change } else { change.at_end() }
+  effect = if stroke is none { change } else { change.bare_stroke() }
   patch = @patch(effect, value)
   is_step = patch.changes(@text)
   var route = @route_back(effect)
@@ -761,7 +719,7 @@ fn Draft.splice(edit self, change: Edit, take value: Value? = none) {
 
 // Returns which key or backspace the edit is, if it has just the effect of one.
 fn Draft.stroke(self, change: Edit) -> Stroke? {
-  require change.is_within(@text)
+  require change.has_valid_ranges(@text)
   claim if result is some(stroke) {
     replaced = @text.bytes[change.start..change.end]
     change.reported == (change.start, change.end)
@@ -794,18 +752,9 @@ fn Draft.stroke(self, change: Edit) -> Stroke? {
   if changes.added_character(written, replaced) is none { none } else { :backspace }
 }
 
-// Just the key or the backspace, without what the keyboard wrote back before it.
-fn Edit.at_end(self) -> Edit {
-  from self
-  require @written.is_boundary(min(@end - @start, @written.size))
-
-  same = min(@end - @start, @written.size)
-  Edit { start: @start + same, end: @end, written: @written[same..], reported: none, caret: @caret }
-}
-
 // The route from just after the edit to the draft as it is now.
 fn Draft.route_back(self, change: Edit) -> Route {
-  require change.is_within(@text)
+  require change.has_valid_ranges(@text)
 
   Edit { start, end, written, reported, caret, .. } = change
   var here = Side { end: start + written.size, anchor: caret, caret }
@@ -816,7 +765,7 @@ fn Draft.route_back(self, change: Edit) -> Route {
     dismissed: steps.within(@dismissed, start, end),
   }
 
-  if reported is some(range) and range != @selection() {
+  if reported is some(range) and range != @selection() and not written.is_empty() {
     here.rewritten = (start, here.end)
     there.rewritten = range
   }
@@ -826,10 +775,10 @@ fn Draft.route_back(self, change: Edit) -> Route {
 
 // Returns the patch that makes the edit, and takes out the references that it touches.
 fn Draft.patch(self, change: Edit, take value: Value?) -> Patch<Value> {
-  require change.is_within(@text)
+  require change.has_valid_ranges(@text)
   claim result.start == change.start + change.head and result.end == change.end - change.tail
   claim result.text.bytes == change.written.bytes[change.head..change.written.size - change.tail]
-  claim result.fits(@text, @references) and result.takes_overlapping(@references)
+  claim result.is_valid_for(@text, @references) and result.takes_overlapping(@references)
   claim match old value {
     some(accepted) => result.references.size == 1
       and result.references[0].start == result.start
@@ -1075,9 +1024,11 @@ internal spec fn Draft.past(self) -> [Step<Value>] { @history.past.items() }
 
 internal spec fn Draft.future(self) -> [Step<Value>] { @history.future.items() }
 
-spec fn is_within(limit: ByteCount?, size: Int) -> Bool { limit is not some(most) or size <= most }
+spec fn is_within_limit(limit: ByteCount?, size: Int) -> Bool {
+  limit is not some(most) or size <= most
+}
 
-internal spec fn Draft.has_room_for(self, size: Int) -> Bool { is_within(@max_bytes, size) }
+internal spec fn Draft.has_room_for(self, size: Int) -> Bool { is_within_limit(@max_bytes, size) }
 
 // The size of the longest start of `text` that has only whole characters, and fits in `room`.
 spec fn longest_start(text: [u8], room: Int) -> Int {

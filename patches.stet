@@ -16,7 +16,7 @@ pub data Patch<Value: Owned> {
 pub fn Patch.growth(self) -> Int { @text.size - (@end - @start) }
 
 pub fn Patch.can_apply(self, text: Str, references: [Reference<Value>]) -> Bool {
-  claim result == @fits(text, references)
+  claim result == @is_valid_for(text, references)
 
   @start <= @end
     and text.is_boundary(@start)
@@ -44,7 +44,7 @@ pub fn Patch.apply(
   claim (old self).turns_text(old text, text)
     and (old self).turns_references(old references, references)
   claim result.turns_text(text, old text) and result.turns_references(references, old references)
-  claim result.fits(text, references)
+  claim result.is_valid_for(text, references)
   claim result.start == old @start and result.end == old @start + old @text.size
   claim result.first == old @first and result.last == old @first + old @references.size
 
@@ -90,7 +90,7 @@ fn exchange<T: Owned>(
 
 // The claims above are written in terms of these definitions, which are never compiled.
 
-pub spec fn Patch.fits(self, text: [u8], references: [Reference<Value>]) -> Bool {
+pub spec fn Patch.is_valid_for(self, text: [u8], references: [Reference<Value>]) -> Bool {
   @start <= @end
     and text.is_boundary(@start)
     and text.is_boundary(@end)

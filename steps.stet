@@ -187,21 +187,21 @@ pub spec fn Snapshot.shows(self, text: [u8], references: [Reference<Value>]) -> 
 
 pub spec fn Snapshot.size(self) -> Int { @text.size }
 
-// The step leads from one whole message to another, and its positions fit them.
+// The step leads from one whole message to another, and its positions are valid for them.
 pub spec fn Step.is_sound(self) -> Bool {
   opaque
 
   messages.is_message(@source.text.bytes, @source.references)
     and messages.is_message(@target.text.bytes, @target.references)
-    and @patch.fits(@source.text.bytes, @source.references)
+    and @patch.is_valid_for(@source.text.bytes, @source.references)
     and @patch.turns_text(@source.text.bytes, @target.text.bytes)
     and @patch.turns_references(@source.references, @target.references)
-    and @route.here.fits(@route.start, @source.text.bytes)
-    and @route.there.fits(@route.start, @target.text.bytes)
+    and @route.here.is_valid_for(@route.start, @source.text.bytes)
+    and @route.there.is_valid_for(@route.start, @target.text.bytes)
     and @source.text.size - @route.here.end == @target.text.size - @route.there.end
 }
 
-pub spec fn Side.fits(self, start: Int, text: [u8]) -> Bool {
+pub spec fn Side.is_valid_for(self, start: Int, text: [u8]) -> Bool {
   start <= @end <= text.size
     and text.is_boundary(@anchor)
     and text.is_boundary(@caret)
