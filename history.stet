@@ -27,7 +27,7 @@ pub data History<Value: Owned> {
 // Keeps the step that undoes a new edit.
 pub fn History.record(edit self, take step: Step<Value>, stroke: Stroke?) {
   claim if (old self).can_record(old step, stroke) {
-    are_linked(@past.items()) and @is_row_at(old step.route.here.caret)
+    are_linked(@past.items()) and @is_row_at((old step).source_caret())
   }
 
   claim @future.size == 0 and @max_steps == old @max_steps
@@ -35,6 +35,7 @@ pub fn History.record(edit self, take step: Step<Value>, stroke: Stroke?) {
   claim if old @past.size <= @max_steps and @max_steps > 0 {
     @past.size > 0
       and identical(@latest().source, old step.source)
+      and @latest().source_selection == old step.source_selection
       and @latest().route.here == old step.route.here
       and ((@has_pushed(old self) and identical(@latest(), old step)) or @has_joined(old self))
   }
@@ -91,7 +92,7 @@ pub spec fn History.can_record(self, step: Step<Value>, stroke: Stroke?) -> Bool
   are_linked(@past.items())
     and (@past.size == 0 or @latest().source.is_same(step.target))
     and step.is_sound()
-    and undoes(step, stroke, step.route.here.caret)
+    and undoes(step, stroke, step.source_caret())
     and (stroke is none or @is_row_at(step.patch.start + step.patch.text.size))
 }
 
@@ -121,5 +122,5 @@ pub spec fn History.has_joined(self, before: History<Value>) -> Bool {
     and 0 < @past.size == before.past.size
     and identical(@past.items()[..@past.size - 1], before.past.items()[..@past.size - 1])
     and identical(@latest().target, before.latest().target)
-    and @latest().route.there.selection() == before.latest().route.there.selection()
+    and @latest().target_selection == before.latest().target_selection
 }

@@ -462,7 +462,7 @@ pub fn Draft.undo(edit self) -> ignorable Bool {
 
   step = @history.past.pop_back() else return false
   @history.row = none
-  (@anchor, @caret) = (step.route.there.anchor, step.route.there.caret)
+  (@anchor, @caret) = step.target_selection
   @history.future.push_back(step.follow(edit @text, edit @references, edit @dismissed))
   true
 }
@@ -478,7 +478,7 @@ pub fn Draft.redo(edit self) -> ignorable Bool {
 
   step = @history.future.pop_back() else return false
   @history.row = none
-  (@anchor, @caret) = (step.route.there.anchor, step.route.there.caret)
+  (@anchor, @caret) = step.target_selection
   @history.past.push_back(step.follow(edit @text, edit @references, edit @dismissed))
   true
 }
@@ -685,6 +685,7 @@ fn Draft.splice(edit self, change: Edit, take value: Value? = none) {
   is_step = patch.changes(@text)
   var route = @route_back(effect)
   target = Snapshot.new(@text, @references)
+  target_selection = (@anchor, @caret)
   spec made = patch
   spec earlier = @references
   back = patch.apply(edit @text, edit @references)
@@ -700,7 +701,15 @@ fn Draft.splice(edit self, change: Edit, take value: Value? = none) {
   if is_step {
     route.here.dismissed = steps.within(@dismissed, route.start, route.here.end)
     source = Snapshot.new(@text, @references)
-    step = Step { patch: back, route, source, target }
+    step = Step {
+      patch: back,
+      route,
+      source,
+      target,
+      source_selection: (caret, caret),
+      target_selection,
+    }
+
     prove step.is_sound()
     prove history.undoes(step, stroke, caret)
     prove every was in old @dismissed {
@@ -756,14 +765,9 @@ fn Draft.stroke(self, change: Edit) -> Stroke? {
 fn Draft.route_back(self, change: Edit) -> Route {
   require change.has_valid_ranges(@text)
 
-  Edit { start, end, written, reported, caret, .. } = change
-  var here = Side { end: start + written.size, anchor: caret, caret }
-  var there = Side {
-    end,
-    anchor: @anchor,
-    caret: @caret,
-    dismissed: steps.within(@dismissed, start, end),
-  }
+  Edit { start, end, written, reported, .. } = change
+  var here = Side { end: start + written.size }
+  var there = Side { end, dismissed: steps.within(@dismissed, start, end) }
 
   if reported is some(range) and range != @selection() and not written.is_empty() {
     here.rewritten = (start, here.end)
@@ -964,7 +968,7 @@ spec fn Draft.has_made_step(self, before: Draft<Value>) -> Bool {
   if @history.future.size > 0 { return false }
   if @history.past.size == 0 { return @history.max_steps == 0 }
   step = @history.latest()
-  step.route.here.selection() == (@anchor, @caret)
+  step.source_selection == (@anchor, @caret)
     and (@history.has_joined(before.history)
       or (@history.has_pushed(before.history)
         and before.is_after(step)
@@ -980,7 +984,7 @@ spec fn Draft.can_dismiss_again(self, before: Draft<Value>, route: Route) -> Boo
 
 // The message and the selection are those that the step leads to.
 spec fn Draft.is_after(self, step: Step<Value>) -> Bool {
-  step.target.shows(@text.bytes, @references) and step.route.there.selection() == (@anchor, @caret)
+  step.target.shows(@text.bytes, @references) and step.target_selection == (@anchor, @caret)
 }
 
 // The last of the steps `ahead` was taken, and the step that leads back was added to those

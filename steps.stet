@@ -5,11 +5,16 @@ import ./mentions
 import ./messages { Reference, is_covered }
 import ./patches { Patch }
 
+// Leads from the message `source` to the message `target`.
 pub data Step<Value: Owned> {
   patch: Patch<Value>,
   route: Route,
   source: Snapshot<Value>,
   target: Snapshot<Value>,
+
+  // The anchor and the caret in each.
+  source_selection: (Size, Size),
+  target_selection: (Size, Size),
 }
 
 // A whole message, which only the proofs see. It's never made, so it takes no time or memory.
@@ -29,8 +34,8 @@ Snapshot<Value: Owned> is Equal {
   fn equals(self, _other: Snapshot<Value>) -> Bool { true }
 }
 
-// What a step does to the selection and the dismissals. Those go by all of the edited range, while
-// its patch leaves out what was only written back.
+// What a step does to the dismissals. Those go by all of the edited range, while its patch leaves
+// out what was only written back.
 pub data Route {
   start: Size,  // Where the edited range starts.
   typed: Size,  // The size of the text that the edit wrote.
@@ -41,8 +46,6 @@ pub data Route {
 // The draft on one side of a step.
 pub data Side {
   end: Size,  // Where the edited range ends.
-  anchor: Size,
-  caret: Size,
 
   // A trigger in this range may have been written back in the other side's. Both are empty if the
   // edit could write nothing back.
@@ -76,7 +79,7 @@ pub fn Step.follow(
     (old self).carries(old dismissed, dismissed) and result.remembers(old dismissed, dismissed)
   }
 
-  Step { patch, route, source, target } = take self
+  Step { patch, route, source, target, source_selection, target_selection } = take self
   before = copy route.here.rewritten_in(text)
   back = patch.apply(edit text, edit references)
 
@@ -90,6 +93,8 @@ pub fn Step.follow(
     patch: back,
     source: target,
     target: source,
+    source_selection: target_selection,
+    target_selection: source_selection,
     route: Route { ..route, here, there: Side { ..route.here, dismissed: gone } },
   }
 }
@@ -102,12 +107,14 @@ pub fn Step.join(edit self, take next: Step<Value>) {
     and @patch.end == old next.patch.end
   claim @patch.text.size == old @patch.text.size + old next.patch.text.size
   claim @route.here == old next.route.here
-    and @route.there.selection() == (old @route.there).selection()
+  claim @source_selection == old next.source_selection
+    and @target_selection == old @target_selection
 
   @patch.start = min(@patch.start, next.patch.start)
   @patch.end = next.patch.end
   @patch.text.insert(0, next.patch.text)
   @source = next.source
+  @source_selection = next.source_selection
   @route.start = @patch.start
   @route.here = next.route.here
   @route.there.dismissed.append(next.route.there.dismissed)
@@ -187,6 +194,10 @@ pub spec fn Snapshot.shows(self, text: [u8], references: [Reference<Value>]) -> 
 
 pub spec fn Snapshot.size(self) -> Int { @text.size }
 
+spec fn Snapshot.can_select(self, selection: (Size, Size)) -> Bool {
+  @text.is_boundary(selection.0) and @text.is_boundary(selection.1)
+}
+
 // The step leads from one whole message to another, and its positions are valid for them.
 pub spec fn Step.is_sound(self) -> Bool {
   opaque
@@ -196,26 +207,25 @@ pub spec fn Step.is_sound(self) -> Bool {
     and @patch.is_valid_for(@source.text.bytes, @source.references)
     and @patch.turns_text(@source.text.bytes, @target.text.bytes)
     and @patch.turns_references(@source.references, @target.references)
+    and @source.can_select(@source_selection)
+    and @target.can_select(@target_selection)
     and @route.here.is_valid_for(@route.start, @source.text.bytes)
     and @route.there.is_valid_for(@route.start, @target.text.bytes)
     and @source.text.size - @route.here.end == @target.text.size - @route.there.end
 }
 
 pub spec fn Side.is_valid_for(self, start: Int, text: [u8]) -> Bool {
-  start <= @end <= text.size
-    and text.is_boundary(@anchor)
-    and text.is_boundary(@caret)
-    and every at in @dismissed { at < text.size }
+  start <= @end <= text.size and every at in @dismissed { at < text.size }
 }
 
-pub spec fn Side.selection(self) -> (Size, Size) { (@anchor, @caret) }
+pub spec fn Step.source_caret(self) -> Size { @source_selection.1 }
 
 // It goes between the same two messages and selections as `other`, the other way.
 pub spec fn Step.reverses(self, other: Step<Value>) -> Bool {
   identical(@source, other.target)
     and identical(@target, other.source)
-    and @route.here.selection() == other.route.there.selection()
-    and @route.there.selection() == other.route.here.selection()
+    and @source_selection == other.target_selection
+    and @target_selection == other.source_selection
 }
 
 // It only replaces plain text, and writes nothing back.
