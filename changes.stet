@@ -1,7 +1,5 @@
 // Works out what an edit did, from the text before and after it.
 
-import ./triggers { char_at }
-
 // Replaces `start..end` of the earlier text.
 pub data Change { start: Size, end: Size, inserted: Str }
 
@@ -93,55 +91,11 @@ pub fn smallest(before: Str, after: Str, head: Size) -> Change {
   Change { start, end, inserted: after[start..stop] }
 }
 
-// `written` replaces some of `before`, from `start` on. Returns where it may have the character
-// that was at `at`: in place, or shifted by a correction, and so after as many of that character as
-// before. Those can differ, and nothing says which is right, so both are returned. `typed` is
-// the size of the edit's new text, which is `written` unless the edit is being undone.
-pub fn counterparts(before: [u8], start: Size, at: Size, written: [u8], typed: Size) -> List<Size> {
-  claim every place in result {
-    place < written.size and is_counterpart(before, start, at, written, typed, place)
-  }
-
-  claim every place in 0..written.size {
-    if is_counterpart(before, start, at, written, typed, place) { result.has(place) }
-  }
-
-  character = decoded(before, at) else return []
-  var earlier = 0
-  for place in start..at {
-    invariant earlier == count_in(before, start, place, character)
-
-    if decoded(before, place) == character { earlier += 1 }
-  }
-
-  // A character by itself was typed, and isn't a correction.
-  can_shift = typed > character.utf8_size()
-  var places = List<Size>(), seen = 0
-  for place in 0..written.size {
-    invariant seen == count_in(written, 0, place, character)
-    invariant every each in 0..place {
-      if is_counterpart(before, start, at, written, typed, each) { places.has(each) }
-    }
-
-    if decoded(written, place) != character { continue }
-    if place == at - start or (can_shift and seen == earlier) { places.push(place) }
-    seen += 1
-  }
-
-  places
-}
-
 // Returns the one character that `longer` has after all of `shorter`, if that's how they differ.
 pub fn added_character(shorter: Str, longer: Str) -> Char? {
   var rest = try longer.strip_prefix(shorter)
   character = try rest.next_char()
   if rest.is_empty() { character } else { none }
-}
-
-fn decoded(text: [u8], at: Int) -> Char? {
-  claim result == char_at(text, at)
-
-  text.decode_char(at)?.0
 }
 
 // The claims above are written in terms of these definitions, which are never compiled.
@@ -185,27 +139,4 @@ spec fn differ_only_in(before: [u8], start: Int, end: Int, after: [u8], stop: In
     and start <= stop <= after.size
     and before[..start] == after[..start]
     and before[end..] == after[stop..]
-}
-
-pub spec fn is_counterpart(
-  before: [u8],
-  start: Int,
-  at: Int,
-  written: [u8],
-  typed: Int,
-  place: Int,
-) -> Bool {
-  character = char_at(before, at) else return false
-  char_at(written, place) == character
-    and (place == at - start
-      or (typed > character.utf8_size()
-        and count_in(written, 0, place, character) == count_in(before, start, at, character)))
-}
-
-spec fn count_in(text: [u8], start: Int, end: Int, character: Char) -> Int {
-  decreases max(end - start, 0)
-
-  if end <= start { return 0 }
-  count_in(text, start, end - 1, character)
-    + if char_at(text, end - 1) == character { 1 } else { 0 }
 }

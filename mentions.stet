@@ -11,11 +11,12 @@ pub module
 must not panic
 
 import ./changes
+import ./dismissals { Route }
 import ./edits { Edit }
 import ./history { History, Stroke }
-import ./messages { are_in_order, is_covered, is_message }
+import ./messages { are_in_order, is_message }
 import ./patches { Patch }
-import ./steps { Route, Side, Snapshot, Step }
+import ./steps { Snapshot, Step }
 import ./triggers as rules
 
 pub type WordCount = rules.WordCount
@@ -650,6 +651,9 @@ fn Draft.splice(edit self, change: Edit, take value: Value? = none) {
     or (change.reported is none
       and not change.written.is_empty()
       and change.head + change.tail == 0)
+
+  spec moved = dismissals.after_edit(old @dismissed, old @text, (old self).selection(), change)
+
   claim @text.bytes
     == (old @text).bytes[..change.start] + change.written.bytes + (old @text).bytes[change.end..]
   claim @caret == change.caret and @anchor == @caret
@@ -658,13 +662,8 @@ fn Draft.splice(edit self, change: Edit, take value: Value? = none) {
     @has_only_others(old self, change.start + change.head, change.end - change.tail)
   }
 
-  claim every at in @dismissed {
-    (old self).moved_dismissals(change.start, change.end, change.written, change.reported).has(at)
-  }
-
-  claim every at in (old self).moved_dismissals(
-    change.start, change.end, change.written, change.reported,
-  ) {
+  claim every at in @dismissed { moved.has(at) }
+  claim every at in moved {
     @is_dismissed(at)
       or (change.start <= at < change.start + change.written.size and @is_covered(at))
   }
@@ -677,13 +676,13 @@ fn Draft.splice(edit self, change: Edit, take value: Value? = none) {
 
   claim if old value is none { @has_recorded(old self) } else { @has_made_step(old self) }
 
-  Edit { start, end, written, reported, caret, .. } = change
-  dismissed = @moved_dismissals(start, end, written, reported)
+  Edit { start, end, written, caret, .. } = change
+  dismissed = dismissals.after_edit(@dismissed, @text, @selection(), change)
   stroke = @stroke(change)
   effect = if stroke is none { change } else { change.bare_stroke() }
   patch = @patch(effect, value)
   is_step = patch.changes(@text)
-  var route = @route_back(effect)
+  var route = Route.undoing(effect, @dismissed, @text, @selection())
   target = Snapshot.new(@text, @references)
   target_selection = (@anchor, @caret)
   spec made = patch
@@ -694,12 +693,11 @@ fn Draft.splice(edit self, change: Edit, take value: Value? = none) {
   prove @text.bytes == (old @text).bytes[..start] + written.bytes + (old @text).bytes[end..]
   prove @text.is_boundary(caret)
 
-  // A trigger in a reference that was kept is its own, and not a dismissed one written back.
-  @dismissed = without_covered(dismissed, start, start + written.size, @references)
+  @dismissed = dismissals.outside_references(dismissed, start, start + written.size, @references)
   @caret = caret
   @anchor = caret
   if is_step {
-    route.here.dismissed = steps.within(@dismissed, route.start, route.here.end)
+    route.set_here(@dismissed)
     source = Snapshot.new(@text, @references)
     step = Step {
       patch: back,
@@ -761,22 +759,6 @@ fn Draft.stroke(self, change: Edit) -> Stroke? {
   if changes.added_character(written, replaced) is none { none } else { :backspace }
 }
 
-// The route from just after the edit to the draft as it is now.
-fn Draft.route_back(self, change: Edit) -> Route {
-  require change.has_valid_ranges(@text)
-
-  Edit { start, end, written, reported, .. } = change
-  var here = Side { end: start + written.size }
-  var there = Side { end, dismissed: steps.within(@dismissed, start, end) }
-
-  if reported is some(range) and range != @selection() and not written.is_empty() {
-    here.rewritten = (start, here.end)
-    there.rewritten = range
-  }
-
-  Route { start, typed: written.size, here, there }
-}
-
 // Returns the patch that makes the edit, and takes out the references that it touches.
 fn Draft.patch(self, change: Edit, take value: Value?) -> Patch<Value> {
   require change.has_valid_ranges(@text)
@@ -815,91 +797,11 @@ fn Draft.overlapping(self, start: Size, end: Size) -> (Size, Size) {
   (first, @references.partition_point(each => each.start < end))
 }
 
-// Leaves out each position in `start..end` that a reference covers.
-internal fn without_covered<Value: Owned>(
-  positions: [Size],
-  start: Size,
-  end: Size,
-  references: [Reference<Value>],
-) -> List<Size> {
-  claim every at in result {
-    positions.has(at) and not (start <= at < end and is_covered(at, references))
-  }
-
-  claim every at in positions {
-    result.has(at) or (start <= at < end and is_covered(at, references))
-  }
-
-  positions.filter(at => not (start <= at < end and is_covered(at, references)))
-}
-
-// Where the dismissed triggers will be after that splice.
-fn Draft.moved_dismissals(
-  self,
-  start: Size,
-  end: Size,
-  inserted: Str,
-  edited: (Size, Size)?,
-) -> List<Size> {
-  claim every was in @dismissed { @is_carried(was, result, start, end, inserted, edited) }
-  claim every at in result {
-    any was in @dismissed { @splices_to(was, at, start, end, inserted, edited) }
-  }
-
-  var moved = List<Size>()
-  for index, at in @dismissed {
-    if at < start {
-      moved.push(at)
-    } else if at >= end {
-      moved.push(start + inserted.size + (at - end))
-    } else if edited is some((from, to)) {
-      places = @written_back(at, from, to, inserted)
-      for done, place in places {
-        invariant every was in @dismissed[..index] {
-          @is_carried(was, moved, start, end, inserted, edited)
-        }
-
-        invariant every each in places[..done] {
-          any kept in moved { kept == start + each }
-        }
-
-        moved.push_unique(start + place)
-      }
-    }
-  }
-
-  moved
-}
-
-// Autocorrect and phone keyboards replace whole words to change part of one. That writes the same
-// trigger back, which isn't a new one unless the user selected it and typed it again. Returns the
-// places in `inserted` that could be the trigger at `at`.
-fn Draft.written_back(self, at: Size, start: Size, end: Size, inserted: Str) -> List<Size> {
-  claim every place in result { @writes_back(at, start, end, inserted, place) }
-  claim every place in 0..inserted.size {
-    if @writes_back(at, start, end, inserted, place) { result.has(place) }
-  }
-
-  if not (start <= at < end) or (start, end) == @selection() { return [] }
-  changes.counterparts(@text, start, at, inserted, inserted.size)
-}
-
 fn check_range(text: Str, start: Int, end: Int) fails BadRange {
   if text.slice(start, end) is none { fail BadRange { start, end } }
 }
 
 // The claims above are written in terms of these definitions, which are never compiled.
-
-// Each position is in the text, and outside the references.
-internal spec fn are_plain<Value: Owned>(
-  positions: [Size],
-  text: [u8],
-  references: [Reference<Value>],
-) -> Bool {
-  every at in positions {
-    at < text.size and every each in references { not each.covers(at) }
-  }
-}
 
 spec fn are_valid(triggers: [Trigger]) -> Bool {
   every later, trigger in triggers {
@@ -1002,7 +904,7 @@ spec fn Draft.has_followed(
     and @is_after(step)
     and back.reverses(step)
     and step.carries(before.dismissed, @dismissed)
-    and back.remembers(before.dismissed, @dismissed)
+    and back.route.remembers(before.dismissed, @dismissed)
     and @history.row is none
 }
 
@@ -1179,52 +1081,11 @@ spec fn Draft.has_moved_dismissals(
     }
 }
 
-// `moved` has each place that the splice takes the dismissal at `was` to.
-spec fn Draft.is_carried(
-  self,
-  was: Int,
-  moved: [Size],
-  start: Int,
-  end: Int,
-  inserted: [u8],
-  edited: (Size, Size)?,
-) -> Bool {
-  if was < start {
-    return any at in moved { at == was }
-  }
-
-  if was >= end {
-    return any at in moved { at == was + inserted.size - (end - start) }
-  }
-
-  (from, to) = edited else return true
-  every place in 0..inserted.size {
-    if @writes_back(was, from, to, inserted, place) {
-      any at in moved { at == start + place }
-    }
-  }
-}
-
-// Whether that splice takes a dismissal from `was` to `at`.
-spec fn Draft.splices_to(
-  self,
-  was: Int,
-  at: Int,
-  start: Int,
-  end: Int,
-  inserted: [u8],
-  edited: (Size, Size)?,
-) -> Bool {
-  if was < start { return at == was }
-  if was >= end { return at == was + inserted.size - (end - start) }
-  edited is some((from, to)) and @writes_back(was, from, to, inserted, at - start)
-}
-
 // An edit of `start..end` writes the trigger at `at` back, at `place` in its text.
 spec fn Draft.writes_back(self, at: Int, start: Int, end: Int, written: [u8], place: Int) -> Bool {
   start <= at < end
     and not (start == min(@anchor, @caret) and end == max(@anchor, @caret))
-    and changes.is_counterpart(@text, start, at, written, written.size, place)
+    and dismissals.is_counterpart(@text, start, at, written, written.size, place)
 }
 
 spec fn Draft.has_reference(self, start: Int, label: Str, value: Value) -> Bool {
