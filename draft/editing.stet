@@ -1,0 +1,250 @@
+// Turns what a call reported into an Edit, and applies that to the draft.
+
+part of mentions
+
+fn Draft.apply_edit(edit self, start: Size, end: Size, inserted: Str) {
+  require start <= end and @text.is_boundary(start) and @text.is_boundary(end)
+  claim @has_applied(old self, start, end, inserted)
+  claim @has_recorded(old self)
+
+  (first, last) = match @on_cut {
+    :to_text => (start, end)
+    :remove => (@edge_before(start), @edge_after(end))
+  }
+
+  // An edit that changes nothing doesn't cut the reference that it's in.
+  written = @fitting(inserted, last - first)
+  if start == end and written.is_empty() {
+    @set_selection(start, start)
+    return
+  }
+
+  caret = first + written.size
+  @splice(Edit { start: first, end: last, written, reported: (start, end), caret })
+}
+
+// Like apply_edit, but it keeps the references that the edit only writes back.
+fn Draft.rewrite(edit self, start: Size, end: Size, text: Str) {
+  require start <= end and @text.is_boundary(start) and @text.is_boundary(end)
+  claim @has_rewritten(old self, start, end, text, (old self).range_change(start, end, text))
+  claim @has_recorded(old self)
+
+  guess = @range_change(start, end, text)
+  (from, to) = (start + guess.start, start + guess.end)
+
+  // The range is only widened for a reference that the change touches.
+  (first, last) = match @on_cut {
+    :to_text => (start, end)
+    :remove => (min(start, @edge_before(from)), max(end, @edge_after(to)))
+  }
+
+  // The splice leaves out what's written back at each end, unless that end was widened.
+  head = if first < start { 0 } else { from - start }
+  tail = if last > end { 0 } else { end - to }
+
+  // So it takes in just the references that the change touches.
+  prove every each in @references {
+    each.overlaps(first + head, last - tail) == each.overlaps(from, to)
+  }
+
+  // Only a change that adds at the end is typing. Cutting any other would spoil what was there.
+  written = @fitting(text, last - first)
+  if written.size < text.size {
+    if from < end { return }
+    if written.size == end - start {
+      @set_selection(end, end)
+      return
+    }
+  }
+
+  caret = first + written.size
+  @splice(Edit { start: first, end: last, written, reported: (start, end), caret, head, tail })
+}
+
+// Makes the smallest change that leads to `text`, if that fits. `caret` is in `text`.
+fn Draft.apply_guess(edit self, text: Str, caret: Size) {
+  require text.is_boundary(caret)
+  claim @has_guessed(old self, text, caret, (old self).guess_change(0, old @text.size, text))
+  claim @has_recorded(old self)
+
+  if @max_bytes is some(limit) and text.size > limit { return }
+
+  changes.Change { start, end, inserted } = @guess_change(0, @text.size, text)
+  @splice(Edit { start, end, written: inserted, reported: (start, end), caret })
+}
+
+// The same, for a range that a keyboard wrote again. It types and deletes at the range's end, so
+// that reading comes first, unless it would start inside a reference.
+fn Draft.range_change(self, start: Size, end: Size, written: Str) -> changes.Change {
+  from written
+  require start <= end and @text.is_boundary(start) and @text.is_boundary(end)
+  claim result.turns(@text[start..end], written) and result.is_smallest(@text[start..end], written)
+
+  if changes.at_end(@text[start..end], written) is some(change)
+      and @edge_before(start + change.start) == start + change.start {
+    return change
+  }
+
+  @guess_change(start, end, written)
+}
+
+// Returns the smallest change that turns the text of `start..end` into `written`, with positions
+// that count from `start`.
+//
+// In "@Al @Bo", deleting "@Al " gives the same text as deleting "Al @". A trigger belongs with what
+// follows it, so this takes the earliest reading, unless a later one avoids cutting a reference.
+internal fn Draft.guess_change(self, start: Size, end: Size, written: Str) -> changes.Change {
+  from written
+  require start <= end and @text.is_boundary(start) and @text.is_boundary(end)
+  claim result.turns(@text[start..end], written) and result.is_smallest(@text[start..end], written)
+  claim every each in @references {
+    if each.start < start + result.start < each.end() and each.end() <= end {
+      not written.bytes.starts_with(@text.bytes[start..each.end()])
+    }
+  }
+
+  replaced = @text[start..end]
+  earliest = changes.smallest(replaced, written, 0)
+  edge = @edge_after(start + earliest.start) - start
+  if edge <= replaced.size and written.starts_with(replaced[..edge]) {
+    changes.smallest(replaced, written, edge)
+  } else {
+    earliest
+  }
+}
+
+// These move a position that's inside a reference out to one of its edges.
+fn Draft.edge_before(self, at: Size) -> Size {
+  claim result == @widened_start(at)
+  claim if @text.is_boundary(at) { @text.is_boundary(result) }
+
+  @references.first_where(reference => reference.overlaps(at, at))?.start else at
+}
+
+fn Draft.edge_after(self, at: Size) -> Size {
+  claim result == @widened_end(at)
+  claim if @text.is_boundary(at) { @text.is_boundary(result) }
+
+  @references.first_where(reference => reference.overlaps(at, at))?.end() else at
+}
+
+// Every edit goes through here. What's left of a reference that it cuts is plain text. If there's a
+// value, what's written is the label of a reference to it.
+fn Draft.splice(edit self, change: Edit, take value: Value? = none) {
+  require change.is_valid_for(@text)
+  require @max_bytes is not some(limit)
+    or @text.size - (change.end - change.start) + change.written.size <= limit
+  require value is none
+    or (change.reported is none
+      and not change.written.is_empty()
+      and change.head + change.tail == 0)
+
+  spec moved = dismissals.after_edit(old @dismissed, old @text, (old self).selection(), change)
+
+  claim @text.bytes
+    == (old @text).bytes[..change.start] + change.written.bytes + (old @text).bytes[change.end..]
+  claim @caret == change.caret and @anchor == @caret
+  claim @has_kept_others(old self, change.start + change.head, change.end - change.tail)
+  claim if old value is none {
+    @has_only_others(old self, change.start + change.head, change.end - change.tail)
+  }
+
+  claim every at in @dismissed { moved.has(at) }
+  claim every at in moved {
+    @is_dismissed(at)
+      or (change.start <= at < change.start + change.written.size and @is_covered(at))
+  }
+
+  claim if old value is some(accepted) { @has_reference(change.start, change.written, accepted) }
+  claim if old value is not none
+      and every each in old @references { not each.overlaps(change.start, change.end) } {
+    @references.size == old @references.size + 1
+  }
+
+  claim if old value is none { @has_recorded(old self) } else { @has_made_step(old self) }
+
+  Edit { start, end, written, caret, .. } = change
+  dismissed = dismissals.after_edit(@dismissed, @text, @selection(), change)
+  stroke = @stroke(change)
+  effect = if stroke is none { change } else { change.bare_stroke() }
+  patch = @patch(effect, value)
+  is_step = patch.changes(@text)
+  var route = Route.undoing(effect, @dismissed, @text, @selection())
+  target = Snapshot.new(@text, @references)
+  target_selection = (@anchor, @caret)
+  spec made = patch
+  spec earlier = @references
+  back = patch.apply(edit @text, edit @references)
+  proof patches.keeps_message(made, (old @text).bytes, earlier, @text.bytes, @references)
+  proof patches.keeps_others(made, earlier, @references)
+  prove @text.bytes == (old @text).bytes[..start] + written.bytes + (old @text).bytes[end..]
+  prove @text.is_boundary(caret)
+
+  @dismissed = dismissals.outside_references(dismissed, start, start + written.size, @references)
+  @caret = caret
+  @anchor = caret
+  if is_step {
+    route.set_here(@dismissed)
+    source = Snapshot.new(@text, @references)
+    step = Step {
+      patch: back,
+      route,
+      source,
+      target,
+      source_selection: (caret, caret),
+      target_selection,
+    }
+
+    prove step.is_sound()
+    prove history.undoes(step, stroke, caret)
+    prove every was in old @dismissed {
+      if start <= was < effect.start and rules.char_at(old @text, was) is not none {
+        rules.char_at(written, was - start) == rules.char_at(old @text, was)
+          and (old self).writes_back(was, start, end, written, was - start)
+          and @dismissed.has(was)
+      }
+    }
+
+    @history.record(step, stroke)
+  } else {
+    @history.row = none
+  }
+}
+
+// Returns the patch that makes the edit, and takes out the references that it touches.
+fn Draft.patch(self, change: Edit, take value: Value?) -> Patch<Value> {
+  require change.has_valid_ranges(@text)
+  claim result.start == change.start + change.head and result.end == change.end - change.tail
+  claim result.text.bytes == change.written.bytes[change.head..change.written.size - change.tail]
+  claim result.is_valid_for(@text, @references) and result.takes_overlapping(@references)
+  claim match old value {
+    some(accepted) => result.references.size == 1
+      and result.references[0].start == result.start
+      and result.references[0].label == result.text
+      and identical(result.references[0].value, accepted)
+    none => result.references.size == 0
+  }
+
+  (start, end) = (change.start + change.head, change.end - change.tail)
+  text = change.written[change.head..change.written.size - change.tail]
+  (first, last) = @overlapping(start, end)
+  var references = List<Reference<Value>>()
+  if take value is some(accepted) {
+    references.push(Reference { start, label: text, value: accepted })
+  }
+
+  Patch { start, end, text, first, last, references }
+}
+
+// The indexes of the references that overlap `start..end`, as a range.
+fn Draft.overlapping(self, start: Size, end: Size) -> (Size, Size) {
+  require start <= end
+  claim result.0 <= result.1 <= @references.size
+  claim every index, each in @references {
+    (index < result.0) == (each.start + each.label.size <= start)
+      and (index >= result.1) == (each.start >= end)
+  }
+
+  first = @references.partition_point(each => each.end() <= start)
+  (first, @references.partition_point(each => each.start < end))
+}

@@ -1,0 +1,104 @@
+// Makes the step that undoes an edit.
+
+part of mentions
+
+// Returns which key or backspace the edit is, if it has just the effect of one.
+fn Draft.stroke(self, change: Edit) -> Stroke? {
+  require change.has_valid_ranges(@text)
+  claim if result is some(stroke) {
+    replaced = @text.bytes[change.start..change.end]
+    change.reported == (change.start, change.end)
+      and @anchor == change.end
+      and @caret == change.end
+      and change.caret == change.start + change.written.size
+      and replaced.size != change.written.size
+      and @text.is_boundary(change.start + min(replaced.size, change.written.size))
+      and change.written.is_boundary(min(replaced.size, change.written.size))
+      and (if stroke is :backspace {
+        replaced.starts_with(change.written.bytes)
+      } else {
+        change.written.bytes.starts_with(replaced)
+      })
+      and every each in @references { not each.overlaps(change.start + change.head, change.end) }
+  }
+
+  Edit { start, end, written, reported, caret, head, .. } = change
+  if reported != (start, end) { return none }  // It's an acceptance, or it cuts a reference.
+  if @selection() != (end, end) or caret != start + written.size { return none }
+
+  (first, last) = @overlapping(start + head, end)
+  if first < last { return none }
+
+  replaced = @text[start..end]
+  if changes.added_character(replaced, written) is some(key) {
+    return if key.is_space() { :space } else { :other_key }
+  }
+
+  if changes.added_character(written, replaced) is none { none } else { :backspace }
+}
+
+// The claims about steps are written in terms of these definitions, which are never compiled.
+
+// A call makes a step just if it changes the message.
+internal spec fn Draft.has_recorded(self, before: Draft<Value>) -> Bool {
+  if @has_same_message(before) {
+    @history.has_same_steps(before.history)
+  } else {
+    @has_made_step(before)
+  }
+}
+
+// Nothing can be redone, and the latest step leads back to `before`, or to the start of its row.
+spec fn Draft.has_made_step(self, before: Draft<Value>) -> Bool {
+  if @history.future.size > 0 { return false }
+  if @history.past.size == 0 { return @history.max_steps == 0 }
+  step = @history.latest()
+  step.source_selection == (@anchor, @caret)
+    and (@history.has_joined(before.history)
+      or (@history.has_pushed(before.history)
+        and before.is_after(step)
+        and @can_dismiss_again(before, step.route)))
+}
+
+// The route has what it needs to give back each trigger that was dismissed in `before`.
+spec fn Draft.can_dismiss_again(self, before: Draft<Value>, route: Route) -> Bool {
+  route.lists_only(before.dismissed, @dismissed) and every was in before.dismissed {
+    if rules.char_at(before.text, was) is not none { route.gives_back(was, @dismissed) }
+  }
+}
+
+// The message and the selection are those that the step leads to.
+spec fn Draft.is_after(self, step: Step<Value>) -> Bool {
+  step.target.shows(@text.bytes, @references) and step.target_selection == (@anchor, @caret)
+}
+
+// The last of the steps `ahead` was taken, and the step that leads back was added to those
+// `behind`.
+spec fn Draft.has_followed(
+  self,
+  before: Draft<Value>,
+  ahead: ([Step<Value>], [Step<Value>]),
+  behind: ([Step<Value>], [Step<Value>]),
+) -> Bool {
+  step = ahead.0.last() else return false
+  back = behind.1.last() else return false
+  identical(ahead.1, ahead.0[..ahead.0.size - 1])
+    and identical(behind.0, behind.1[..behind.1.size - 1])
+    and @is_after(step)
+    and back.reverses(step)
+    and step.carries(before.dismissed, @dismissed)
+    and back.route.remembers(before.dismissed, @dismissed)
+    and @history.row is none
+}
+
+// Its oldest step leads to the message of `first`, which is its own if it has no steps.
+internal spec fn Draft.began_as(self, first: Draft<Value>) -> Bool {
+  oldest = @past().first() else return @has_same_message(first)
+  oldest.target.shows(first.text.bytes, first.references)
+}
+
+internal spec fn Draft.max_steps(self) -> Int { @history.max_steps }
+
+internal spec fn Draft.past(self) -> [Step<Value>] { @history.past.items() }
+
+internal spec fn Draft.future(self) -> [Step<Value>] { @history.future.items() }
