@@ -138,7 +138,7 @@ pub fn Route.follow<Value: Owned>(
   text: Str,
   references: [Reference<Value>],
 ) -> Route {
-  require @there.end <= text.size and dismissed.all(at => at - @here.end < text.size - @there.end)
+  require @there.end <= text.size and dismissed.all(at => Size.of(@there.end + at) is not none)
 
   // A trigger that's left in place still goes, if a reference comes back around it.
   gone = dismissed.filter(at => @moved(at) is not some(place) or is_covered(place, references))

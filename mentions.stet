@@ -276,7 +276,7 @@ pub fn Draft.accept(edit self, label: Str, take value: Value) fails NoQuery | Em
   if label.is_empty() { fail EmptyLabel {} }
 
   (start, end) = (query.start, query.end)
-  if @bytes_left() is some(left) and label.size - (end - start) > left { fail NoRoom {} }
+  if not @fits(label, end - start) { fail NoRoom {} }
 
   @splice(Edit { start, end, written: label, reported: none, caret: start + label.size }, value)
 }
@@ -316,7 +316,7 @@ pub fn Draft.insert(edit self, inserted: Str) {
   claim @has_recorded(old self)
 
   (start, end) = @selection()
-  @apply_edit(start, end, inserted)
+  @apply_typing(start, end, inserted)
 }
 
 // Replaces `start..end`, and leaves the caret after what was inserted. To delete, insert "". If
@@ -381,13 +381,13 @@ pub fn Draft.replace(edit self, start: Int, end: Int, inserted: Str) fails BadRa
   check_range(@text, start, end)
   replaced = @text[start..end]
   if start == end or inserted.is_empty() or (start, end) == @selection() {
-    @apply_edit(start, end, inserted)  // Nothing is written back.
+    @apply_typing(start, end, inserted)  // Nothing is written back.
   } else if replaced == inserted {
     @move_caret(end)
   } else if replaced.starts_with(inserted) and @edge_before(start) < start {
-    @apply_edit(start + inserted.size, end, "")  // It's a backspace.
+    @apply_typing(start + inserted.size, end, "")  // It's a backspace.
   } else {
-    @rewrite(start, end, inserted)
+    @apply_rewrite(start, end, inserted)
   }
 }
 
@@ -414,9 +414,9 @@ pub fn Draft.set_text(edit self, text: Str, caret: Int) fails BadRange {
   if text == @text {
     @move_caret(caret)
   } else if changes.at_caret(@text, @selection(), text, caret) is some(change) {
-    @apply_edit(change.start, change.end, change.inserted)
+    @apply_typing(change.start, change.end, change.inserted)
   } else {
-    @apply_guess(text, caret)
+    @correct_contents(text, caret)
   }
 }
 

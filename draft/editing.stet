@@ -2,75 +2,56 @@
 
 part of mentions
 
-fn Draft.apply_edit(edit self, start: Size, end: Size, inserted: Str) {
+// Takes typing, which is an insertion, a deletion, an edit that replaces the selection, or a
+// completion. It's cut short if it doesn't fit. A completion writes all of `start..end` back, and
+// only adds what follows that in `text`.
+fn Draft.apply_typing(edit self, start: Size, end: Size, text: Str, is_completion: Bool = false) {
   require start <= end and @text.is_boundary(start) and @text.is_boundary(end)
-  claim @has_applied(old self, start, end, inserted)
+  require not is_completion
+    or (text.starts_with(@text[start..end]) and text.is_boundary(end - start))
+  claim if not is_completion { @has_applied(old self, start, end, text) }
   claim @has_recorded(old self)
 
-  (first, last) = match @on_cut {
-    :to_text => (start, end)
-    :remove => (@edge_before(start), @edge_after(end))
+  from = if is_completion { end } else { start }
+  whole = @widened_edit(start, end, text, from, end)
+  written = @start_that_fits(text, whole.end - whole.start)
+  if from == end and written.size == end - start {
+    @set_selection(end, end)  // It deletes nothing and adds nothing, so it cuts no reference.
+  } else {
+    @splice(Edit { ..whole, written, caret: whole.start + written.size })
   }
-
-  // An edit that changes nothing doesn't cut the reference that it's in.
-  written = @fitting(inserted, last - first)
-  if start == end and written.is_empty() {
-    @set_selection(start, start)
-    return
-  }
-
-  caret = first + written.size
-  @splice(Edit { start: first, end: last, written, reported: (start, end), caret })
 }
 
-// Like apply_edit, but it keeps the references that the edit only writes back.
-fn Draft.rewrite(edit self, start: Size, end: Size, text: Str) {
+// Takes a range that a keyboard wrote again, and keeps the references that it only wrote back. If
+// its change only adds at the end, it's a completion. Otherwise it's a correction, and goes in
+// whole or not at all, since cutting it would spoil what was there.
+fn Draft.apply_rewrite(edit self, start: Size, end: Size, text: Str) {
   require start <= end and @text.is_boundary(start) and @text.is_boundary(end)
+  require text != @text[start..end]
   claim @has_rewritten(old self, start, end, text, (old self).range_change(start, end, text))
   claim @has_recorded(old self)
 
-  guess = @range_change(start, end, text)
-  (from, to) = (start + guess.start, start + guess.end)
-
-  // The range is only widened for a reference that the change touches.
-  (first, last) = match @on_cut {
-    :to_text => (start, end)
-    :remove => (min(start, @edge_before(from)), max(end, @edge_after(to)))
+  change = @range_change(start, end, text)
+  (from, to) = (start + change.start, start + change.end)
+  if from == end {
+    @apply_typing(start, end, text, is_completion: true)
+  } else {
+    correction = @widened_edit(start, end, text, from, to)
+    if @fits(text, correction.end - correction.start) { @splice(correction) }
   }
-
-  // The splice leaves out what's written back at each end, unless that end was widened.
-  head = if first < start { 0 } else { from - start }
-  tail = if last > end { 0 } else { end - to }
-
-  // So it takes in just the references that the change touches.
-  prove every each in @references {
-    each.overlaps(first + head, last - tail) == each.overlaps(from, to)
-  }
-
-  // Only a change that adds at the end is typing. Cutting any other would spoil what was there.
-  written = @fitting(text, last - first)
-  if written.size < text.size {
-    if from < end { return }
-    if written.size == end - start {
-      @set_selection(end, end)
-      return
-    }
-  }
-
-  caret = first + written.size
-  @splice(Edit { start: first, end: last, written, reported: (start, end), caret, head, tail })
 }
 
-// Makes the smallest change that leads to `text`, if that fits. `caret` is in `text`.
-fn Draft.apply_guess(edit self, text: Str, caret: Size) {
+// Takes a box's whole contents that no typing explains. That's a correction, so it goes in whole or
+// not at all. Its change is only a guess, so it's never widened. `caret` is in `text`.
+fn Draft.correct_contents(edit self, text: Str, caret: Size) {
   require text.is_boundary(caret)
   claim @has_guessed(old self, text, caret, (old self).guess_change(0, old @text.size, text))
   claim @has_recorded(old self)
 
-  if @max_bytes is some(limit) and text.size > limit { return }
-
-  changes.Change { start, end, inserted } = @guess_change(0, @text.size, text)
-  @splice(Edit { start, end, written: inserted, reported: (start, end), caret })
+  if @fits(text, @text.size) {
+    changes.Change { start, end, inserted } = @guess_change(0, @text.size, text)
+    @splice(Edit { start, end, written: inserted, reported: (start, end), caret })
+  }
 }
 
 // The same, for a range that a keyboard wrote again. It types and deletes at the range's end, so
@@ -111,6 +92,30 @@ internal fn Draft.guess_change(self, start: Size, end: Size, written: Str) -> ch
   } else {
     earliest
   }
+}
+
+// Returns the edit that puts all of `written` in place of `start..end`, of which only `from..to`
+// changes. Under :remove, its range takes in all of any reference that this change cuts.
+fn Draft.widened_edit(self, start: Size, end: Size, written: Str, from: Size, to: Size) -> Edit {
+  from written
+  require start <= from <= to <= end <= @text.size and (from - start) + (end - to) <= written.size
+  require written.is_boundary(from - start) and written.is_boundary(written.size - (end - to))
+
+  // Between its head and its tail, it has just the references that the change touches.
+  claim every each in @references {
+    each.overlaps(result.start + result.head, result.end - result.tail) == each.overlaps(from, to)
+  }
+
+  (first, last) = match @on_cut {
+    :to_text => (start, end)
+    :remove => (min(start, @edge_before(from)), max(end, @edge_after(to)))
+  }
+
+  // What's written back at each end is left in place, unless that end was widened.
+  head = if first < start { 0 } else { from - start }
+  tail = if last > end { 0 } else { end - to }
+  caret = first + written.size
+  Edit { start: first, end: last, written, reported: (start, end), caret, head, tail }
 }
 
 // These move a position that's inside a reference out to one of its edges.

@@ -1,15 +1,32 @@
-// Keeps a draft within its length limit.
+// Keeps a draft within its length limit. Typing is cut short, to `start_that_fits`, and so is a
+// message that's loaded. A correction or a label goes in whole if it `fits`, or else not at all.
 
 part of mentions
 
+// Whether there's room for all of `added`, once `removed` bytes have gone.
+fn Draft.fits(self, added: Str, removed: Size) -> Bool {
+  require removed <= @text.size
+  claim result == @has_room_for(@text.size - removed + added.size)
+
+  @room(removed) is not some(room) or added.size <= room
+}
+
 // Returns as much of the start of `added` as there's room for, once `removed` bytes have gone.
-fn Draft.fitting(self, added: Str, removed: Size) -> Str {
+fn Draft.start_that_fits(self, added: Str, removed: Size) -> Str {
   from added
   require removed <= @text.size
   claim result.bytes == @kept_of(added, removed)
 
-  limit = @max_bytes else return added
-  start_within(added, limit - (@text.size - removed))
+  room = @room(removed) else return added
+  start_within(added, room)
+}
+
+// How many bytes may take the place of `removed`, or none if there's no limit.
+fn Draft.room(self, removed: Size) -> ByteCount? {
+  require removed <= @text.size
+
+  left = try @bytes_left()
+  left + removed
 }
 
 // Str's first_bytes gives the same answer, but doesn't claim the longest, so an importer's release
