@@ -47,6 +47,8 @@ pub fn Patch.apply(
   claim result.is_valid_for(text, references)
   claim result.start == old @start and result.end == old @start + old @text.size
   claim result.first == old @first and result.last == old @first + old @references.size
+  claim (old self).keeps_others(old references, references)
+  claim if (old self).is_edit_of(old text, old references) { messages.is_message(text, references) }
 
   removed: Text = text[@start..@end]
   text.replace_range(@start, @end, @text)
@@ -140,40 +142,25 @@ pub spec fn Patch.takes_overlapping(self, references: [Reference<Value>]) -> Boo
   }
 }
 
-pub proof fn keeps_message<Value: Owned>(
-  patch: Patch<Value>,
-  text: [u8],
-  references: [Reference<Value>],
-  new_text: [u8],
-  new_references: [Reference<Value>],
-) {
-  require messages.is_message(text, references), patch.takes_overlapping(references)
-  require patch.turns_text(text, new_text), patch.turns_references(references, new_references)
-  require patch.references.size <= 1
-  require every each in patch.references {
-    each.start == patch.start and each.label == patch.text and each.label.size > 0
-  }
-
-  claim messages.is_message(new_text, new_references)
+// It takes the references that it touches out of a whole message, and puts in at most one, whose
+// label is all of its text.
+spec fn Patch.is_edit_of(self, text: [u8], references: [Reference<Value>]) -> Bool {
+  messages.is_message(text, references)
+    and @takes_overlapping(references)
+    and @references.size <= 1
+    and every each in @references {
+      each.start == @start and each.label == @text and each.label.size > 0
+    }
 }
 
-pub proof fn keeps_others<Value: Owned>(
-  patch: Patch<Value>,
-  before: [Reference<Value>],
-  after: [Reference<Value>],
-) {
-  require patch.turns_references(before, after)
-  claim every index, each in before {
-    if index < patch.first { identical(after[index], each) }
-  }
-
-  claim every index, each in before {
-    if index >= patch.last {
-      is_moved(
-        each,
-        patch.text.size - (patch.end - patch.start),
-        after[index + after.size - before.size],
-      )
+// Each reference that it doesn't take out is still there, and has moved with its text.
+spec fn Patch.keeps_others(self, before: [Reference<Value>], after: [Reference<Value>]) -> Bool {
+  (every index, each in before {
+    if index < @first { identical(after[index], each) }
+  })
+    and every index, each in before {
+      if index >= @last {
+        is_moved(each, @text.size - (@end - @start), after[index + after.size - before.size])
+      }
     }
-  }
 }

@@ -168,48 +168,22 @@ fn Draft.splice(edit self, change: Edit, take value: Value? = none) {
 
   claim if old value is none { @has_recorded(old self) } else { @has_made_step(old self) }
 
-  Edit { start, end, written, caret, .. } = change
-  dismissed = dismissals.after_edit(@dismissed, @text, @selection(), change)
+  // All that needs the draft as it was is worked out first.
   stroke = @stroke(change)
   effect = if stroke is none { change } else { change.bare_stroke() }
   patch = @patch(effect, value)
   is_step = patch.changes(@text)
-  var route = Route.undoing(effect, @dismissed, @text, @selection())
-  target = Snapshot.new(@text, @references)
-  target_selection = (@anchor, @caret)
-  spec made = patch
-  spec earlier = @references
-  back = patch.apply(edit @text, edit @references)
-  proof patches.keeps_message(made, (old @text).bytes, earlier, @text.bytes, @references)
-  proof patches.keeps_others(made, earlier, @references)
-  prove @text.bytes == (old @text).bytes[..start] + written.bytes + (old @text).bytes[end..]
-  prove @text.is_boundary(caret)
+  way_back = @way_back(effect)
+  carried = dismissals.after_edit(@dismissed, @text, @selection(), change)
 
-  @dismissed = dismissals.outside_references(dismissed, start, start + written.size, @references)
-  @caret = caret
-  @anchor = caret
+  inverse = patch.apply(edit @text, edit @references)
+  stop = change.start + change.written.size
+  @dismissed = dismissals.outside_references(carried, change.start, stop, @references)
+  (@anchor, @caret) = (change.caret, change.caret)
   if is_step {
-    route.set_here(@dismissed)
-    source = Snapshot.new(@text, @references)
-    step = Step {
-      patch: back,
-      route,
-      source,
-      target,
-      source_selection: (caret, caret),
-      target_selection,
-    }
-
-    prove step.is_sound()
-    prove history.undoes(step, stroke, caret)
-    prove every was in old @dismissed {
-      if start <= was < effect.start and rules.char_at(old @text, was) is not none {
-        rules.char_at(written, was - start) == rules.char_at(old @text, was)
-          and (old self).writes_back(was, start, end, written, was - start)
-          and @dismissed.has(was)
-      }
-    }
-
+    step = way_back.step(inverse, @text, @references, @dismissed, @caret)
+    prove step.is_sound() and history.undoes(step, stroke, @caret)
+    prove (old self).keeps_dismissals_before(effect.start, change, @dismissed)
     @history.record(step, stroke)
   } else {
     @history.row = none

@@ -2,6 +2,41 @@
 
 part of mentions
 
+// What a step needs from the draft as it was before the edit that it undoes.
+data WayBack<Value: Owned> { route: Route, message: Snapshot<Value>, selection: (Size, Size) }
+
+fn Draft.way_back(self, change: Edit) -> WayBack<Value> {
+  require change.has_valid_ranges(@text)
+
+  WayBack {
+    route: Route.undoing(change, @dismissed, @text, @selection()),
+    message: Snapshot.new(@text, @references),
+    selection: (@anchor, @caret),
+  }
+}
+
+// Returns the step that undoes the edit, given the draft's fields as they are after it. `patch`
+// takes the message back.
+fn WayBack.step(
+  take self,
+  take patch: Patch<Value>,
+  text: Str,
+  references: [Reference<Value>],
+  dismissed: [Size],
+  caret: Size,
+) -> Step<Value> {
+  var route = take @route
+  route.set_here(dismissed)
+  Step {
+    patch,
+    route,
+    source: Snapshot.new(text, references),
+    target: @message,
+    source_selection: (caret, caret),
+    target_selection: @selection,
+  }
+}
+
 // Returns which key or backspace the edit is, if it has just the effect of one.
 fn Draft.stroke(self, change: Edit) -> Stroke? {
   require change.has_valid_ranges(@text)
@@ -64,6 +99,19 @@ spec fn Draft.has_made_step(self, before: Draft<Value>) -> Bool {
 spec fn Draft.can_dismiss_again(self, before: Draft<Value>, route: Route) -> Bool {
   route.lists_only(before.dismissed, @dismissed) and every was in before.dismissed {
     if rules.char_at(before.text, was) is not none { route.gives_back(was, @dismissed) }
+  }
+}
+
+// The edit writes back in place each dismissed trigger that's before `stop`, and `later` has those.
+// That's why the step of a key or a backspace may leave out what the keyboard wrote back with it.
+spec fn Draft.keeps_dismissals_before(self, stop: Int, change: Edit, later: [Size]) -> Bool {
+  Edit { start, end, written, .. } = change
+  every was in @dismissed {
+    if start <= was < stop and rules.char_at(@text, was) is not none {
+      rules.char_at(written, was - start) == rules.char_at(@text, was)
+        and @writes_back(was, start, end, written, was - start)
+        and later.has(was)
+    }
   }
 }
 
