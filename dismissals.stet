@@ -17,26 +17,26 @@ pub fn after_edit(
   dismissed: [Size],
   text: Str,
   selection: (Size, Size),
-  change: Edit,
+  planned: Edit,
 ) -> List<Size> {
-  require change.has_valid_ranges(text) and dismissed.all(at => at < text.size)
-  claim every was in dismissed { has_each_place(result, was, text, selection, change) }
+  require planned.has_valid_ranges(text) and dismissed.all(at => at < text.size)
+  claim every was in dismissed { has_each_place(result, was, text, selection, planned) }
   claim every at in result {
-    any was in dismissed { is_taken_to(was, at, text, selection, change) }
+    any was in dismissed { is_taken_to(was, at, text, selection, planned) }
   }
 
-  Edit { start, end, written, .. } = change
+  Edit { start, end, written, .. } = planned
   var moved = List<Size>()
   for index, at in dismissed {
     if at < start {
       moved.push(at)
     } else if at >= end {
       moved.push(start + written.size + (at - end))
-    } else if rewritten_range(change, selection) is some((from, to)) and from <= at < to {
+    } else if rewritten_range(planned, selection) is some((from, to)) and from <= at < to {
       places = counterparts(text, from, at, written, written.size)
       for done, place in places {
         invariant every was in dismissed[..index] {
-          has_each_place(moved, was, text, selection, change)
+          has_each_place(moved, was, text, selection, planned)
         }
 
         invariant every each in places[..done] {
@@ -54,9 +54,9 @@ pub fn after_edit(
 // Autocorrect and phone keyboards replace whole words to change part of one. That writes the same
 // trigger back, which isn't a new one unless the user selected it and typed it again. Returns the
 // range whose triggers the edit may write back, which an acceptance or a deletion doesn't have.
-fn rewritten_range(change: Edit, selection: (Size, Size)) -> (Size, Size)? {
-  range = try change.reported
-  if range == selection or change.written.is_empty() { none } else { range }
+fn rewritten_range(planned: Edit, selection: (Size, Size)) -> (Size, Size)? {
+  range = try planned.reported
+  if range == selection or planned.written.is_empty() { none } else { range }
 }
 
 // Leaves out each position in `start..end` that a reference covers, since the trigger there is that
@@ -101,13 +101,18 @@ pub data Side {
 
 // Returns the route that undoes an edit, from the draft as it is before the edit. Call `set_here`
 // on it afterward.
-pub fn Route.undoing(change: Edit, dismissed: [Size], text: Str, selection: (Size, Size)) -> Route {
-  require change.has_valid_ranges(text)
+pub fn Route.undoing(
+  planned: Edit,
+  dismissed: [Size],
+  text: Str,
+  selection: (Size, Size),
+) -> Route {
+  require planned.has_valid_ranges(text)
 
-  Edit { start, end, written, .. } = change
+  Edit { start, end, written, .. } = planned
   var here = Side { end: start + written.size }
   var there = Side { end, dismissed: in_range(dismissed, start, end) }
-  if rewritten_range(change, selection) is some(range) {
+  if rewritten_range(planned, selection) is some(range) {
     here.rewritten = (start, here.end)
     there.rewritten = range
   }
@@ -276,13 +281,13 @@ pub spec fn are_plain<Value: Owned>(
 }
 
 // The edit takes the dismissal at `was` to `at`.
-spec fn is_taken_to(was: Int, at: Int, text: [u8], selection: (Size, Size), change: Edit) -> Bool {
-  if was < change.start { return at == was }
-  if was >= change.end {
-    return at == was + change.written.size - (change.end - change.start)
+spec fn is_taken_to(was: Int, at: Int, text: [u8], selection: (Size, Size), planned: Edit) -> Bool {
+  if was < planned.start { return at == was }
+  if was >= planned.end {
+    return at == was + planned.written.size - (planned.end - planned.start)
   }
 
-  is_written_back(was, at - change.start, text, selection, change)
+  is_written_back(was, at - planned.start, text, selection, planned)
 }
 
 // `moved` has each place that the edit takes the dismissal at `was` to.
@@ -291,21 +296,21 @@ spec fn has_each_place(
   was: Int,
   text: [u8],
   selection: (Size, Size),
-  change: Edit,
+  planned: Edit,
 ) -> Bool {
-  if was < change.start {
+  if was < planned.start {
     return any at in moved { at == was }
   }
 
-  if was >= change.end {
+  if was >= planned.end {
     return any at in moved {
-      at == was + change.written.size - (change.end - change.start)
+      at == was + planned.written.size - (planned.end - planned.start)
     }
   }
 
-  every place in 0..change.written.size {
-    if is_written_back(was, place, text, selection, change) {
-      any at in moved { at == change.start + place }
+  every place in 0..planned.written.size {
+    if is_written_back(was, place, text, selection, planned) {
+      any at in moved { at == planned.start + place }
     }
   }
 }
@@ -316,12 +321,12 @@ spec fn is_written_back(
   place: Int,
   text: [u8],
   selection: (Size, Size),
-  change: Edit,
+  planned: Edit,
 ) -> Bool {
-  (from, to) = change.reported else return false
+  (from, to) = planned.reported else return false
   from <= was < to
     and (from, to) != selection
-    and is_counterpart(text, from, was, change.written, change.written.size, place)
+    and is_counterpart(text, from, was, planned.written, planned.written.size, place)
 }
 
 pub spec fn is_counterpart(

@@ -4,7 +4,7 @@
 // 1. A Change, in changes.stet, says what the user altered. A box may report much more text than
 //    that, so it's worked out from the old text and the new, and may be a guess.
 // 2. An Edit says what the draft does about it. Its range takes in any reference that has to go
-//    whole, and its text fits the limit. It still has the range as reported, with what was only
+//    whole, and it's held to the limit. It still has the range as reported, with what was only
 //    written back, because the caret and the dismissals go by that.
 // 3. A Patch, in patches.stet, says what's swapped in the message, and nothing more. It owns its
 //    text and its references, so the history can keep the one that takes the edit back.

@@ -312,7 +312,7 @@ pub fn Draft.select(edit self, anchor: Int, caret: Int) fails BadRange {
 
 // Types or pastes at the caret, in place of any selection.
 pub fn Draft.insert(edit self, inserted: Str) {
-  claim @has_applied(old self, min(old @anchor, old @caret), max(old @anchor, old @caret), inserted)
+  claim @has_typed(old self, min(old @anchor, old @caret), max(old @anchor, old @caret), inserted)
   claim @has_recorded(old self)
 
   (start, end) = @selection()
@@ -331,13 +331,19 @@ pub fn Draft.replace(edit self, start: Int, end: Int, inserted: Str) fails BadRa
   claim if succeeds {
     replaced = (old @text).bytes[start..end]
     if start == end or inserted.is_empty() or (start, end) == (old self).selection() {
-      @has_applied(old self, start, end, inserted)
+      @has_typed(old self, start, end, inserted)
     } else if replaced == inserted.bytes {
       @has_selected(old self, end, end)
     } else if (old self).is_inside_reference(start) and replaced.starts_with(inserted.bytes) {
-      @has_applied(old self, start + inserted.size, end, "")
+      @has_typed(old self, start + inserted.size, end, "")
     } else {
-      @has_rewritten(old self, start, end, inserted, (old self).range_change(start, end, inserted))
+      @has_rewritten(
+        old self,
+        start,
+        end,
+        inserted,
+        (old self).change_in_rewrite(start, end, inserted),
+      )
     }
   }
 
@@ -402,9 +408,9 @@ pub fn Draft.set_text(edit self, text: Str, caret: Int) fails BadRange {
     if text == old @text {
       @has_selected(old self, caret, caret)
     } else if changes.key_start(old @text, (old self).selection(), text, caret) is some(start) {
-      @has_applied(old self, start, old @text.size - (text.size - caret), text.bytes[start..caret])
+      @has_typed(old self, start, old @text.size - (text.size - caret), text.bytes[start..caret])
     } else {
-      @has_guessed(old self, text, caret, (old self).guess_change(0, old @text.size, text))
+      @has_corrected_contents(old self, text, caret, (old self).change_in_contents(text))
     }
   }
 

@@ -80,8 +80,8 @@ fn edited_range(draft: Draft<Int>, call: Call) -> (Int, Int) {
     :insert(_) => selection
     :replace(start, end, _) => (start, end)
     :set_text(text, caret) if text.is_boundary(caret) and text != draft.text => {
-      change = changes.at_caret(draft.text, selection, text, caret)
-        else draft.guess_change(0, draft.text.size, text)
+      change =
+        changes.at_caret(draft.text, selection, text, caret) else draft.change_in_contents(text)
       (change.start, change.end)
     }
     :accept(_, _) => if draft.query() is some(open) { (open.start, open.end) } else { (0, 0) }

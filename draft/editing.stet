@@ -9,7 +9,7 @@ fn Draft.apply_typing(edit self, start: Size, end: Size, text: Str, is_completio
   require start <= end and @text.is_boundary(start) and @text.is_boundary(end)
   require not is_completion
     or (text.starts_with(@text[start..end]) and text.is_boundary(end - start))
-  claim if not is_completion { @has_applied(old self, start, end, text) }
+  claim if not is_completion { @has_typed(old self, start, end, text) }
   claim @has_recorded(old self)
 
   from = if is_completion { end } else { start }
@@ -28,10 +28,10 @@ fn Draft.apply_typing(edit self, start: Size, end: Size, text: Str, is_completio
 fn Draft.apply_rewrite(edit self, start: Size, end: Size, text: Str) {
   require start <= end and @text.is_boundary(start) and @text.is_boundary(end)
   require text != @text[start..end]
-  claim @has_rewritten(old self, start, end, text, (old self).range_change(start, end, text))
+  claim @has_rewritten(old self, start, end, text, (old self).change_in_rewrite(start, end, text))
   claim @has_recorded(old self)
 
-  change = @range_change(start, end, text)
+  change = @change_in_rewrite(start, end, text)
   (from, to) = (start + change.start, start + change.end)
   if from == end {
     @apply_typing(start, end, text, is_completion: true)
@@ -45,18 +45,19 @@ fn Draft.apply_rewrite(edit self, start: Size, end: Size, text: Str) {
 // not at all. Its change is only a guess, so it's never widened. `caret` is in `text`.
 fn Draft.correct_contents(edit self, text: Str, caret: Size) {
   require text.is_boundary(caret)
-  claim @has_guessed(old self, text, caret, (old self).guess_change(0, old @text.size, text))
+  claim @has_corrected_contents(old self, text, caret, (old self).change_in_contents(text))
   claim @has_recorded(old self)
 
   if @fits(text, @text.size) {
-    changes.Change { start, end, inserted } = @guess_change(0, @text.size, text)
+    changes.Change { start, end, inserted } = @change_in_contents(text)
     @splice(Edit { start, end, written: inserted, reported: (start, end), caret })
   }
 }
 
-// The same, for a range that a keyboard wrote again. It types and deletes at the range's end, so
-// that reading comes first, unless it would start inside a reference.
-fn Draft.range_change(self, start: Size, end: Size, written: Str) -> changes.Change {
+// Returns what changed in a range that a keyboard wrote again, with positions that count from
+// `start`. A keyboard types and deletes at the range's end, so that reading comes first, unless it
+// would start inside a reference.
+fn Draft.change_in_rewrite(self, start: Size, end: Size, written: Str) -> changes.Change {
   from written
   require start <= end and @text.is_boundary(start) and @text.is_boundary(end)
   claim result.turns(@text[start..end], written) and result.is_smallest(@text[start..end], written)
@@ -66,7 +67,14 @@ fn Draft.range_change(self, start: Size, end: Size, written: Str) -> changes.Cha
     return change
   }
 
-  @guess_change(start, end, written)
+  @smallest_change(start, end, written)
+}
+
+// Returns what changed in a box's whole contents.
+internal fn Draft.change_in_contents(self, text: Str) -> changes.Change {
+  from text
+
+  @smallest_change(0, @text.size, text)
 }
 
 // Returns the smallest change that turns the text of `start..end` into `written`, with positions
@@ -74,7 +82,7 @@ fn Draft.range_change(self, start: Size, end: Size, written: Str) -> changes.Cha
 //
 // In "@Al @Bo", deleting "@Al " gives the same text as deleting "Al @". A trigger belongs with what
 // follows it, so this takes the earliest reading, unless a later one avoids cutting a reference.
-internal fn Draft.guess_change(self, start: Size, end: Size, written: Str) -> changes.Change {
+fn Draft.smallest_change(self, start: Size, end: Size, written: Str) -> changes.Change {
   from written
   require start <= end and @text.is_boundary(start) and @text.is_boundary(end)
   claim result.turns(@text[start..end], written) and result.is_smallest(@text[start..end], written)
@@ -133,57 +141,57 @@ fn Draft.edge_after(self, at: Size) -> Size {
   @references.first_where(reference => reference.overlaps(at, at))?.end() else at
 }
 
-// Every edit goes through here. What's left of a reference that it cuts is plain text. If there's a
-// value, what's written is the label of a reference to it.
-fn Draft.splice(edit self, change: Edit, take value: Value? = none) {
-  require change.is_valid_for(@text)
+// Every edit goes through here, once it's known to fit. What's left of a reference that it cuts is
+// plain text. If there's a value, what's written is the label of a reference to it.
+fn Draft.splice(edit self, planned: Edit, take value: Value? = none) {
+  require planned.is_valid_for(@text)
   require @max_bytes is not some(limit)
-    or @text.size - (change.end - change.start) + change.written.size <= limit
+    or @text.size - (planned.end - planned.start) + planned.written.size <= limit
   require value is none
-    or (change.reported is none
-      and not change.written.is_empty()
-      and change.head + change.tail == 0)
+    or (planned.reported is none
+      and not planned.written.is_empty()
+      and planned.head + planned.tail == 0)
 
-  spec moved = dismissals.after_edit(old @dismissed, old @text, (old self).selection(), change)
+  spec moved = dismissals.after_edit(old @dismissed, old @text, (old self).selection(), planned)
 
   claim @text.bytes
-    == (old @text).bytes[..change.start] + change.written.bytes + (old @text).bytes[change.end..]
-  claim @caret == change.caret and @anchor == @caret
-  claim @has_kept_others(old self, change.start + change.head, change.end - change.tail)
+    == (old @text).bytes[..planned.start] + planned.written.bytes + (old @text).bytes[planned.end..]
+  claim @caret == planned.caret and @anchor == @caret
+  claim @has_kept_others(old self, planned.start + planned.head, planned.end - planned.tail)
   claim if old value is none {
-    @has_only_others(old self, change.start + change.head, change.end - change.tail)
+    @has_only_others(old self, planned.start + planned.head, planned.end - planned.tail)
   }
 
   claim every at in @dismissed { moved.has(at) }
   claim every at in moved {
     @is_dismissed(at)
-      or (change.start <= at < change.start + change.written.size and @is_covered(at))
+      or (planned.start <= at < planned.start + planned.written.size and @is_covered(at))
   }
 
-  claim if old value is some(accepted) { @has_reference(change.start, change.written, accepted) }
+  claim if old value is some(accepted) { @has_reference(planned.start, planned.written, accepted) }
   claim if old value is not none
-      and every each in old @references { not each.overlaps(change.start, change.end) } {
+      and every each in old @references { not each.overlaps(planned.start, planned.end) } {
     @references.size == old @references.size + 1
   }
 
   claim if old value is none { @has_recorded(old self) } else { @has_made_step(old self) }
 
-  // All that needs the draft as it was is worked out first.
-  stroke = @stroke(change)
-  effect = if stroke is none { change } else { change.bare_stroke() }
+  // First work out all that needs the draft as it was, and then change it.
+  stroke = @stroke(planned)
+  effect = if stroke is none { planned } else { planned.bare_stroke() }
   patch = @patch(effect, value)
   is_step = patch.changes(@text)
   way_back = @way_back(effect)
-  carried = dismissals.after_edit(@dismissed, @text, @selection(), change)
+  carried = dismissals.after_edit(@dismissed, @text, @selection(), planned)
 
   inverse = patch.apply(edit @text, edit @references)
-  stop = change.start + change.written.size
-  @dismissed = dismissals.outside_references(carried, change.start, stop, @references)
-  (@anchor, @caret) = (change.caret, change.caret)
+  stop = planned.start + planned.written.size
+  @dismissed = dismissals.outside_references(carried, planned.start, stop, @references)
+  (@anchor, @caret) = (planned.caret, planned.caret)
   if is_step {
     step = way_back.step(inverse, @text, @references, @dismissed, @caret)
     prove step.is_sound() and history.undoes(step, stroke, @caret)
-    prove (old self).keeps_dismissals_before(effect.start, change, @dismissed)
+    prove (old self).keeps_dismissals_before(effect.start, planned, @dismissed)
     @history.record(step, stroke)
   } else {
     @history.row = none
@@ -191,10 +199,11 @@ fn Draft.splice(edit self, change: Edit, take value: Value? = none) {
 }
 
 // Returns the patch that makes the edit, and takes out the references that it touches.
-fn Draft.patch(self, change: Edit, take value: Value?) -> Patch<Value> {
-  require change.has_valid_ranges(@text)
-  claim result.start == change.start + change.head and result.end == change.end - change.tail
-  claim result.text.bytes == change.written.bytes[change.head..change.written.size - change.tail]
+fn Draft.patch(self, planned: Edit, take value: Value?) -> Patch<Value> {
+  require planned.has_valid_ranges(@text)
+  claim result.start == planned.start + planned.head and result.end == planned.end - planned.tail
+  claim result.text.bytes
+    == planned.written.bytes[planned.head..planned.written.size - planned.tail]
   claim result.is_valid_for(@text, @references) and result.takes_overlapping(@references)
   claim match old value {
     some(accepted) => result.references.size == 1
@@ -204,8 +213,8 @@ fn Draft.patch(self, change: Edit, take value: Value?) -> Patch<Value> {
     none => result.references.size == 0
   }
 
-  (start, end) = (change.start + change.head, change.end - change.tail)
-  text = change.written[change.head..change.written.size - change.tail]
+  (start, end) = (planned.start + planned.head, planned.end - planned.tail)
+  text = planned.written[planned.head..planned.written.size - planned.tail]
   (first, last) = @overlapping(start, end)
   var references = List<Reference<Value>>()
   if take value is some(accepted) {

@@ -64,13 +64,7 @@ internal spec fn Draft.has_dismissals_of(self, other: Draft<Value>) -> Bool {
 
 // The edit was made as given, as far as it fitted, unless it cut a reference that had to go whole.
 // The references that it touched are gone, and all the others remain.
-spec fn Draft.has_applied(
-  self,
-  before: Draft<Value>,
-  start: Int,
-  end: Int,
-  inserted: [u8],
-) -> Bool {
+spec fn Draft.has_typed(self, before: Draft<Value>, start: Int, end: Int, inserted: [u8]) -> Bool {
   (first, last) = match before.on_cut {
     :to_text => (start, end)
     :remove => (before.widened_start(start), before.widened_end(end))
@@ -115,7 +109,7 @@ spec fn Draft.has_rewritten(
 }
 
 // A change that's only a guess is never widened, and goes in whole or not at all.
-spec fn Draft.has_guessed(
+spec fn Draft.has_corrected_contents(
   self,
   before: Draft<Value>,
   text: [u8],

@@ -5,11 +5,11 @@ part of mentions
 // What a step needs from the draft as it was before the edit that it undoes.
 data WayBack<Value: Owned> { route: Route, message: Snapshot<Value>, selection: (Size, Size) }
 
-fn Draft.way_back(self, change: Edit) -> WayBack<Value> {
-  require change.has_valid_ranges(@text)
+fn Draft.way_back(self, planned: Edit) -> WayBack<Value> {
+  require planned.has_valid_ranges(@text)
 
   WayBack {
-    route: Route.undoing(change, @dismissed, @text, @selection()),
+    route: Route.undoing(planned, @dismissed, @text, @selection()),
     message: Snapshot.new(@text, @references),
     selection: (@anchor, @caret),
   }
@@ -38,26 +38,26 @@ fn WayBack.step(
 }
 
 // Returns which key or backspace the edit is, if it has just the effect of one.
-fn Draft.stroke(self, change: Edit) -> Stroke? {
-  require change.has_valid_ranges(@text)
+fn Draft.stroke(self, planned: Edit) -> Stroke? {
+  require planned.has_valid_ranges(@text)
   claim if result is some(stroke) {
-    replaced = @text.bytes[change.start..change.end]
-    change.reported == (change.start, change.end)
-      and @anchor == change.end
-      and @caret == change.end
-      and change.caret == change.start + change.written.size
-      and replaced.size != change.written.size
-      and @text.is_boundary(change.start + min(replaced.size, change.written.size))
-      and change.written.is_boundary(min(replaced.size, change.written.size))
+    replaced = @text.bytes[planned.start..planned.end]
+    planned.reported == (planned.start, planned.end)
+      and @anchor == planned.end
+      and @caret == planned.end
+      and planned.caret == planned.start + planned.written.size
+      and replaced.size != planned.written.size
+      and @text.is_boundary(planned.start + min(replaced.size, planned.written.size))
+      and planned.written.is_boundary(min(replaced.size, planned.written.size))
       and (if stroke is :backspace {
-        replaced.starts_with(change.written.bytes)
+        replaced.starts_with(planned.written.bytes)
       } else {
-        change.written.bytes.starts_with(replaced)
+        planned.written.bytes.starts_with(replaced)
       })
-      and every each in @references { not each.overlaps(change.start + change.head, change.end) }
+      and every each in @references { not each.overlaps(planned.start + planned.head, planned.end) }
   }
 
-  Edit { start, end, written, reported, caret, head, .. } = change
+  Edit { start, end, written, reported, caret, head, .. } = planned
   if reported != (start, end) { return none }  // It's an acceptance, or it cuts a reference.
   if @selection() != (end, end) or caret != start + written.size { return none }
 
@@ -104,8 +104,8 @@ spec fn Draft.can_dismiss_again(self, before: Draft<Value>, route: Route) -> Boo
 
 // The edit writes back in place each dismissed trigger that's before `stop`, and `later` has those.
 // That's why the step of a key or a backspace may leave out what the keyboard wrote back with it.
-spec fn Draft.keeps_dismissals_before(self, stop: Int, change: Edit, later: [Size]) -> Bool {
-  Edit { start, end, written, .. } = change
+spec fn Draft.keeps_dismissals_before(self, stop: Int, planned: Edit, later: [Size]) -> Bool {
+  Edit { start, end, written, .. } = planned
   every was in @dismissed {
     if start <= was < stop and rules.char_at(@text, was) is not none {
       rules.char_at(written, was - start) == rules.char_at(@text, was)
