@@ -328,61 +328,29 @@ pub fn Draft.replace(edit self, start: Int, end: Int, inserted: Str) fails BadRa
   claim fails
     == not (start <= end and (old @text).is_boundary(start) and (old @text).is_boundary(end))
   claim if fails { identical(self, old self) }
-  claim if succeeds {
-    replaced = (old @text).bytes[start..end]
-    if start == end or inserted.is_empty() or (start, end) == (old self).selection() {
-      @has_typed(old self, start, end, inserted)
-    } else if replaced == inserted.bytes {
-      @has_selected(old self, end, end)
-    } else if (old self).is_inside_reference(start) and replaced.starts_with(inserted.bytes) {
-      @has_typed(old self, start + inserted.size, end, "")
-    } else {
-      @has_rewritten(
-        old self,
-        start,
-        end,
-        inserted,
-        (old self).change_in_rewrite(start, end, inserted),
-      )
-    }
-  }
+  claim if succeeds { @has_taken_range(old self, start, end, inserted) }
+  claim @has_recorded(old self)
 
-  // Writing back text that wasn't selected loses nothing, even if more is typed after it.
-  claim if succeeds and (start, end) != (old self).selection() {
-    if inserted == (old @text)[start..end] {
-      @text == old @text and identical(@references, old @references)
-    }
-  }
+  // That rests on the change that's guessed. The claims below don't, so they check the guess too.
+  spec was = (old @text).bytes[start..end]
+  spec is_written_again = succeeds and (start, end) != (old self).selection()
+  spec shared_end = start + min(was.size, inserted.size)
+  spec is_changed_at_end = is_written_again
+    and (inserted.bytes.starts_with(was) or was.starts_with(inserted.bytes))
+    and not (old self).is_inside_reference(shared_end)
 
-  claim if succeeds and (start, end) != (old self).selection() {
-    if inserted.bytes.starts_with((old @text).bytes[start..end])
-        and not (old self).is_inside_reference(end) {
-      @has_every_reference(old self)
-        and if @has_room_for(old @text.size - (end - start) + inserted.size) {
-          @has_replaced(old self, start, end, inserted)
-        }
-    }
-  }
-
-  // A completion leaves the start of the completed word, as far as there's room.
-  claim if succeeds
-      and inserted.bytes.starts_with((old @text).bytes[start..end])
-      and (start, end) != (old self).selection()
-      and not (old self).is_inside_reference(end) {
-    @has_replaced(old self, start, end, (old self).kept_of(inserted, end - start))
-  }
+  // Writing back the same text changes nothing in the message.
+  claim if is_written_again and inserted.bytes == was { @has_same_message(old self) }
 
   // If the text only grows or shrinks at its end, just the references at that end can be lost.
-  claim if succeeds and (start, end) != (old self).selection() {
-    replaced = (old @text).bytes[start..end]
-    from = start + min(replaced.size, inserted.size)
-    if (inserted.bytes.starts_with(replaced) or replaced.starts_with(inserted.bytes))
-        and not (old self).is_inside_reference(from) {
-      @has_kept_others(old self, from, end) and @has_only_others(old self, from, end)
-    }
+  claim if is_changed_at_end {
+    @has_kept_others(old self, shared_end, end) and @has_only_others(old self, shared_end, end)
   }
 
-  claim @has_recorded(old self)
+  // If it grows there, the text has the start of the completed word, as far as there's room.
+  claim if is_changed_at_end and inserted.size >= was.size {
+    @has_replaced(old self, start, end, (old self).kept_of(inserted, was.size))
+  }
 
   check_range(@text, start, end)
   replaced = @text[start..end]

@@ -62,6 +62,26 @@ internal spec fn Draft.has_dismissals_of(self, other: Draft<Value>) -> Bool {
   every at in other.dismissed { @is_dismissed(at) }
 }
 
+// `replace` took its range as typing, as a caret move, as a backspace or as a rewrite.
+spec fn Draft.has_taken_range(
+  self,
+  before: Draft<Value>,
+  start: Size,
+  end: Size,
+  text: Str,
+) -> Bool {
+  replaced = before.text.bytes[start..end]
+  if start == end or text.is_empty() or (start, end) == before.selection() {
+    @has_typed(before, start, end, text)
+  } else if replaced == text.bytes {
+    @has_selected(before, end, end)
+  } else if before.is_inside_reference(start) and replaced.starts_with(text.bytes) {
+    @has_typed(before, start + text.size, end, "")
+  } else {
+    @has_rewritten(before, start, end, text, before.change_in_rewrite(start, end, text))
+  }
+}
+
 // The edit was made as given, as far as it fitted, unless it cut a reference that had to go whole.
 // The references that it touched are gone, and all the others remain.
 spec fn Draft.has_typed(self, before: Draft<Value>, start: Int, end: Int, inserted: [u8]) -> Bool {
@@ -192,14 +212,6 @@ spec fn Draft.has_only_others(self, before: Draft<Value>, start: Int, end: Int) 
         and before.has_reference(each.start, each.label, each.value))
       or (each.start - growth >= end
         and before.has_reference(each.start - growth, each.label, each.value))
-  }
-}
-
-// None of `before`'s references is lost. Each is as far as it was from one end of the text.
-spec fn Draft.has_every_reference(self, before: Draft<Value>) -> Bool {
-  every each in before.references {
-    @has_reference(each.start, each.label, each.value)
-      or @has_reference(each.start + @text.size - before.text.size, each.label, each.value)
   }
 }
 
