@@ -19,7 +19,7 @@ pub fn after_edit(
   selection: (Size, Size),
   planned: Edit,
 ) -> List<Size> {
-  require planned.has_valid_ranges(text) and dismissed.all(at => at < text.size)
+  require planned.end <= text.size and dismissed.all(at => at < text.size)
   claim every was in dismissed { has_each_place(result, was, text, selection, planned) }
   claim every at in result {
     any was in dismissed { is_taken_to(was, at, text, selection, planned) }
@@ -62,20 +62,21 @@ fn rewritten_range(planned: Edit, selection: (Size, Size)) -> (Size, Size)? {
 // Leaves out each position in `start..end` that a reference covers, since the trigger there is that
 // reference's own.
 pub fn outside_references<Value: Owned>(
-  positions: [Size],
+  take positions: List<Size>,
   start: Size,
   end: Size,
   references: [Reference<Value>],
 ) -> List<Size> {
   claim every at in result {
-    positions.has(at) and not (start <= at < end and is_covered(at, references))
+    (old positions).has(at) and not (start <= at < end and is_covered(at, references))
   }
 
-  claim every at in positions {
+  claim every at in old positions {
     result.has(at) or (start <= at < end and is_covered(at, references))
   }
 
-  positions.filter(at => not (start <= at < end and is_covered(at, references)))
+  positions.retain(at => not (start <= at < end and is_covered(at, references)))
+  positions
 }
 
 // What an undo step does to the dismissals. Those go by all of the edited range, while its patch
@@ -107,7 +108,7 @@ pub fn Route.undoing(
   text: Str,
   selection: (Size, Size),
 ) -> Route {
-  require planned.has_valid_ranges(text)
+  require planned.end <= text.size
 
   Edit { start, end, written, .. } = planned
   var here = Side { end: start + written.size }
@@ -144,6 +145,9 @@ pub fn Route.follow<Value: Owned>(
   references: [Reference<Value>],
 ) -> Route {
   require @there.end <= text.size and dismissed.all(at => Size.of(@there.end + at) is not none)
+  claim if messages.are_in_order(references) and old @start <= min(old @here.end, old @there.end) {
+    (old self).carries(old dismissed, dismissed, before, text, references)
+  }
 
   // A trigger that's left in place still goes, if a reference comes back around it.
   gone = dismissed.filter(at => @moved(at) is not some(place) or is_covered(place, references))

@@ -25,14 +25,13 @@ pub data Edit {
   tail: Size = 0,
 }
   where head + tail <= min(end - start, written.size)
+    and (reported is not some((from, to)) or start <= from <= to <= end)
     and written.is_boundary(head)
     and written.is_boundary(written.size - tail)
 
-// Its ranges are nested, and what it replaces is whole characters of the text.
+// What it replaces is whole characters of the text, with its head and its tail or without them.
 pub fn Edit.has_valid_ranges(self, text: Str) -> Bool {
-  (from, to) = @reported else (@start, @end)
-  @start <= from <= to <= @end
-    and text.is_boundary(@start)
+  text.is_boundary(@start)
     and text.is_boundary(@end)
     and text.is_boundary(@start + @head)
     and text.is_boundary(@end - @tail)

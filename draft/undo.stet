@@ -6,7 +6,7 @@ part of mentions
 data WayBack<Value: Owned> { route: Route, message: Snapshot<Value>, selection: (Size, Size) }
 
 fn Draft.way_back(self, planned: Edit) -> WayBack<Value> {
-  require planned.has_valid_ranges(@text)
+  require planned.end <= @text.size
 
   WayBack {
     route: Route.undoing(planned, @dismissed, @text, @selection()),
