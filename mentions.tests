@@ -1,13 +1,4 @@
-const triggers: List<Trigger> = [
-  Trigger { character: '@', max_words: 2 },
-  Trigger { character: '#' },
-]
-
-fn draft_of(text: Str, on_cut: OnCut = :remove) -> Draft<Int> {
-  var draft = Draft<Int>.new(triggers, on_cut)
-  draft.insert(text)
-  draft
-}
+import ./tests/helpers { ada, bo, dismissed_draft, draft_of, greeting, loaded, triggers }
 
 fn without_steps(take draft: Draft<Int>) -> Draft<Int> {
   draft.history.clear()
@@ -35,19 +26,19 @@ test "the query follows typing and deleting" {
   expect draft.query()?.text == ""
   draft.insert("Ada L")
   expect draft.query() == Query { trigger: '@', text: "Ada L", start: 3, end: 9 }
-  draft.insert(" ")
+  draft.insert(" B ")
   expect draft.query() is none
-  draft.replace(7, 10, "")
+  draft.replace(7, 12, "")
   expect draft.query()?.text == "Ada"
 }
 
 test "the query follows the caret" {
-  var draft = draft_of("@Ada and #bug")
+  var draft = draft_of("@Ada and so #bug")
   draft.move_caret(3)
   expect draft.query()?.text == "Ad"
-  draft.move_caret(each(0, 9))
+  draft.move_caret(each(0, 12))
   expect draft.query() is none
-  draft.move_caret(13)
+  draft.move_caret(16)
   expect draft.query()?.trigger == '#'
 }
 
@@ -86,13 +77,6 @@ test "a bad position is refused, and changes nothing" {
   expect draft.replace(bad, 3, "x") fails BadRange { .. }
   expect draft.replace(1, 0, "x") fails BadRange { start: 1, end: 0 }
   expect draft == before
-}
-
-fn dismissed_draft(text: Str) -> Draft<Int> {
-  var draft = draft_of(text)
-  expect draft.query() is not none
-  draft.dismiss()
-  draft
 }
 
 test "a dismissed query stays dismissed through typing, deleting and caret moves" {
@@ -196,9 +180,7 @@ test "a label doesn't inherit a dismissal from the query that it replaces" {
   draft.replace(2, 3, "")
   draft.move_caret(4)
   draft.accept("@a@b", 1)
-  var loaded = draft_of("")
-  loaded.load(draft.pieces())
-  expect without_steps(draft) == loaded
+  expect without_steps(draft) == loaded(draft.pieces())
 }
 
 test "a dismissal is of one trigger, and doesn't uncover the one before it" {
@@ -219,19 +201,6 @@ test "dismissing does nothing when no query is open" {
   draft.replace(4, 5, "")
   expect draft.query()?.text == "bug"
 }
-
-// "Hi @Ada Lovelace, @Bo!", with references at 3..16 and 18..21.
-fn greeting(on_cut: OnCut = :remove) -> Draft<Int> {
-  var draft = draft_of("Hi @ada l", on_cut)
-  draft.accept("@Ada Lovelace", 1)
-  draft.insert(", @")
-  draft.accept("@Bo", 2)
-  draft.insert("!")
-  draft
-}
-
-const ada: Piece<Int> = :reference("@Ada Lovelace", 1)
-const bo: Piece<Int> = :reference("@Bo", 2)
 
 test "the message is returned as text and references" {
   expect greeting().text == "Hi @Ada Lovelace, @Bo!"
@@ -394,8 +363,7 @@ test "a mention that's added or deleted away from the caret leaves the next one 
 }
 
 test "deleting a mention away from the caret doesn't give its value to a longer name" {
-  var draft = draft_of("")
-  draft.load([bo, :text(" "), :reference("@Bob", 3), :text("!")])
+  var draft = loaded([bo, :text(" "), :reference("@Bob", 3), :text("!")])
   draft.set_text("@Bob!", 5)
   expect draft.pieces() == [:reference("@Bob", 3), :text("!")]
 }
@@ -441,32 +409,23 @@ test "loading joins text pieces, and loading nothing clears the draft" {
   expect draft == draft_of("")
 }
 
-fn loaded_draft(pieces: List<Piece<Int>>, on_cut: OnCut = :remove) -> Draft<Int> {
-  var draft = Draft<Int>.new([Trigger { character: '@', max_words: 3 }], on_cut)
-  draft.load(pieces)
-  draft
-}
-
-const lovelace: Piece<Int> = :reference("@Ada Lovelace", 7)
-
-fn hi_ada(on_cut: OnCut = :remove) -> Draft<Int> { loaded_draft([:text("Hi "), lovelace], on_cut) }
-
 test "a key that comes with a label's last word keeps the reference" {
-  var draft = hi_ada(each(OnCut.all))
+  var draft = loaded([:text("Hi "), ada], each(OnCut.all))
   draft.replace(8, 16, "Lovelace,")
-  expect draft.pieces() == [:text("Hi "), lovelace, :text(",")]
+  expect draft.pieces() == [:text("Hi "), ada, :text(",")]
   expect draft.caret == 17 and draft.query() is none
 }
 
 test "writing a label's last word back changes nothing" {
-  before = hi_ada(each(OnCut.all))
+  before = loaded([:text("Hi "), ada], each(OnCut.all))
   var draft = copy before
   draft.replace(8, 16, "Lovelace")
   expect draft == before
 }
 
 test "a backspace that comes as a label's last word cuts the reference as any backspace does" {
-  var removed = hi_ada(:remove), plain = hi_ada(:to_text)
+  var removed = loaded([:text("Hi "), ada], :remove)
+  var plain = loaded([:text("Hi "), ada], :to_text)
   removed.replace(8, 16, "Lovelac")
   expect removed.pieces() == [:text("Hi ")] and removed.caret == 3
   plain.replace(8, 16, "Lovelac")
@@ -476,20 +435,20 @@ test "a backspace that comes as a label's last word cuts the reference as any ba
 
 test "a label that's written back changed goes by the range as given" {
   (start, written, text) = each((8, "Loveless", "Hi Loveless"), (3, "@Ada Smith", "Hi @Ada Smith"))
-  var draft = hi_ada()
+  var draft = loaded([:text("Hi "), ada])
   draft.replace(start, 16, written)
   expect draft.pieces() == [:text(text)] and draft.caret == text.size
 }
 
 test "a label that's typed over its selected reference is plain" {
-  var draft = hi_ada()
+  var draft = loaded([:text("Hi "), ada])
   draft.select(3, 16)
   draft.replace(3, 16, "@Ada Lovelace")
   expect draft.pieces() == [:text("Hi @Ada Lovelace")] and draft.query()?.text == "Ada Lovelace"
 }
 
 test "a correction before a reference keeps it" {
-  var draft = loaded_draft([:text("im "), :reference("@Zoë", 7)])
+  var draft = loaded([:text("im "), :reference("@Zoë", 7)])
   draft.replace(0, 8, "I'm @Zoë")
   expect draft.pieces() == [:text("I'm "), :reference("@Zoë", 7)]
   expect draft.caret == 9 and draft.query() is none
@@ -497,7 +456,7 @@ test "a correction before a reference keeps it" {
 
 test "references that are written back keep their own values" {
   al: Piece<Int> = :reference("@Al", 1)
-  before = loaded_draft([al, :text(" "), bo])
+  before = loaded([al, :text(" "), bo])
   var added = copy before, parted = copy before, deleted = copy before
   added.replace(0, 7, "@Cy @Al @Bo")
   expect added.pieces() == [:text("@Cy "), al, :text(" "), bo]
@@ -509,7 +468,7 @@ test "references that are written back keep their own values" {
 
 test "a key that repeats a label's last letter is typed and deleted outside it" {
   ann: Piece<Int> = :reference("@Ann", 7)
-  var draft = loaded_draft([ann])
+  var draft = loaded([ann])
   draft.replace(1, 4, "Annn")
   expect draft.pieces() == [ann, :text("n")] and draft.caret == 5
   draft.replace(1, 5, "Ann")
@@ -520,7 +479,7 @@ test "a key that repeats a label's last letter is typed and deleted outside it" 
 
 test "a backspace and a key go at the end, even if a reference before them reads the same" {
   smile: Piece<Int> = :reference("😀", 1)
-  var draft = loaded_draft([smile, :text("😀")])
+  var draft = loaded([smile, :text("😀")])
   draft.replace(0, 8, "😀")
   expect draft.pieces() == [smile] and draft.caret == 4
   draft.replace(0, 4, "😀😀")
@@ -529,20 +488,20 @@ test "a backspace and a key go at the end, even if a reference before them reads
 
 test "a range that only shrinks at its end loses that end, unless that starts inside a reference" {
   (first, kept) = each(("@Al", 1), ("@Alice", 2))
-  var draft = loaded_draft([:reference(first, 1), :text(" "), :reference("@Al", 2)])
+  var draft = loaded([:reference(first, 1), :text(" "), :reference("@Al", 2)])
   draft.replace(0, draft.text.size, "@Al")
   expect draft.pieces() == [:reference("@Al", kept)]
 }
 
 test "a whole label that's written back one character shorter is plain" {
-  var draft = loaded_draft([bo])
+  var draft = loaded([bo])
   draft.replace(0, 3, "@B")
   expect draft.pieces() == [:text("@B")]
 }
 
 test "a range from inside a reference that only gets shorter at its end is a backspace" {
   first: Piece<Int> = :reference("@0", 0)
-  var draft = loaded_draft([first, :text(" "), :reference("@1", 1), :text(" @2")])
+  var draft = loaded([first, :text(" "), :reference("@1", 1), :text(" @2")])
   draft.replace(1, 7, "0 @")
   expect draft.pieces() == [first, :text(" 2")]
 }
@@ -559,7 +518,7 @@ test "only a reference that the change touches widens the range" {
 }
 
 test "a change is only looked for within the range" {
-  var draft = loaded_draft([:reference("@Ann", 7)], :to_text)
+  var draft = loaded([:reference("@Ann", 7)], :to_text)
   draft.replace(1, 3, "Ann")
   expect draft.pieces() == [:text("@Annn")] and draft.caret == 4
 }
@@ -572,20 +531,20 @@ test "a reference between two changes in one call becomes plain text" {
 
 test "deleting the first of two that read the same has to be reported by its own range" {
   (end, written, left) = each((4, "", Piece<Int>.text("@Bo")), (7, "@Bo", bo))
-  var draft = loaded_draft([bo, :text(" @Bo")])
+  var draft = loaded([bo, :text(" @Bo")])
   draft.replace(0, end, written)
   expect draft.pieces() == [left]
 }
 
 test "a deletion that isn't at the end is of the first of two namesakes, however it's reported" {
-  var draft = loaded_draft([:reference("@Al", 1), :text(" "), :reference("@Al", 2), :text(" x")])
+  var draft = loaded([:reference("@Al", 1), :text(" "), :reference("@Al", 2), :text(" x")])
   if each(true, false) { draft.set_text("@Al x", 5) } else { draft.replace(0, 9, "@Al x") }
   expect draft.pieces() == [:reference("@Al", 2), :text(" x")]
 }
 
 test "a range that ends inside a reference and shrinks loses that end, unlike a deletion by itself" {
   pieces: List<Piece<Int>> = [:text("@0 "), :reference("@1", 1)]
-  var draft = loaded_draft(pieces)
+  var draft = loaded(pieces)
   draft.replace(0, 4, "@")
   expect draft.pieces() == [:text("@")] and draft.caret == 1
   expect draft.undo() and draft.pieces() == pieces
@@ -594,7 +553,7 @@ test "a range that ends inside a reference and shrinks loses that end, unlike a 
 }
 
 test "a reference that's kept doesn't inherit a dismissal from the trigger whose place it takes" {
-  var draft = loaded_draft([:text("@a "), bo], :to_text)
+  var draft = loaded([:text("@a "), bo], :to_text)
   draft.move_caret(2)
   draft.dismiss()
   draft.replace(0, 6, "@Bo")
@@ -604,7 +563,7 @@ test "a reference that's kept doesn't inherit a dismissal from the trigger whose
 }
 
 test "a mention that's cut and pasted is plain text" {
-  var draft = loaded_draft([bo, :text(" hi ")])
+  var draft = loaded([bo, :text(" hi ")])
   draft.replace(0, 3, "")
   draft.move_caret(4)
   draft.insert("@Bo")
@@ -612,7 +571,7 @@ test "a mention that's cut and pasted is plain text" {
 }
 
 test "quoting a selection only keeps its references if the mark is reported by itself" {
-  var whole = loaded_draft([:reference("@Al", 1), :text(" and "), bo])
+  var whole = loaded([:reference("@Al", 1), :text(" and "), bo])
   whole.select(0, 11)
   var marked = copy whole
   whole.set_text("> @Al and @Bo", 13)
@@ -622,13 +581,13 @@ test "quoting a selection only keeps its references if the mark is reported by i
 }
 
 test "letters that are typed straight after a reference leave it a reference" {
-  var draft = loaded_draft([:reference("@Al", 1)])
+  var draft = loaded([:reference("@Al", 1)])
   for key in ["i", "c", "e"] { draft.insert(key) }
   expect draft.pieces() == [:reference("@Al", 1), :text("ice")]
 }
 
 test "a small step holds little of a long message, however it's reported" {
-  var draft = loaded_draft(List.filled_by(2000, at => if at % 2 == 0 { bo } else { :text(" hi ") }))
+  var draft = loaded(List.filled_by(2000, at => if at % 2 == 0 { bo } else { :text(" hi ") }))
   (size, text) = (draft.text.size, copy draft.text)
   match each(0..5) {
     0 => draft.replace(0, size, "{text}!")

@@ -17,6 +17,34 @@ pub fn loaded(
   draft
 }
 
+// A draft that this text was pasted into.
+pub fn draft_of(text: Str, on_cut: OnCut = :remove) -> Draft<Int> {
+  var draft = Draft<Int>.new(triggers, on_cut)
+  draft.insert(text)
+  draft
+}
+
+// The same, with the query at its end dismissed.
+pub fn dismissed_draft(text: Str) -> Draft<Int> {
+  var draft = draft_of(text)
+  expect draft.query() is not none
+  draft.dismiss()
+  draft
+}
+
+// "Hi @Ada Lovelace, @Bo!", with references at 3..16 and 18..21.
+pub fn greeting(on_cut: OnCut = :remove) -> Draft<Int> {
+  var draft = draft_of("Hi @ada l", on_cut)
+  draft.accept("@Ada Lovelace", 1)
+  draft.insert(", @")
+  draft.accept("@Bo", 2)
+  draft.insert("!")
+  draft
+}
+
+pub const ada: Piece<Int> = :reference("@Ada Lovelace", 1)
+pub const bo: Piece<Int> = :reference("@Bo", 2)
+
 pub fn type_keys(edit draft: Draft<Int>, keys: Str) {
   for key in keys.chars { draft.insert("{key}") }
 }
