@@ -1,6 +1,5 @@
-// The length limit, as a program that imports the package sees it.
-import mentions { Draft, EmptyLabel, NoRoom, OnCut, Piece }
-import ./helpers { loaded, shown, triggers, type_keys }
+// The length limit.
+import ../tests/helpers { bo, loaded, shown, triggers, type_keys }
 
 test "typing stops at the limit, and a key that finds no room discards nothing" {
   var draft = loaded([], max_bytes: 8)
@@ -343,4 +342,74 @@ test "a dismissal lasts through keys that find no room, however they're reported
   draft.set_text("Hi @ad", 6)
   draft.set_text("hi @ad", 6)
   expect draft.text == "Hi @a" and draft.query() is none
+}
+
+table Sample | character: Char {
+  at         | '@'
+  letter     | 'a'
+  space      | ' '
+  accent     | 'é'
+  emoji      | '😀'
+}
+
+fn text_of(samples: [Sample]) -> Text {
+  Text.from_chars(samples.first_items(4).map(each => each.character))
+}
+
+// Each number picks a position between characters.
+type Call =
+  | insert(List<Sample>)
+  | replace([u8; 4], List<Sample>)  // Writes a range again, with a range inside it replaced.
+  | set_text([u8; 2], List<Sample>, u8)
+  | select(u8, u8)
+  | accept(List<Sample>)
+  | load(List<Sample>, List<Sample>)
+  | dismiss
+  | undo
+  | redo
+
+fn position(text: Str, pick: u8) -> Int { text.first_bytes(Int(pick) % (text.size + 1)).size }
+
+fn perform(edit draft: Draft<Int>, call: Call) {
+  text = copy draft.text
+  match call {
+    :insert(added) => draft.insert(text_of(added))
+    :replace(picks, added) => {
+      at = picks.map(pick => position(text, pick)).sorted()
+      draft.replace(at[0], at[3], "{text[at[0]..at[1]]}{text_of(added)}{text[at[2]..at[3]]}")
+    }
+    :set_text(picks, added, caret) => {
+      at = picks.map(pick => position(text, pick)).sorted()
+      new = "{text[..at[0]]}{text_of(added)}{text[at[1]..]}"
+      draft.set_text(new, position(new, caret))
+    }
+    :select(anchor, caret) => draft.select(position(text, anchor), position(text, caret))
+    :accept(name) => if draft.query() is not none {
+      draft.accept("@{text_of(name)}", 3) catch NoRoom {} {}
+    }
+    :load(plain, name) =>
+      draft.load([:text(text_of(plain)), :reference("@{text_of(name)}", 4), :text(" @")])
+    :dismiss => draft.dismiss()
+    :undo => draft.undo()
+    :redo => draft.redo()
+  }
+}
+
+// This compares each call with the same call on the same draft without its limit.
+test "a call that fits does all that it would with no limit, and any other stays within it" (
+  on_cut: OnCut,
+  pick: u8,
+  calls: List<Call>,
+) {
+  limit = Int(pick % 20)
+  var draft = Draft<Int>.new(triggers, on_cut, max_bytes: limit)
+  draft.load([bo, :text(" @a")])
+  for call in calls {
+    var free = Draft { ..draft, max_bytes: none }
+    perform(edit free, call)
+    perform(edit draft, call)
+    expect draft.text.size <= limit and draft.bytes_left() == limit - draft.text.size
+    expect draft.references.all(each => draft.text.slice(each.start, each.end()) == each.label)
+    if free.text.size <= limit { expect draft == Draft { ..free, max_bytes: limit } }
+  }
 }

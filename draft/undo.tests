@@ -1,6 +1,5 @@
-// Undo and redo, as a program that imports the package sees them.
-import mentions { BadRange, Draft, NoQuery, OnCut }
-import ./helpers { loaded, open_starts, shown, triggers, type_keys }
+// Undo and redo.
+import ../tests/helpers { bo, loaded, open_starts, shown, triggers, type_keys }
 
 fn backspace(edit draft: Draft<Int>, times: Int = 1) {
   for _ in 0..times {
@@ -100,12 +99,31 @@ test "a draft keeps its latest 100 steps, unless it's given another number" {
   expect draft.text == "ab".repeat(150)
 }
 
+test "a small step holds little of a long message, however it's reported" {
+  var draft = loaded(List.filled_by(2000, at => if at % 2 == 0 { bo } else { :text(" hi ") }))
+  (size, text) = (draft.text.size, copy draft.text)
+  match each(0..5) {
+    0 => draft.replace(0, size, "{text}!")
+    1 => draft.replace(0, size, "Oh {text}")
+    2 => draft.replace(1, size, "Al{text[3..]}")
+    3 => draft.set_text(text[7..], size - 7)
+    else => draft.set_text(text[..size - 1], size - 1)
+  }
+
+  expect draft.history.past.size == 1 and draft.undo() and draft.text == text
+  ahead = draft.history.future[0].patch
+  expect draft.redo()
+  behind = draft.history.past[0].patch
+  expect ahead.text.size + behind.text.size <= 7
+  expect ahead.references.size + behind.references.size <= 1
+}
+
 test "loading forgets every step, unless it's refused" {
   var draft = loaded([])
   draft.insert("ab")
   draft.insert("cd")
   draft.undo()
-  expect draft.load([:reference("", 1)]) fails mentions.EmptyLabel {}
+  expect draft.load([:reference("", 1)]) fails EmptyLabel {}
   expect draft.can_undo() and draft.can_redo()
   draft.load(draft.pieces())
   expect_no_undo(edit draft)
