@@ -13,21 +13,6 @@ if grep 'could panic' added.txt; then exit 1; fi
 
 cp "$package/test/importer/main.txt" src/main.stet
 stet release
-timeout 60 out/main >printed.txt
-diff - printed.txt <<'END'
-Hi @Ada @ 1
-@Bo 1
-1000000 999998
-1000002 999998
-1000197 0
-1000002 2
-1000197 0
-333333 1
-@Bo@ 333333 999999
-@Bo! 333333 1000000
-333331
-999999 1
-the message has no room for that label
- @xxxx 1
-999999 1
-END
+
+# The program checks its own answers, and says which was wrong.
+timeout 60 out/main
