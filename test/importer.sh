@@ -16,3 +16,9 @@ stet release
 
 # The program checks its own answers, and says which was wrong.
 timeout 60 out/main
+
+# README.md's example has to print what README.md says that it does.
+block() { sed -n "/^\`\`\`$1\$/,/^\`\`\`\$/p" "$package/README.md" | sed '1d;$d'; }
+block stet >src/main.stet
+stet run >printed.txt
+block text | diff - printed.txt
