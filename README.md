@@ -119,7 +119,7 @@ The proofs are checked here with Int values and the demo's type, and take the `u
 
 **The maximum length.** The text is never too long, even through undo and redo, and `bytes_left` is exact. An edit that fits gives the same text and selection as it does with no limit. Typing that doesn't fit keeps the longest start that does, and any other edit that doesn't fit leaves the whole draft as it was. `load` keeps the longest start that fits, less a cut reference that has to go whole.
 
-**Undo and redo.** Undo gives back exactly the text, the references and the selection from before the step, and redo gives back those from after it. Unless undo is off, an edit makes or joins a step exactly when it changes the text or the references, and the oldest step is only dropped when there's no room. In a session of up to `max_steps` calls, undoing every step gives back the first message. No dismissal is lost by undoing a new step at once, or by some undos and as many redos, in either order.
+**Undo and redo.** Undo gives back exactly the text, the references and the selection from before the step, and redo gives back those from after it. With nothing to undo or redo, they change nothing. Unless undo is off, an edit makes or joins a step exactly when it changes the text or the references, and the oldest step is only dropped when there's no room. In a session of up to `max_steps` calls, undoing every step gives back the first message. No dismissal is lost by undoing a new step at once, or by some undos and as many redos, in either order.
 
 **Pieces.** The pieces spell exactly the text, and list exactly the references. None is empty, and no two text pieces are neighbors. Loading them gives the same message back, if there's room.
 
